@@ -1,0 +1,15 @@
+# Notes
+
+## Open questions
+1. **What does "nearest" mean for a runner-up?** We take it to mean nearest in cost: how much more a held result would cost if its formula had to use that node. Among equals, the node fewer steps below the held result comes first.
+2. **Which cheapest formula is protected when several tie?** We protect the one with the fewest nodes when written out, and after that the oldest node. A budget is refused if those formulas don't fit. Another choice among the ties might share more nodes and fit, but finding the smallest such choice is NP-hard, so we don't search for it.
+3. **What does a formula cost?** We take the sum of its operators' costs, as a tree, so an operand that's used twice is paid for twice. The budget counts stored nodes, so there it counts once.
+
+## Rules that must always hold
+1. The cheapest cost of every result that I hold is exactly the same after a collection.
+2. Handles that were equal stay equal, and a collection never merges unequal ones.
+3. Every class that survives can produce a finite formula, and has only nodes that it had before.
+4. No more nodes survive than my budget. If it's too small for the cheapest formulas, it's refused and nothing changes.
+5. The rest of my budget goes to the nearest runners-up, and none of it to what my results can't reach.
+6. I can go on optimizing afterward: adding a surviving node finds its class, and a merge spreads to the formulas that use it.
+7. An old class or a released handle is refused, and never mistaken for something else.
