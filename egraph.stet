@@ -3,6 +3,7 @@
 
 pub module
 
+import ./core/costs { Costs }
 import ./core/pool { Pool, max_size, nothing }
 
 // What one use of an operator costs. A formula costs the sum of its operators, written as a tree.
@@ -23,6 +24,9 @@ pub data StaleClass {}
 // The pool has as many nodes as its capacity, or has no room for the new node's operands.
 pub data Full { capacity: Int }
 
+// Even the cheapest formula costs more than an Int can hold, so it can't be told from the others.
+pub data CostOverflow {}
+
 StaleClass is Shown {
   fn text(self) -> Text {
     "the class isn't in this graph, perhaps because it has been collected"
@@ -31,6 +35,10 @@ StaleClass is Shown {
 
 Full is Shown {
   fn text(self) -> Text { "the graph is full, with a capacity of {@capacity} nodes" }
+}
+
+CostOverflow is Shown {
+  fn text(self) -> Text { "the cheapest formula's cost doesn't fit in 63 bits" }
 }
 
 // Op is the caller's type of operator, which includes constants and variables.
@@ -102,6 +110,12 @@ pub fn Graph.nodes(self, class: Class) -> Nodes<Op> fails StaleClass {
   Nodes { graph: self, upcoming: @pool.first_node(@leader(class)) }
 }
 
+// Works out the cheapest formula of every class. It reads the whole graph, so keep the answer if
+// you have several questions.
+pub fn Graph.cheapest(self) -> Cheapest<Op> { Cheapest { graph: self, costs: @costs() } }
+
+fn Graph.costs(self) -> Costs { Costs.of(@pool, @operators.map((_, cost) => u64(cost))) }
+
 fn Graph.name(self, class: u32) -> Class { Class { number: class } }
 
 fn Graph.leader(self, class: Class) -> u32 {
@@ -133,4 +147,40 @@ pub Nodes<Op: Key + Copy + Owned> is Iterator {
     @upcoming = @graph.pool.nodes[@upcoming].next
     node
   }
+}
+
+pub type Cheapest<Op: Key + Copy + Owned> { graph: read Graph<Op>, costs: Costs }
+
+// One step of a formula. Its operands are the positions of earlier steps.
+pub data Step<Op: Key + Copy + Owned> { operator: Op, operands: List<Int> }
+
+pub fn Cheapest.cost(self, class: Class) -> Cost fails CostOverflow | StaleClass {
+  exact_cost(@costs, @graph.leader(class))
+}
+
+// Returns a class's cheapest formula, with its root last. A part that's used twice is listed once,
+// so the list is never longer than the graph has classes.
+pub fn Cheapest.formula(self, class: Class) -> List<Step<Op>> fails CostOverflow | StaleClass {
+  root = @graph.leader(class)
+  _ = exact_cost(@costs, root)
+
+  var steps = List<Step<Op>>(), positions = Map<u32, Int>()
+  var path: List<(u32, Int)> = [(root, 0)]  // Each class comes with its next operand to visit.
+  while path.pop() is some((current, done)) {
+    node = Node { graph: @graph, index: @costs.best_node(current) }
+    operands = @graph.pool.operands_of(node.index)
+    if done < operands.size {
+      path.push((current, done + 1))
+      if not positions.has(operands[done]) { path.push((operands[done], 0)) }
+    } else {
+      positions[current] = steps.size
+      steps.push(Step { operator: node.operator(), operands: operands.map(o => positions[o]) })
+    }
+  }
+
+  steps
+}
+
+fn exact_cost(costs: Costs, class: u32) -> Cost {
+  Int.of(costs.of_class(class)) else fail CostOverflow {}
 }

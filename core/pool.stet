@@ -55,6 +55,15 @@ pub fn Pool.operands_of(self, node: u32) -> [u32] {
 
 pub fn Pool.first_node(self, class: u32) -> u32 { @classes[class].first_node }
 
+// Visits a node once for each of its operands that is this class. Some of the nodes may be dead.
+pub fn Pool.each_user(self, class: u32, visit: fn(u32)) {
+  var at = @classes[class].first_use
+  while at != nothing {
+    visit(@uses[at].node)
+    at = @uses[at].next
+  }
+}
+
 pub fn Pool.leader(self, class: u32) -> u32 {
   var at = class
   while @classes[at].parent != at { at = @classes[at].parent }

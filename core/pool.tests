@@ -1,9 +1,9 @@
 import random
-import ./samples { random_contents }
+import ./samples { live_nodes, random_contents }
 
 // Checks the lists and the lookup table against the nodes themselves.
 fn Pool.expect_consistent(self) {
-  live = List.filled_by(@nodes.size, i => u32(i)).filter(node => @nodes[node].is_live())
+  live = live_nodes(self)
   expect @live_count() == live.size
   for node in live {
     expect @find(@nodes[node].symbol, @operands_of(node)) == node

@@ -13,3 +13,10 @@ pub fn new_graph() -> Graph<Op> { Graph<Op>.new(cost_of) }
 pub fn names_in(graph: Graph<Op>, class: Class) -> List<Text> {
   graph.nodes(class).map(node => copy node.operator().name).sorted()
 }
+
+// Adds x + x, and the same of that, and so on. Each node doubles the size of the formula.
+pub fn doubled(edit graph: Graph<Op>, start: Class, times: Int, cost: Cost = 1) -> Class {
+  var class = start
+  for _ in 0..times { class = graph.add(op("+", cost), [class, class]) }
+  class
+}

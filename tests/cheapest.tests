@@ -1,0 +1,52 @@
+import egraph { CostOverflow, Step }
+import ./terms { doubled, new_graph, op }
+
+test "an operand that's used twice is paid for twice, and listed once" {
+  var graph = new_graph()
+  x = graph.add(op("x", 3))
+  square = graph.add(op("pow2", 9), [x])
+  expect graph.cheapest().cost(square) == 12
+
+  graph.merge(square, graph.add(op("*", 2), [x, x]))
+  expect graph.cheapest().cost(square) == 8
+  expect graph.cheapest().formula(square) == [
+    Step { operator: op("x", 3), operands: [] },
+    Step { operator: op("*", 2), operands: [0, 0] },
+  ]
+}
+
+test "a loop that costs nothing is never chosen" {
+  var graph = new_graph()
+  x = graph.add(op("x", 5))
+  looped = graph.add(op("id", 0), [x])
+  y = graph.add(op("y", 4))
+  graph.merge(x, looped)
+  graph.merge(x, y)
+  expect graph.cheapest().formula(x) == [Step { operator: op("y", 4), operands: [] }]
+}
+
+test "a free loop isn't chosen even when the formulas are too large to count" {
+  var graph = new_graph()
+  x = graph.add(op("x", 0))
+  huge = doubled(edit graph, x, 40, cost: 0)
+  placeholder = graph.add(op("placeholder", 1))
+  looped = graph.add(op("id", 0), [placeholder])
+  graph.merge(placeholder, looped)
+  graph.merge(placeholder, graph.add(op("newest", 0), [huge]))
+
+  formula = graph.cheapest().formula(looped)
+  expect formula.size == 42 and formula[41].operator.name == "newest"
+}
+
+test "a cost is exact up to the largest Int, and refused above it" {
+  var graph = new_graph()
+  x = graph.add(op("x"))
+  largest = doubled(edit graph, x, 62)
+  one_more = graph.add(op("f"), [largest])
+  far_more = doubled(edit graph, largest, 20)
+
+  cheapest = graph.cheapest()
+  expect cheapest.cost(largest) == Int.max_value() and cheapest.formula(largest).size == 63
+  expect cheapest.cost(each(one_more, far_more)) fails CostOverflow {}
+  expect cheapest.formula(one_more) fails CostOverflow {}
+}
