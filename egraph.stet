@@ -18,6 +18,15 @@ pub type Class { number: Size }
 
 pub Class is Equal
 
+// Refers to a result that's still wanted, from `hold` until `release`. Like a Class, it belongs to
+// the graph that it came from.
+pub type Handle { number: Int }
+
+pub Handle is Equal
+
+// The handle has been released.
+pub data StaleHandle {}
+
 // The graph has no such class.
 pub data StaleClass {}
 
@@ -26,6 +35,10 @@ pub data Full { capacity: Int }
 
 // Even the cheapest formula costs more than an Int can hold, so it can't be told from the others.
 pub data CostOverflow {}
+
+StaleHandle is Shown {
+  fn text(self) -> Text { "the handle has been released" }
+}
 
 StaleClass is Shown {
   fn text(self) -> Text {
@@ -49,6 +62,10 @@ pub type Graph<Op: Key + Copy + Owned> {
 
   // An operator's position here is its symbol in the pool.
   operators: Map<Op, Cost> = Map(),
+
+  // The class of each handle. A number is never used twice, so a released handle stays stale.
+  held: Map<Int, u32> = Map(),
+  next_handle: Int = 0,
 
   // `add` reuses this list, so that it needn't allocate.
   operand_buffer: List<u32> = [],
@@ -108,6 +125,24 @@ pub fn Graph.classes(self) -> List<Class> {
 // Goes through the nodes of a class, in no particular order and without allocating.
 pub fn Graph.nodes(self, class: Class) -> Nodes<Op> fails StaleClass {
   Nodes { graph: self, upcoming: @pool.first_node(@leader(class)) }
+}
+
+// Marks a class as a result that's still wanted. Each call returns a handle of its own.
+pub fn Graph.hold(edit self, class: Class) -> Handle fails StaleClass {
+  handle = Handle { number: @next_handle }
+  @held[handle.number] = @leader(class)
+  @next_handle += 1
+  handle
+}
+
+pub fn Graph.release(edit self, handle: Handle) fails StaleHandle {
+  if @held.swap_remove(handle.number) is none { fail StaleHandle {} }
+}
+
+// Two handles are equal results exactly when this returns the same class for both.
+pub fn Graph.class_of(self, handle: Handle) -> Class fails StaleHandle {
+  class = @held.get(handle.number) else fail StaleHandle {}
+  @name(@pool.leader(class))
 }
 
 // Works out the cheapest formula of every class. It reads the whole graph, so keep the answer if
