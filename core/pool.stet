@@ -3,6 +3,7 @@
 //
 // A class that hasn't been merged into another is a leader. Between calls, every live node belongs
 // to a leader, has only leaders as operands, and differs from every other live node.
+import bitset { BitSet }
 import splitmix
 import ./lookup { Lookup }
 
@@ -194,6 +195,63 @@ fn Pool.retire(edit self, node: u32) {
   if next != nothing { @nodes[next].previous = previous }
   if previous == nothing { @classes[class].first_node = next } else { @nodes[previous].next = next }
   @nodes[node].class = nothing
+}
+
+pub data Compacted {
+  pool: Pool,
+
+  // For each old class, merged or not, its new number or `nothing`.
+  new_classes: List<u32>,
+
+  // For each new symbol, its old number.
+  old_symbols: List<u32>,
+}
+
+// Copies some live nodes into a pool of just the right size, in which every class is a leader. Each
+// of their operands has to keep a node too. The nodes stay in order of age, so that ties between
+// formulas are broken as before.
+pub fn Pool.compacted(self, kept: BitSet, symbol_count: Size) -> Compacted {
+  var new_classes = List.filled(@classes.size, nothing), class_count = 0, operand_count = 0
+  for node in kept.iter() {
+    operand_count += @nodes[node].arity
+    edit new_class = new_classes[@nodes[node].class]
+    if new_class == nothing {
+      new_class = u32(class_count)
+      class_count += 1
+    }
+  }
+
+  for class in 0..@classes.size { new_classes[class] = new_classes[@leader(u32(class))] }
+
+  var pool = Pool.with_room(kept.count(), operand_count, class_count)
+  for _ in 0..class_count { _ = pool.push_class() }
+
+  // Different leaders get different numbers, so no two nodes become twins, and nothing is merged.
+  var new_symbols = List.filled(symbol_count, nothing), old_symbols = List<u32>()
+  var operands = List<u32>()
+  for node in kept.iter() {
+    Node { symbol, class, .. } = @nodes[node]
+    edit new_symbol = new_symbols[symbol]
+    if new_symbol == nothing {
+      new_symbol = u32(old_symbols.size)
+      old_symbols.push(symbol)
+    }
+
+    operands.clear()
+    for operand in @operands_of(u32(node)) { operands.push(new_classes[operand]) }
+    pool.push_node(new_classes[class], hash_of(new_symbol, operands), new_symbol, operands)
+  }
+
+  Compacted { pool, new_classes, old_symbols }
+}
+
+fn Pool.with_room(nodes: Size, operands: Size, classes: Size) -> Pool {
+  var pool = Pool { lookup: Lookup.new(nodes) }
+  pool.nodes.reserve(nodes)
+  pool.operands.reserve(operands)
+  pool.uses.reserve(operands)
+  pool.classes.reserve(classes)
+  pool
 }
 
 // A hash is a sum with a term for each operand, so a merge updates it in constant time, however

@@ -1,5 +1,6 @@
+import bitset { BitSet }
 import random
-import ./samples { live_nodes, random_contents }
+import ./samples { live_nodes, random_contents, random_pool, symbol_count }
 
 // Checks the lists and the lookup table against the nodes themselves.
 fn Pool.expect_consistent(self) {
@@ -115,4 +116,29 @@ test "a full pool refuses a new node, and still finds an old one" {
   expect pool.add(1, [x], capacity: 1) is none
   expect pool.add(0, [], capacity: 1) == x
   pool.expect_consistent()
+}
+
+test "a compacted pool has just the chosen nodes, under their new numbers" (seed: u32) {
+  var rng = random.new(seed)
+  before = random_pool(edit rng, 40)
+  kept = live_nodes(before).filter(node => {
+    node == before.first_node(before.nodes[node].class) or rng.chance(0.5)
+  })
+
+  Compacted { pool, new_classes, old_symbols } =
+    before.compacted(BitSet.of(kept.map(node => Size(node))), symbol_count)
+
+  pool.expect_consistent()
+  expect pool.nodes.size == kept.size and pool.class_count() == before.leader_count
+  for new_node, old_node in kept {
+    expect old_symbols[pool.nodes[new_node].symbol] == before.nodes[old_node].symbol
+    expect pool.nodes[new_node].class == new_classes[before.nodes[old_node].class]
+    expect pool.operands_of(u32(new_node)) == before.operands_of(old_node).map(o => new_classes[o])
+  }
+
+  for a in 0..before.class_count() {
+    for b in 0..a {
+      expect (new_classes[a] == new_classes[b]) == (before.leader(u32(a)) == before.leader(u32(b)))
+    }
+  }
 }
