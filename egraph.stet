@@ -3,8 +3,10 @@
 
 pub module
 
+import bitset { BitSet }
 import ./core/costs { Costs }
-import ./core/pool { Pool, max_size, nothing }
+import ./core/pool { Compacted, Pool, max_size, nothing }
+import ./core/survivors { Survivors }
 
 // What one use of an operator costs. A formula costs the sum of its operators, written as a tree.
 pub type Cost = Int where it >= 0
@@ -13,7 +15,8 @@ pub type Cost = Int where it >= 0
 pub type Capacity = Int where 0 <= it <= max_size
 
 // Names a class of equal formulas. After a merge a class has several names, so compare two with
-// `are_equal`. Nothing ties a name to one graph, so use it only with the graph that it came from.
+// `are_equal`. A collection makes every name stale. Nothing ties a name to one graph, so use it
+// only with the graph that it came from.
 pub type Class { number: Size }
 
 pub Class is Equal
@@ -27,7 +30,7 @@ pub Handle is Equal
 // The handle has been released.
 pub data StaleHandle {}
 
-// The graph has no such class.
+// The class was named before the last collection.
 pub data StaleClass {}
 
 // The pool has as many nodes as its capacity, or has no room for the new node's operands.
@@ -36,13 +39,22 @@ pub data Full { capacity: Int }
 // Even the cheapest formula costs more than an Int can hold, so it can't be told from the others.
 pub data CostOverflow {}
 
+// The cheapest formulas of the held results have `needed` nodes between them.
+pub data BudgetTooSmall { budget: Int, needed: Int }
+
+BudgetTooSmall is Shown {
+  fn text(self) -> Text {
+    "the held results need {@needed} nodes, and the budget is {@budget}"
+  }
+}
+
 StaleHandle is Shown {
   fn text(self) -> Text { "the handle has been released" }
 }
 
 StaleClass is Shown {
   fn text(self) -> Text {
-    "the class isn't in this graph, perhaps because it has been collected"
+    "the class isn't from this graph, or is from before a collection"
   }
 }
 
@@ -59,6 +71,10 @@ pub type Graph<Op: Key + Copy + Owned> {
   cost_of: fn(Op) -> Cost,
   pub readonly capacity: Capacity,
   pool: Pool = Pool.new(),
+
+  // The number that callers see for the pool's first class. Each collection moves it past all the
+  // numbers that have been given out, which is how a stale class is recognized.
+  first_class: Size = 0,
 
   // An operator's position here is its symbol in the pool.
   operators: Map<Op, Cost> = Map(),
@@ -149,13 +165,79 @@ pub fn Graph.class_of(self, handle: Handle) -> Class fails StaleHandle {
 // you have several questions.
 pub fn Graph.cheapest(self) -> Cheapest<Op> { Cheapest { graph: self, costs: @costs() } }
 
+// Returns the smallest budget that `collect` would accept now.
+pub fn Graph.min_budget(self) -> Size fails CostOverflow {
+  costs = @costs()
+  Survivors.of(@pool, costs, @roots(costs)).node_count()
+}
+
+// Thins the graph to at most `budget` nodes, and frees the rest of its memory. It keeps the
+// cheapest formula of every held result. Handles stay valid, and classes become stale.
+pub fn Graph.collect(edit self, budget: Int) -> Collection fails BudgetTooSmall | CostOverflow {
+  claim if fails { identical(self, old self) }
+
+  kept = @surviving_nodes(budget)
+  Compacted { pool, new_classes, old_symbols } = @pool.compacted(kept, @operators.size)
+  collection = Collection {
+    nodes_kept: pool.live_count(),
+    nodes_removed: @node_count() - pool.live_count(),
+    classes_kept: pool.leader_count,
+    classes_removed: @class_count() - pool.leader_count,
+    old_first_class: @first_class,
+    new_classes,
+  }
+
+  for _, edit class in @held { class = collection.new_classes[class] }
+  @held.shrink_to_fit()
+  @operators = Map.of(old_symbols, at => (copy @operators.key_at(at), @operators.value_at(at)))
+  @first_class += @pool.class_count()
+  @pool = pool
+  collection
+}
+
+// This is a function of its own so that its tables are freed before the new pool is allocated.
+fn Graph.surviving_nodes(self, budget: Int) -> BitSet {
+  costs = @costs()
+  survivors = Survivors.of(@pool, costs, @roots(costs))
+  needed = survivors.node_count()
+  if needed > budget { fail BudgetTooSmall { budget, needed } }
+
+  survivors.nodes(costs)
+}
+
+// Returns the held classes. If a cost overflowed, a collection might drop the cheapest formula.
+fn Graph.roots(self, costs: Costs) -> List<u32> {
+  roots = @held.map((_, class) => @pool.leader(class))
+  for root in roots { _ = exact_cost(costs, root) }
+  roots
+}
+
 fn Graph.costs(self) -> Costs { Costs.of(@pool, @operators.map((_, cost) => u64(cost))) }
 
-fn Graph.name(self, class: u32) -> Class { Class { number: class } }
+fn Graph.name(self, class: u32) -> Class { Class { number: @first_class + class } }
 
 fn Graph.leader(self, class: Class) -> u32 {
-  if class.number >= @pool.class_count() { fail StaleClass {} }
-  @pool.leader(u32(class.number))
+  index = class.number - @first_class
+  if not 0 <= index < @pool.class_count() { fail StaleClass {} }
+  @pool.leader(u32(index))
+}
+
+// What a collection did. It takes four bytes for each old class, so drop it when you're done.
+pub type Collection {
+  pub readonly nodes_kept: Size,
+  pub readonly nodes_removed: Size,
+  pub readonly classes_kept: Size,
+  pub readonly classes_removed: Size,
+  old_first_class: Size,
+  new_classes: List<u32>,
+}
+
+// Returns the new name of a class from just before this collection, or none if it was removed. Use
+// it to carry over a table of your own, such as the facts that you know about each class.
+pub fn Collection.moved(self, class: Class) -> Class? fails StaleClass {
+  index = @new_classes.get(class.number - @old_first_class) else fail StaleClass {}
+  if index == nothing { return none }
+  Class { number: @old_first_class + @new_classes.size + index }
 }
 
 // A view of one node. It borrows the graph, so find a rule's matches first and then apply them.
