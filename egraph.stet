@@ -172,7 +172,8 @@ pub fn Graph.min_budget(self) -> Size fails CostOverflow {
 }
 
 // Thins the graph to at most `budget` nodes, and frees the rest of its memory. It keeps the
-// cheapest formula of every held result. Handles stay valid, and classes become stale.
+// cheapest formula of every held result, and spends what's left on the nodes that would add
+// least to a held result's cost. Handles stay valid, and classes become stale.
 pub fn Graph.collect(edit self, budget: Int) -> Collection fails BudgetTooSmall | CostOverflow {
   claim if fails { identical(self, old self) }
 
@@ -198,10 +199,12 @@ pub fn Graph.collect(edit self, budget: Int) -> Collection fails BudgetTooSmall 
 // This is a function of its own so that its tables are freed before the new pool is allocated.
 fn Graph.surviving_nodes(self, budget: Int) -> BitSet {
   costs = @costs()
-  survivors = Survivors.of(@pool, costs, @roots(costs))
+  roots = @roots(costs)
+  var survivors = Survivors.of(@pool, costs, roots)
   needed = survivors.node_count()
   if needed > budget { fail BudgetTooSmall { budget, needed } }
 
+  survivors.spend(@pool, costs, roots, budget)
   survivors.nodes(costs)
 }
 

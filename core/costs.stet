@@ -22,6 +22,12 @@ pub type Costs { symbol_costs: List<u64>, best: List<Offer> }
 pub fn Costs.of_class(self, class: u32) -> u64 { @best[class].cost }
 pub fn Costs.best_node(self, class: u32) -> u32 { @best[class].node }
 
+// How much more a live node's cheapest formula costs than its class's.
+pub fn Costs.extra_cost(self, pool: Pool, node: u32) -> u64 {
+  cost = @offer(pool, node).cost
+  if cost == too_costly { too_costly } else { cost - @of_class(pool.nodes[node].class) }
+}
+
 pub fn Costs.of(pool: Pool, take symbol_costs: List<u64>) -> Costs {
   var search = Search {
     costs: Costs { symbol_costs, best: List.filled(pool.class_count(), no_offer) },

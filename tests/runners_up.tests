@@ -1,0 +1,78 @@
+import egraph { Class, Graph }
+import ./terms { Op, doubled, names_in, new_graph, op }
+
+fn add_leaves(edit graph: Graph<Op>, leaves: [Op]) -> Class {
+  class = graph.add(leaves[0])
+  for leaf in leaves[1..] { graph.merge(class, graph.add(leaf)) }
+  class
+}
+
+fn add_chain(edit graph: Graph<Op>, name: Str, length: Int) -> Class {
+  var class = graph.add(op(name))
+  for _ in 1..length { class = graph.add(op("f"), [class]) }
+  class
+}
+
+test "runners-up are kept in order of what they would add to the result's cost" {
+  var graph = new_graph()
+  inner = add_leaves(edit graph, [op("x", 1), op("x+4", 5), op("x+1", 2)])
+  root = graph.add(op("f", 100), [inner])
+  graph.merge(root, graph.add(op("f+2", 103)))
+  _ = graph.hold(root)
+
+  spare = each(0..=3)
+  collection = graph.collect(2 + spare)
+  kept =
+    [root, inner].flat_map(class => names_in(graph, collection.moved(class) else panic("kept")))
+  nearest_first: List<Text> = ["f", "x", "x+1", "f+2", "x+4"]
+  expect kept.sorted() == nearest_first[..2 + spare].sorted()
+}
+
+test "a runner-up inside another adds both of their extra costs" {
+  var graph = new_graph()
+  root = add_leaves(edit graph, [op("best", 1), op("+4", 5)])
+  inner = add_leaves(edit graph, [op("x", 1), op("x+2", 3)])
+  graph.merge(root, graph.add(op("+3", 3), [inner]))
+  handle = graph.hold(root)
+
+  collection = graph.collect(4)
+  expect names_in(graph, graph.class_of(handle)) == ["+3", "+4", "best"]
+  expect names_in(graph, try collection.moved(inner)) == ["x"]
+}
+
+test "a runner-up that doesn't fit is passed over for one that does" {
+  var graph = new_graph()
+  root = add_leaves(edit graph, [op("best", 1), op("far", 1000)])
+  graph.merge(root, graph.add(op("near"), [add_chain(edit graph, "x", 10)]))
+  handle = graph.hold(root)
+
+  (budget, names) = each((11, "best far"), (12, "best near"), (13, "best far near"))
+  _ = graph.collect(budget)
+  expect names_in(graph, graph.class_of(handle)).join(" ") == names
+}
+
+test "a runner-up whose cost overflows comes last" {
+  var graph = new_graph()
+  root = add_leaves(edit graph, [op("best", 1), op("far", Int.max_value())])
+  graph.merge(root, graph.add(op("huge"), [doubled(edit graph, root, 70)]))
+  handle = graph.hold(root)
+
+  (budget, names) = each((72, "best far"), (73, "best far huge"))
+  _ = graph.collect(budget)
+  expect names_in(graph, graph.class_of(handle)).join(" ") == names
+}
+
+// Each of the crowd needs 301 nodes, and there's room for 200.
+test "a crowd that doesn't fit can use up the search for large runners-up, but not small ones" {
+  var graph = new_graph()
+  root = graph.add(op("best"))
+  too_long = add_chain(edit graph, "x", 300)
+  (crowd, names) = each((8, "best large small"), (300, "best small"))
+  for i in 0..crowd { graph.merge(root, graph.add(op("crowd {i}"), [too_long])) }
+  graph.merge(root, graph.add(op("large", 1000), [add_chain(edit graph, "y", 100)]))
+  graph.merge(root, graph.add(op("small", 2000), [add_chain(edit graph, "z", 33)]))
+  handle = graph.hold(root)
+
+  _ = graph.collect(201)
+  expect names_in(graph, graph.class_of(handle)).join(" ") == names
+}
