@@ -1,0 +1,102 @@
+// Builds and collects large graphs of awkward shapes, checks the answers and prints the times. Its
+// argument is about how many nodes each graph has.
+import egraph { Class, Cost, Graph }
+import random
+
+const default_size = 200_000
+
+data BadSize {}
+
+fn cost_of(operator: Int) -> Cost { 1 + operator % 5 }
+
+// Each of these fills a graph and returns the classes to hold.
+
+// Formulas on earlier ones that are picked at random, which is the worst case for the cache.
+fn tangle(edit graph: Graph<Int>, size: Int) -> List<Class> {
+  var rng = random.new(1), classes = List.filled_by(size / 100, i => graph.add(i))
+  while classes.size < size {
+    operands = [classes[rng.below(classes.size)], classes[rng.below(classes.size)]]
+    classes.push(graph.add(rng.below(16), operands))
+  }
+
+  for _ in 0..size / 3 {
+    graph.merge(classes[rng.below(size)], classes[rng.below(size)])
+  }
+
+  rng.sample(classes, size / 1000)
+}
+
+// Two chains that one merge zips together, giving a formula that's far too deep for recursion.
+fn zipper(edit graph: Graph<Int>, size: Int) -> List<Class> {
+  (x, y) = (graph.add(0), graph.add(1))
+  ends = [chain(edit graph, x, size / 2), chain(edit graph, y, size / 2)]
+  graph.merge(x, y)
+  ends.map(end => end)
+}
+
+// One node with a vast number of operands, which are merged one at a time.
+fn wide(edit graph: Graph<Int>, size: Int) -> List<Class> {
+  leaves = List.filled_by(size, i => graph.add(i))
+  root = graph.add(0, leaves)
+  for leaf in leaves { graph.merge(leaf, leaves[0]) }
+  [root]
+}
+
+// A crowd of runners-up that each need the same chain, which is longer than the budget.
+fn crowd(edit graph: Graph<Int>, size: Int) -> List<Class> {
+  (root, start) = (graph.add(0), graph.add(1))
+  end = chain(edit graph, start, size / 2)
+  for i in 0..size / 2 { graph.merge(root, graph.add(i, [end])) }
+  [root]
+}
+
+fn chain(edit graph: Graph<Int>, start: Class, length: Int) -> Class {
+  var end = start
+  for _ in 0..length { end = graph.add(0, [end]) }
+  end
+}
+
+fn costs_of(graph: Graph<Int>, classes: [Class]) -> List<Cost> {
+  cheapest = graph.cheapest()
+  classes.map(class => cheapest.cost(class))
+}
+
+fn measure<E>(name: Str, size: Int, fill: fn(edit Graph<Int>, Int) -> List<Class> fails E) {
+  var graph = Graph<Int>.new(cost_of)
+  started = Clock.monotonic()
+  wanted = fill(edit graph, size)
+  building = Clock.monotonic() - started
+
+  handles = wanted.map(class => graph.hold(class))
+  (costs, node_count) = (costs_of(graph, wanted), graph.node_count())
+  distinct_count = Set.of(wanted.map(class => graph.find(class))).size
+  budget = max(graph.min_budget(), size / 10)
+
+  collection_started = Clock.monotonic()
+  _ = graph.collect(budget)
+  collecting = Clock.monotonic() - collection_started
+
+  held = handles.map(handle => graph.class_of(handle))
+  if graph.pool_size() > budget { panic("the budget was exceeded") }
+  if costs_of(graph, held) != costs { panic("a held result's cost changed") }
+  if Set.of(held).size != distinct_count { panic("handles were merged or split") }
+  if graph.cheapest().formula(held[0]).size > budget { panic("a formula is too long") }
+
+  Console.print(
+    "{name}: built in {building.ms()} ms, "
+      + "{node_count} nodes thinned to {graph.node_count()} in {collecting.ms()} ms"
+  )
+}
+
+fn main() {
+  size = match Env.args() {
+    [] => default_size
+    [argument] if argument.to_int() is some(n) and n >= 1000 => n
+    else => fail BadSize {}
+  }
+
+  measure("tangle", size, tangle)
+  measure("zipper", size, zipper)
+  measure("wide", size, wide)
+  measure("crowd", size, crowd)
+}
