@@ -39,15 +39,17 @@ pub fn Costs.of(pool: Pool, take symbol_costs: List<u64>) -> Costs {
     if node.is_live() { search.unpriced_nodes[node.class] += 1 }
   }
 
+  // The work is done in waves, since a loop over many unrelated nodes can load them all at once.
+  var ready = List<u32>()
   for index, node in pool.nodes {
-    if node.is_live() and node.arity == 0 { search.price(pool, u32(index)) }
+    if node.is_live() and node.arity == 0 { ready.push(u32(index)) }
   }
 
-  while search.next_settled(pool) is some(class) {
-    pool.each_user(class, node => {
-      search.unsettled_operands[node] -= 1
-      if search.unsettled_operands[node] == 0 { search.price(pool, node) }
-    })
+  loop {
+    search.price_all(pool, ready)
+    if search.settled.is_empty() { search.settle_lowest(pool) }
+    if search.settled.is_empty() { break }
+    search.announce_settled(pool, edit ready)
   }
 
   take search.costs
@@ -77,6 +79,24 @@ type Search {
   offers: Heap<Offer> = Heap(),
 }
 
+fn Search.price_all(edit self, pool: Pool, nodes: [u32]) {
+  for at, node in nodes {
+    // Each of these needs what the one before it fetched a few passes ago.
+    if nodes.get(at + 24) is some(far) { pool.nodes.prefetch(far) }
+    if nodes.get(at + 16) is some(middle) {
+      pool.operands_of(middle).prefetch(0)
+      @unpriced_nodes.prefetch(pool.nodes[middle].class)
+      @costs.best.prefetch(pool.nodes[middle].class)
+    }
+
+    if nodes.get(at + 8) is some(near) {
+      for class in pool.operands_of(near) { @costs.best.prefetch(class) }
+    }
+
+    @price(pool, node)
+  }
+}
+
 fn Search.price(edit self, pool: Pool, node: u32) {
   class = pool.nodes[node].class
   if @unpriced_nodes[class] == 0 { return }
@@ -93,15 +113,32 @@ fn Search.price(edit self, pool: Pool, node: u32) {
   }
 }
 
-// Returns a class whose cost is final, and whose users haven't been told.
-fn Search.next_settled(edit self, pool: Pool) -> u32? {
-  if @settled.pop() is some(class) { return class }
+// Settles the classes that tie for the lowest offer. Costs aren't negative, so nothing that's still
+// unpriced can beat it.
+fn Search.settle_lowest(edit self, pool: Pool) {
+  while @settled.is_empty() and @offers.peek() is some(first) {
+    lowest = (first.cost, first.size)
+    while @offers.peek() is some(offer) and (offer.cost, offer.size) == lowest {
+      class = pool.nodes[offer.node].class
+      _ = @offers.pop(is_better)
+      if replace(edit @unpriced_nodes[class], 0) > 0 { @settled.push(class) }
+    }
+  }
+}
 
-  // Costs aren't negative, so nothing that's still unpriced can beat the lowest offer.
-  while @offers.pop(is_better) is some(offer) {
-    class = pool.nodes[offer.node].class
-    if replace(edit @unpriced_nodes[class], 0) > 0 { return class }
+// Empties `settled`, and sets `ready` to the nodes that were only waiting for those classes.
+fn Search.announce_settled(edit self, pool: Pool, edit ready: List<u32>) {
+  swap(edit @settled, edit ready)
+  @settled.clear()
+  pool.replace_with_users(edit ready)
+
+  var count = 0
+  for at in 0..ready.size {
+    node = ready[at]
+    @unsettled_operands[node] -= 1
+    ready[count] = node
+    count += Int(@unsettled_operands[node] == 0)
   }
 
-  none
+  ready.truncate(count)
 }

@@ -56,12 +56,20 @@ pub fn Pool.operands_of(self, node: u32) -> [u32] {
 
 pub fn Pool.first_node(self, class: u32) -> u32 { @classes[class].first_node }
 
-// Visits a node once for each of its operands that is this class. Some of the nodes may be dead.
-pub fn Pool.each_user(self, class: u32, visit: fn(u32)) {
-  var at = @classes[class].first_use
-  while at != nothing {
-    visit(@uses[at].node)
-    at = @uses[at].next
+// Replaces a list of classes with the nodes that use them, each listed once for each such operand.
+// Some of the nodes may be dead. The classes' lists are walked side by side, so that their cache
+// misses overlap.
+pub fn Pool.replace_with_users(self, edit list: List<u32>) {
+  for edit item in list { item = @classes[item].first_use }
+  list.retain(use => use != nothing)
+
+  var at = 0
+  while at < list.size {
+    if list.get(at + 16) is some(upcoming) { @uses.prefetch(upcoming) }
+    use = @uses[list[at]]
+    list[at] = use.node
+    if use.next != nothing { list.push(use.next) }
+    at += 1
   }
 }
 
