@@ -177,6 +177,13 @@ pub fn Graph.min_budget(self) -> Size fails CostOverflow {
 pub fn Graph.collect(edit self, budget: Int) -> Collection fails BudgetTooSmall | CostOverflow {
   claim if fails { identical(self, old self) }
 
+  // The new classes are numbered above all the old ones, so `leader` refuses an old name.
+  claim if succeeds { @first_class == old @first_class + (old @pool).class_count() }
+
+  tested claim if succeeds { @pool_size() <= budget }
+  tested claim if succeeds { @held_costs() == (old self).held_costs() }
+  tested claim if succeeds { @held_groups() == (old self).held_groups() }
+
   kept = @surviving_nodes(budget)
   Compacted { pool, new_classes, old_symbols } = @pool.compacted(kept, @operators.size)
   collection = Collection {
@@ -190,6 +197,7 @@ pub fn Graph.collect(edit self, budget: Int) -> Collection fails BudgetTooSmall 
 
   for _, edit class in @held { class = collection.new_classes[class] }
   @held.shrink_to_fit()
+  @operand_buffer = []
   @operators = Map.of(old_symbols, at => (copy @operators.key_at(at), @operators.value_at(at)))
   @first_class += @pool.class_count()
   @pool = pool
@@ -220,9 +228,24 @@ fn Graph.costs(self) -> Costs { Costs.of(@pool, @operators.map((_, cost) => u64(
 fn Graph.name(self, class: u32) -> Class { Class { number: @first_class + class } }
 
 fn Graph.leader(self, class: Class) -> u32 {
+  claim succeeds == (@first_class <= class.number < @first_class + @pool.class_count())
+
   index = class.number - @first_class
   if not 0 <= index < @pool.class_count() { fail StaleClass {} }
   @pool.leader(u32(index))
+}
+
+// These two are only for the claims on `collect`, and have an item for each handle.
+
+fn Graph.held_costs(self) -> List<u64> {
+  costs = @costs()
+  @held.map((_, class) => costs.of_class(@pool.leader(class)))
+}
+
+// Returns the position of the first handle that's equal to each.
+fn Graph.held_groups(self) -> List<Int?> {
+  leaders = @held.map((_, class) => @pool.leader(class))
+  leaders.map(leader => leaders.find(leader))
 }
 
 // What a collection did. It takes four bytes for each old class, so drop it when you're done.
