@@ -142,3 +142,15 @@ test "a compacted pool has just the chosen nodes, under their new numbers" (seed
     }
   }
 }
+
+// Random tests are too small to meet a collision, so this one supplies the hash.
+test "nodes aren't confused when their hashes collide" {
+  var pool = Pool.new()
+  (x, y) = (try pool.add(0, []), try pool.add(1, []))
+  _ = pool.add(2, [x, y])
+
+  hash = pool.nodes[2].hash
+  expect pool.find_hashed(hash, 2, [x, y]) == 2
+  expect pool.find_hashed(hash, 3, [x, y]) is none
+  expect pool.find_hashed(hash, 2, [y, x]) is none and pool.find_hashed(hash, 2, [x]) is none
+}

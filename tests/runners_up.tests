@@ -62,6 +62,18 @@ test "a runner-up whose cost overflows comes last" {
   expect names_in(graph, graph.class_of(handle)).join(" ") == names
 }
 
+test "an overflowed cost doesn't look nearer because its own class is costly" {
+  var graph = new_graph()
+  costly = graph.add(op("costly", Int.max_value()))
+  cheap = graph.add(op("cheap", 0))
+  graph.merge(costly, graph.add(op("overflows"), [costly, costly, costly]))
+  graph.merge(cheap, graph.add(op("far", 1000), [costly]))
+  handles = [graph.hold(costly), graph.hold(cheap)]
+
+  _ = graph.collect(3)
+  expect names_in(graph, graph.class_of(handles[1])) == ["cheap", "far"]
+}
+
 // Each of the crowd needs 301 nodes, and there's room for 200.
 test "a crowd that doesn't fit can use up the search for large runners-up, but not small ones" {
   var graph = new_graph()
