@@ -67,6 +67,11 @@ test "a class from before a collection is refused, even when its number is in us
   expect graph.add(op("f"), [x]) fails StaleClass {}
   expect graph.merge(fresh, x) fails StaleClass {}
   expect graph.hold(x) fails StaleClass {}
+  expect graph.lookup(op("f"), [x]) fails StaleClass {}
+  expect graph.are_equal(x, fresh) fails StaleClass {}
+  expect graph.nodes(x) fails StaleClass {}
+  expect graph.cheapest().cost(x) fails StaleClass {}
+  expect graph.cheapest().formula(x) fails StaleClass {}
   expect first.moved(fresh) fails StaleClass {}
   expect graph.collect(1).moved(x) fails StaleClass {}
 }
