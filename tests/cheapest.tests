@@ -50,3 +50,16 @@ test "a cost is exact up to the largest Int, and refused above it" {
   expect cheapest.cost(each(one_more, far_more)) fails CostOverflow {}
   expect cheapest.formula(one_more) fails CostOverflow {}
 }
+
+test "a formula that's too large to count doesn't win a tie as a small one" {
+  var graph = new_graph()
+  x = graph.add(op("x", 0))
+  small = graph.add(op("small", 0), [x, x])
+
+  // Written out, this has 2^32 nodes, which is 0 in 32 bits.
+  graph.merge(small, graph.add(op("huge", 0), [doubled(edit graph, x, 31, cost: 0)]))
+  _ = graph.hold(small)
+
+  expect graph.cheapest().formula(small).map(step => step.operator.name).join(" ") == "x small"
+  expect graph.min_budget() == 2
+}

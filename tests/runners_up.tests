@@ -74,6 +74,22 @@ test "an overflowed cost doesn't look nearer because its own class is costly" {
   expect names_in(graph, graph.class_of(handles[1])) == ["cheap", "far"]
 }
 
+test "a runner-up comes last if the extra costs on the way to it pass 2^64 together" {
+  var graph = new_graph()
+  costly = graph.add(op("costly", Int.max_value()))
+  (root, inner) = (graph.add(op("best", 0)), graph.add(op("x", 0)))
+
+  // "deep" adds 2^64 - 2 to the 2^63 - 1 of "detour", and "far" adds only 2^63 + 4.
+  graph.merge(root, graph.add(op("detour", Int.max_value()), [inner]))
+  graph.merge(inner, graph.add(op("deep", Int.max_value()), [costly]))
+  graph.merge(root, graph.add(op("far", 5), [costly]))
+  handles = [graph.hold(root), graph.hold(costly)]
+
+  collection = graph.collect(5)
+  expect names_in(graph, graph.class_of(handles[0])) == ["best", "detour", "far"]
+  expect names_in(graph, try collection.moved(inner)) == ["x"]
+}
+
 // Each of the crowd needs 301 nodes, and there's room for 200.
 test "a crowd that doesn't fit can use up the search for large runners-up, but not small ones" {
   var graph = new_graph()
