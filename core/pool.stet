@@ -3,6 +3,8 @@
 //
 // A class that hasn't been merged into another is a leader. Between calls, every live node belongs
 // to a leader, has only leaders as operands, and differs from every other live node.
+part proofs/pool
+
 import bitset { BitSet }
 import splitmix
 import ./lookup { Lookup }
@@ -37,9 +39,40 @@ pub type Pool {
   classes: List<Class> = [],
   lookup: Lookup = Lookup.new(0),
   pub readonly leader_count: Size = 0,
+  leaders: ProofOnly<List<u32>> = proof_only([]),
+  ranks: ProofOnly<Ranks> = proof_only(Ranks { nodes: [], uses: [] }),
 }
 
-pub fn Pool.new() -> Pool { Pool {} }
+// The lists and the tables agree with the nodes.
+pub spec fn Pool.is_valid(self) -> Bool {
+  opaque
+  @is_valid_with(no_loser()) and @classes.size <= @nodes.size
+}
+
+// This is the number of a live node.
+pub spec fn Pool.has_node(self, node: Int) -> Bool {
+  0 <= node < @nodes.size and @nodes[node].class != nothing
+}
+
+pub spec fn Pool.operand_list(self, node: Int) -> [u32] {
+  found = @nodes.get(node) else return []
+  end = found.first_operand + found.arity
+  if end <= @operands.size { @operands[found.first_operand..end] } else { [] }
+}
+
+pub spec fn Pool.has_contents(self, node: Int, symbol: Int, operands: [u32]) -> Bool {
+  @has_node(node) and @nodes[node].symbol == symbol and @operand_list(node) == operands
+}
+
+pub spec fn Pool.leader_of(self, class: Int) -> u32 { @leaders.get(class) else nothing }
+
+pub spec fn Pool.is_leader(self, class: Int) -> Bool { is_root(@classes, class) }
+
+pub fn Pool.new() -> Pool {
+  claim result.is_valid() and result.nodes.size == 0
+
+  Pool {}
+}
 
 pub fn Node.is_live(self) -> Bool { @class != nothing }
 
@@ -50,6 +83,8 @@ pub fn Pool.class_count(self) -> Size { @classes.size }
 pub fn Pool.operand_count(self) -> Size { @operands.size }
 
 pub fn Pool.operands_of(self, node: u32) -> [u32] {
+  claim result == @operand_list(node)
+
   start = Int(@nodes[node].first_operand)
   @operands[start..start + @nodes[node].arity]
 }
@@ -74,17 +109,45 @@ pub fn Pool.replace_with_users(self, edit list: List<u32>) {
 }
 
 pub fn Pool.leader(self, class: u32) -> u32 {
+  proved require has_leaders(@classes, @leaders)
+  claim result == @leader_of(class) and @is_leader(result) and class < @classes.size
+
   var at = class
-  while @classes[at].parent != at { at = @classes[at].parent }
+  while @classes[at].parent != at {
+    invariant @leader_of(at) == @leader_of(class) and (at == class or class < @classes.size)
+
+    at = @classes[at].parent
+  }
+
   at
 }
 
 // Returns the live node with these contents. The operands have to be leaders.
 pub fn Pool.find(self, symbol: u32, operands: [u32]) -> u32? {
+  proved require @is_valid()
+  claim if result is some(node) { @has_contents(node, symbol, operands) }
+  claim every node in 0..@nodes.size {
+    if @has_contents(node, symbol, operands) { result is some(found) and found == node }
+  }
+
   @find_hashed(hash_of(symbol, operands), symbol, operands)
 }
 
 fn Pool.find_hashed(self, hash: u32, symbol: u32, operands: [u32]) -> u32? {
+  proved require @lookup.is_valid()
+  claim if result is some(node) {
+    @lookup.has(hash, node)
+      and node < @nodes.size
+      and @nodes[node].symbol == symbol
+      and @operand_list(node) == operands
+  }
+
+  claim if result is none {
+    every node: u32 {
+      not (@lookup.has(hash, node) and @has_contents(node, symbol, operands))
+    }
+  }
+
   @lookup.find(hash, node => @nodes[node].symbol == symbol and @operands_of(node) == operands)
 }
 
@@ -92,6 +155,24 @@ fn Pool.find_hashed(self, hash: u32, symbol: u32, operands: [u32]) -> u32? {
 // none if that would take more than `capacity` nodes. The operands have to be leaders.
 pub fn Pool.add(edit self, symbol: u32, operands: [u32], capacity: Size = max_size) -> u32? {
   require capacity <= max_size
+  proved require @is_valid() and every operand in operands { @is_leader(operand) }
+  claim @is_valid() and @class_count() >= (old self).class_count()
+  claim every node in 0..old @nodes.size {
+    if (old self).has_contents(node, symbol, operands) {
+      result == (old @nodes)[node].class and identical(self, old self)
+    }
+  }
+
+  claim if result is none { identical(self, old self) }
+  claim if result is some(class) {
+    any node in 0..@nodes.size {
+      @has_contents(node, symbol, operands) and @nodes[node].class == class
+    }
+  }
+
+  claim every n, node in @nodes {
+    node.symbol == if n < old @nodes.size { (old @nodes)[n].symbol } else { symbol }
+  }
 
   hash = hash_of(symbol, operands)
   if @find_hashed(hash, symbol, operands) is some(node) { return @nodes[node].class }
@@ -103,21 +184,88 @@ pub fn Pool.add(edit self, symbol: u32, operands: [u32], capacity: Size = max_si
 }
 
 fn Pool.push_class(edit self) -> u32 {
+  proved require @is_valid_with(no_loser()) and @classes.size < max_size
+  claim @is_valid_with(no_loser())
+  claim result == old @classes.size and @classes == old @classes + [Class { parent: result }]
+  claim @leaders == old @leaders + [result] and @leader_count == old @leader_count + 1
+
   class = u32(@classes.size)
+  @leaders = proof_only(@leaders + [class])
   @classes.push(Class { parent: class })
   @leader_count += 1
   class
 }
 
 fn Pool.push_node(edit self, class: u32, hash: u32, symbol: u32, operands: [u32]) {
+  proved require @is_valid_with(no_loser()) and hash == plain_hash(symbol, operands)
+  proved require @nodes.size < max_size and @operands.size + operands.size <= max_size
+  proved require @is_leader(class) and every operand in operands { @is_leader(operand) }
+  proved require every n in 0..@nodes.size { not @has_contents(n, symbol, operands) }
+  claim @is_valid_with(no_loser())
+  claim @nodes.size == old @nodes.size + 1 and @operands == old @operands + operands
+  claim @has_contents_of(old self) and @has_contents(old @nodes.size, symbol, operands)
+  claim @nodes[old @nodes.size].class == class
+    and every n, node in old @nodes { @nodes[n].class == node.class }
+  claim @classes.size == old @classes.size
+    and every c, each_class in @classes { each_class.parent == (old @classes)[c].parent }
+  claim @lookup.size == old @lookup.size + 1
+
   node = u32(@nodes.size)
   first_operand = u32(@operands.size)
   @nodes.push(Node { symbol, class, first_operand, arity: u32(operands.size), hash })
+  @ranks = proof_only(Ranks { ..@ranks, nodes: @ranks.nodes + [0] })
   @link(node, class)
   @classes[class].weight += 1
+  prove lists_nodes(@nodes, @classes, @ranks.nodes, nothing, nothing)
   @lookup.insert(hash, node)
+  @push_uses(node, operands)
+  prove has_owners(@nodes, @uses)
+  prove has_leaders(@classes, @leaders)
+  prove lists_nodes(@nodes, @classes, @ranks.nodes, nothing, nothing)
+  prove @lists_live_uses(no_loser())
+  prove @has_contents_of(old self) and @operand_list(node) == operands
+  prove @has_hashes()
+  prove @indexes_all_but(nothing)
+}
 
-  for operand in operands {
+fn Pool.push_uses(edit self, node: u32, operands: [u32]) {
+  proved require lists_uses(@uses, @operands, @classes, @ranks.uses, nothing, nothing)
+  proved require @operands.size + operands.size <= max_size
+    and @classes.size <= max_size
+    and every operand in operands { @is_leader(operand) }
+  claim lists_uses(@uses, @operands, @classes, @ranks.uses, nothing, nothing)
+  claim @operands == old @operands + operands and @ranks.nodes == old @ranks.nodes
+  claim @uses.size == @operands.size and every at, use in @uses {
+    use.node == if at < old @uses.size { (old @uses)[at].node } else { node }
+  }
+
+  claim @classes.size == old @classes.size and every c, class in @classes {
+    class.parent == (old @classes)[c].parent
+      and class.first_node == (old @classes)[c].first_node
+      and (@is_leader(c) or class.first_use == (old @classes)[c].first_use)
+  }
+
+  for done, operand in operands {
+    invariant @operands == old @operands + operands[..done] and @ranks.nodes == old @ranks.nodes
+    invariant @uses.size == @operands.size and every at, use in @uses {
+      use.node == if at < old @uses.size { (old @uses)[at].node } else { node }
+    }
+
+    invariant @classes.size == old @classes.size and every c, class in @classes {
+      class.parent == (old @classes)[c].parent
+        and class.first_node == (old @classes)[c].first_node
+        and (@is_leader(c) or class.first_use == (old @classes)[c].first_use)
+    }
+
+    invariant lists_uses(@uses, @operands, @classes, @ranks.uses, nothing, nothing)
+
+    @ranks = proof_only(
+      Ranks {
+        ..@ranks,
+        uses: @ranks.uses
+          + [rank_above(@ranks.uses, (@classes.get(operand) else Class { parent: 0 }).first_use)],
+      }
+    )
     edit used = @classes[operand]
     @uses.push(Use { node, next: used.first_use })
     used.first_use = u32(@operands.size)
@@ -129,13 +277,43 @@ fn Pool.push_node(edit self, class: u32, hash: u32, symbol: u32, operands: [u32]
 // Merges two classes, and then every pair of classes that this shows to be equal, since f(a) is
 // f(b) if a is b. Returns false if the two were already one class.
 pub fn Pool.merge(edit self, first: u32, second: u32) -> Bool {
+  proved require @is_valid()
+  claim @is_valid() and @is_coarser_than(old self)
+  claim @leader_of(first) == @leader_of(second)
+  claim result == ((old self).leader_of(first) != (old self).leader_of(second))
+
   var pending = List<(u32, u32)>()
   is_new = @merge_pair(first, second, edit pending)
-  while pending.pop() is some((a, b)) { _ = @merge_pair(a, b, edit pending) }
+  while pending.pop() is some((a, b)) {
+    invariant @is_valid() and @is_coarser_than(old self) and @leader_of(first) == @leader_of(second)
+
+    _ = @merge_pair(a, b, edit pending)
+  }
+
   is_new
 }
 
+// It has the other pool's classes and symbols, and classes that were equal there still are.
+pub spec fn Pool.is_coarser_than(self, other: Pool) -> Bool {
+  @classes.size == other.classes.size
+    and has_symbols_of(@nodes, other.nodes)
+    and every a in 0..@classes.size {
+      every b in 0..@classes.size {
+        if other.leader_of(a) == other.leader_of(b) { @leader_of(a) == @leader_of(b) }
+      }
+    }
+}
+
+pub spec fn has_symbols_of(nodes: [Node], others: [Node]) -> Bool {
+  nodes.size == others.size and every n, node in nodes { node.symbol == others[n].symbol }
+}
+
 fn Pool.merge_pair(edit self, first: u32, second: u32, edit pending: List<(u32, u32)>) -> Bool {
+  proved require @is_valid()
+  claim @is_valid() and @is_coarser_than(old self)
+  claim @leader_of(first) == @leader_of(second) and first < @classes.size and second < @classes.size
+  claim result == ((old self).leader_of(first) != (old self).leader_of(second))
+
   (a, b) = (@leader(first), @leader(second))
   if a == b { return false }
 
@@ -143,62 +321,216 @@ fn Pool.merge_pair(edit self, first: u32, second: u32, edit pending: List<(u32, 
   lost = replace(edit @classes[loser], Class { parent: winner })
   @classes[winner].weight += lost.weight
   @leader_count -= 1
+  @leaders = proof_only(@leaders.map(leader => if leader == loser { winner } else { leader }))
+
+  prove has_leaders(@classes, @leaders)
+  prove lists_nodes(@nodes, @classes, @ranks.nodes, loser, lost.first_node)
+  prove lists_uses(@uses, @operands, @classes, @ranks.uses, loser, lost.first_use)
+  prove @is_valid_with(Loser {
+    class: loser,
+    first_node: lost.first_node,
+    first_use: lost.first_use,
+  })
+
+  spec leaders = @leaders
 
   var node = lost.first_node
   while node != nothing {
-    next = @nodes[node].next
-    @link(node, winner)
-    node = next
+    invariant @is_valid_with(Loser { class: loser, first_node: node, first_use: lost.first_use })
+    invariant @is_leader(winner)
+      and @classes.size == old @classes.size
+      and has_symbols_of(@nodes, old @nodes)
+
+    node = @move_node(
+      node,
+      winner,
+      proof_only(Loser { class: loser, first_node: node, first_use: lost.first_use }),
+    )
   }
 
   var at = lost.first_use
   while at != nothing {
-    use = @uses[at]
-    if @nodes[use.node].is_live() {
-      @uses[at].next = replace(edit @classes[winner].first_use, at)
-      @change_operand(use.node, at, winner)
-      @reinsert(use.node, edit pending)
-    }
+    invariant @is_valid_with(Loser { class: loser, first_node: nothing, first_use: at })
+    invariant @is_leader(winner)
+      and @classes.size == old @classes.size
+      and has_symbols_of(@nodes, old @nodes)
 
-    at = use.next
+    at = @move_use(
+      at,
+      winner,
+      edit pending,
+      proof_only(Loser { class: loser, first_node: nothing, first_use: at }),
+    )
   }
 
+  prove lists_nodes(@nodes, @classes, @ranks.nodes, nothing, nothing)
+  prove lists_uses(@uses, @operands, @classes, @ranks.uses, nothing, nothing)
+  prove @lists_live_uses(no_loser())
   true
+}
+
+// Moves the first of the loser's nodes to the winner, and returns the next.
+fn Pool.move_node(edit self, node: u32, winner: u32, loser: ProofOnly<Loser>) -> u32 {
+  proved require @is_valid_with(loser)
+    and node == loser.first_node
+    and node != nothing
+    and @is_leader(winner)
+  claim @is_valid_with(Loser { ..loser, first_node: result })
+  claim @is_leader(winner)
+    and @classes.size == old @classes.size
+    and has_symbols_of(@nodes, old @nodes)
+
+  next = @nodes[node].next
+  @link(node, winner)
+  prove has_owners(@nodes, @uses)
+  prove has_leaders(@classes, @leaders)
+  prove lists_nodes(@nodes, @classes, @ranks.nodes, loser.class, next)
+  prove lists_uses(@uses, @operands, @classes, @ranks.uses, loser.class, loser.first_use)
+  prove @lists_live_uses(Loser { ..loser, first_node: next })
+  prove @has_contents_of(old self)
+  prove @has_hashes()
+  prove @indexes_all_but(nothing)
+  next
+}
+
+// Points the first of the loser's uses to the winner, unless its node is dead, and returns the
+// next.
+fn Pool.move_use(
+  edit self,
+  at: u32,
+  winner: u32,
+  edit pending: List<(u32, u32)>,
+  loser: ProofOnly<Loser>,
+) -> u32 {
+  proved require @is_valid_with(loser)
+    and at == loser.first_use
+    and at != nothing
+    and @is_leader(winner)
+  proved require loser.first_node == nothing
+  claim @is_valid_with(Loser { ..loser, first_use: result })
+  claim @is_leader(winner)
+    and @classes.size == old @classes.size
+    and has_symbols_of(@nodes, old @nodes)
+
+  use = @uses[at]
+  spec rest = Loser { ..loser, first_use: use.next }
+  if @nodes[use.node].is_live() {
+    @uses[at].next = replace(edit @classes[winner].first_use, at)
+    @ranks = proof_only(
+      Ranks {
+        ..@ranks,
+        uses: @ranks.uses.with_item_at(at, rank_above(@ranks.uses, @uses[at].next)),
+      }
+    )
+    prove has_owners(@nodes, @uses)
+    prove @has_hashes() and @indexes_all_but(nothing)
+    @change_operand(use.node, at, winner)
+    prove has_leaders(@classes, @leaders)
+    prove lists_nodes(@nodes, @classes, @ranks.nodes, loser.class, nothing)
+    prove lists_uses(@uses, @operands, @classes, @ranks.uses, loser.class, use.next)
+    prove @lists_live_uses(rest)
+    @reinsert(use.node, edit pending, proof_only(rest))
+  } else {
+    prove lists_uses(@uses, @operands, @classes, @ranks.uses, loser.class, use.next)
+    prove @lists_live_uses(rest)
+  }
+
+  use.next
 }
 
 // Takes a node out of the lookup table, and points its operand at position `at` to another class.
 fn Pool.change_operand(edit self, node: u32, at: u32, class: u32) {
+  proved require @has_layout() and @has_hashes() and @indexes_all_but(nothing)
+  proved require @has_node(node) and @nodes[node].owns(at)
+  claim @has_layout() and @has_hashes() and @indexes_all_but(node)
+  claim at < old @operands.size and @operands == (old @operands).with_item_at(at, class)
+  claim @nodes.size == old @nodes.size
+    and every n, changed in @nodes { changed == Node { ..(old @nodes)[n], hash: changed.hash } }
+
   edit changed = @nodes[node]
   @lookup.remove(changed.hash, node)
   position = at - changed.first_operand
   changed.hash = changed.hash -% hash_term(position, @operands[at]) +% hash_term(position, class)
   @operands[at] = class
+
+  prove @operand_list(node) == (old self).operand_list(node).with_item_at(position, class)
+  prove every n, other in old @nodes {
+    if n != node { not other.owns(at) }
+  }
+
+  prove every n in 0..@nodes.size {
+    if n != node { @operand_list(n) == (old self).operand_list(n) }
+  }
+
+  proof hash_follows_change(@nodes[node].symbol, (old self).operand_list(node), position, class)
 }
 
 // Puts a changed node back in the lookup table. If it now has a twin, their classes are equal, and
 // the older of the two stands for both.
-fn Pool.reinsert(edit self, node: u32, edit pending: List<(u32, u32)>) {
+fn Pool.reinsert(edit self, node: u32, edit pending: List<(u32, u32)>, loser: ProofOnly<Loser>) {
+  proved require @is_linked(loser)
+    and @indexes_all_but(node)
+    and @has_node(node)
+    and loser.first_node == nothing
+  claim @is_valid_with(loser) and has_symbols_of(@nodes, old @nodes)
+  claim @classes.size == old @classes.size
+    and every c, class in @classes { class.parent == (old @classes)[c].parent }
+
   hash = @nodes[node].hash
   twin = @find_hashed(hash, @nodes[node].symbol, @operands_of(node)) else {
     @lookup.insert(hash, node)
+    prove @has_hashes() and @lists_live_uses(loser)
+    prove @indexes_all_but(nothing)
     return
   }
 
   pending.push((@nodes[node].class, @nodes[twin].class))
-  @retire(max(node, twin))
+  @retire(max(node, twin), loser)
   if node < twin {
     @lookup.remove(hash, twin)
     @lookup.insert(hash, node)
   }
+
+  prove has_owners(@nodes, @uses)
+  prove has_leaders(@classes, @leaders)
+  prove lists_uses(@uses, @operands, @classes, @ranks.uses, loser.class, loser.first_use)
+  prove @lists_live_uses(loser)
+  prove @has_contents_of(old self)
+  prove @has_hashes()
+  prove @indexes_all_but(nothing)
 }
 
 fn Pool.link(edit self, node: u32, class: u32) {
   next = replace(edit @classes[class].first_node, node)
   if next != nothing { @nodes[next].previous = node }
   @nodes[node] = Node { ..@nodes[node], class, next, previous: nothing }
+  @ranks = proof_only(@ranks.with_node_before(node, next))
 }
 
-fn Pool.retire(edit self, node: u32) {
+fn Pool.retire(edit self, node: u32, loser: ProofOnly<Loser>) {
+  proved require lists_nodes(@nodes, @classes, @ranks.nodes, loser.class, nothing)
+    and @has_node(node)
+    and @nodes.size <= max_size
+    and @classes.size <= max_size
+  claim lists_nodes(@nodes, @classes, @ranks.nodes, loser.class, nothing)
+  claim @nodes.size == old @nodes.size and every n, after in @nodes {
+    before = (old @nodes)[n]
+    after == Node {
+      ..before,
+      class: if n == node { nothing } else { before.class },
+      next: after.next,
+      previous: after.previous,
+    }
+  }
+
+  claim @classes.size == old @classes.size and every c, after in @classes {
+    before = (old @classes)[c]
+    after == Class {
+      ..before,
+      first_node: if before.first_node == nothing { nothing } else { after.first_node },
+    }
+  }
+
   Node { class, next, previous, .. } = @nodes[node]
   if next != nothing { @nodes[next].previous = previous }
   if previous == nothing { @classes[class].first_node = next } else { @nodes[previous].next = next }
@@ -265,8 +597,15 @@ fn Pool.with_room(nodes: Size, operands: Size, classes: Size) -> Pool {
 // A hash is a sum with a term for each operand, so a merge updates it in constant time, however
 // many operands the node has.
 fn hash_of(symbol: u32, operands: [u32]) -> u32 {
+  claim result == plain_hash(symbol, operands)
+
   var hash = hash_term(nothing, symbol)
-  for position, class in operands { hash = hash +% hash_term(u32(position), class) }
+  for position, class in operands {
+    invariant hash == plain_hash(symbol, operands[..position])
+
+    hash = hash +% hash_term(u32(position), class)
+  }
+
   hash
 }
 
