@@ -3,7 +3,6 @@
 
 pub module
 
-import bitset { BitSet }
 import ./core/costs { Costs }
 import ./core/pool { Compacted, Pool, max_size, nothing }
 import ./core/survivors { Survivors }
@@ -185,7 +184,7 @@ pub fn Graph.collect(edit self, budget: Int) -> Collection fails BudgetTooSmall 
   tested claim if succeeds { @held_groups() == (old self).held_groups() }
 
   kept = @surviving_nodes(budget)
-  Compacted { pool, new_classes, old_symbols } = @pool.compacted(kept, @operators.size)
+  Compacted { pool, new_classes, old_symbols, .. } = @pool.compacted(kept, @operators.size)
   collection = Collection {
     nodes_kept: pool.live_count(),
     nodes_removed: @node_count() - pool.live_count(),
@@ -205,7 +204,7 @@ pub fn Graph.collect(edit self, budget: Int) -> Collection fails BudgetTooSmall 
 }
 
 // This is a function of its own so that its tables are freed before the new pool is allocated.
-fn Graph.surviving_nodes(self, budget: Int) -> BitSet {
+fn Graph.surviving_nodes(self, budget: Int) -> List<Size> {
   costs = @costs()
   roots = @roots(costs)
   var survivors = Survivors.of(@pool, costs, roots)

@@ -5,7 +5,6 @@
 // to a leader, has only leaders as operands, and differs from every other live node.
 part proofs/pool
 
-import bitset { BitSet }
 import splitmix
 import ./lookup { Lookup }
 
@@ -545,47 +544,196 @@ pub data Compacted {
 
   // For each new symbol, its old number.
   old_symbols: List<u32>,
+
+  // For each new class, the leader that it was.
+  old_classes: ProofOnly<List<u32>>,
+}
+
+// One of these nodes belongs to the class.
+pub spec fn Pool.has_member(self, nodes: [Size], class: Int) -> Bool {
+  any node in nodes { @has_node(node) and @nodes[node].class == class }
+}
+
+// These are live nodes, oldest first, and each of their operands has a node among them.
+pub spec fn Pool.is_closed(self, kept: [Size]) -> Bool {
+  opaque
+  (every j, node in kept {
+    every earlier in kept[..j] { earlier < node }
+  })
+    and every node in kept {
+      @has_node(node) and every operand in @operand_list(node) { @has_member(kept, operand) }
+    }
+}
+
+// The classes of the kept nodes each have a number of their own, and no other class has one.
+pub spec fn Pool.is_renumbered(self, kept: [Size], new_classes: [u32], old_classes: [u32]) -> Bool {
+  opaque
+  new_classes.size == @class_count()
+    and old_classes.size <= kept.size
+    and (every node in kept {
+      @has_node(node) and (new_classes.get(@nodes[node].class) else nothing) != nothing
+    })
+    and (every new, class in old_classes {
+      @is_leader(class) and new_classes[class] == new and @has_member(kept, class)
+    })
+    and every class, new in new_classes {
+      new_classes.get(@leader_of(class)) == new
+        and (new == nothing or old_classes.get(new) == @leader_of(class))
+    }
+}
+
+pub spec fn renumbered(classes: [u32], new_classes: [u32]) -> [u32] {
+  classes.map(class => new_classes.get(class) else nothing)
+}
+
+// The new pool's nodes are the kept ones in order, under their new numbers.
+pub spec fn Pool.is_copy_of(
+  self,
+  source: Pool,
+  kept: [Size],
+  new_classes: [u32],
+  old_symbols: [u32],
+) -> Bool {
+  opaque
+  @nodes.size == kept.size and every new, node in kept {
+    source.has_node(node)
+      and @has_node(new)
+      and new_classes.get(source.nodes[node].class) == @nodes[new].class
+      and old_symbols.get(@nodes[new].symbol) == source.nodes[node].symbol
+      and @operand_list(new) == renumbered(source.operand_list(node), new_classes)
+  }
 }
 
 // Copies some live nodes into a pool of just the right size, in which every class is a leader. Each
 // of their operands has to keep a node too. The nodes stay in order of age, so that ties between
 // formulas are broken as before.
-pub fn Pool.compacted(self, kept: BitSet, symbol_count: Size) -> Compacted {
-  var new_classes = List.filled(@classes.size, nothing), class_count = 0, operand_count = 0
-  for node in kept.iter() {
-    operand_count += @nodes[node].arity
-    edit new_class = new_classes[@nodes[node].class]
-    if new_class == nothing {
-      new_class = u32(class_count)
-      class_count += 1
-    }
+pub fn Pool.compacted(self, kept: [Size], symbol_count: Size) -> Compacted {
+  proved require @is_valid() and @is_closed(kept)
+  claim result.pool.is_valid() and result.pool.live_count() == kept.size
+  claim @is_renumbered(kept, result.new_classes, result.old_classes)
+  claim result.pool.is_copy_of(self, kept, result.new_classes, result.old_symbols)
+  claim result.pool.has_only_leaders(result.old_classes.size)
+  claim result.old_symbols.all_distinct(symbol => symbol)
+  claim every new, symbol in result.old_symbols {
+    symbol < symbol_count and any node in result.pool.nodes { node.symbol == new }
   }
 
-  for class in 0..@classes.size { new_classes[class] = new_classes[@leader(u32(class))] }
+  Renumbering { new_classes, class_count, operand_count, old_classes } = @renumbering(kept)
+  var pool = Pool.with_room(kept.size, operand_count, class_count)
+  proof pigeonhole_in_range(kept, node => node, 0, @nodes.size)
+  for made in 0..class_count {
+    invariant pool.is_valid_with(no_loser()) and pool.has_only_leaders(made)
+    invariant pool.nodes.size == 0 and pool.operands.size == 0 and pool.lookup.size == 0
 
-  var pool = Pool.with_room(kept.count(), operand_count, class_count)
-  for _ in 0..class_count { _ = pool.push_class() }
+    _ = pool.push_class()
+  }
 
   // Different leaders get different numbers, so no two nodes become twins, and nothing is merged.
   var new_symbols = List.filled(symbol_count, nothing), old_symbols = List<u32>()
   var operands = List<u32>()
-  for node in kept.iter() {
+  for done, node in kept {
+    invariant pool.is_valid_with(no_loser()) and pool.has_only_leaders(class_count)
+    invariant pool.nodes.size == done and pool.lookup.size == done and old_symbols.size <= done
+    invariant every j in done..kept.size { pool.operands.size <= @nodes[kept[j]].first_operand }
+    invariant new_symbols.size == symbol_count and are_inverses(new_symbols, old_symbols)
+    invariant every new in 0..old_symbols.size {
+      any copied in pool.nodes { copied.symbol == new }
+    }
+
+    invariant pool.is_copy_of(self, kept[..done], new_classes, old_symbols)
+
+    spec before = pool
+    spec symbols_before = old_symbols
     Node { symbol, class, .. } = @nodes[node]
-    edit new_symbol = new_symbols[symbol]
-    if new_symbol == nothing {
-      new_symbol = u32(old_symbols.size)
+    if new_symbols[symbol] == nothing {
+      new_symbols[symbol] = u32(old_symbols.size)
       old_symbols.push(symbol)
     }
 
+    new_symbol = new_symbols[symbol]
+    prove are_inverses(new_symbols, old_symbols)
+    prove pool.is_copy_of(self, kept[..done], new_classes, old_symbols)
+
     operands.clear()
-    for operand in @operands_of(u32(node)) { operands.push(new_classes[operand]) }
+    for at, operand in @operands_of(u32(node)) {
+      invariant operands == renumbered(@operand_list(node)[..at], new_classes)
+
+      operands.push(new_classes[operand])
+    }
+
+    prove operands == renumbered(@operand_list(node), new_classes)
+    proof copy_is_new(self, pool, kept, done, new_classes, old_classes, old_symbols, new_symbol)
+    proof operands_are_kept(self, kept, node, new_classes, old_classes)
     pool.push_node(new_classes[class], hash_of(new_symbol, operands), new_symbol, operands)
+    prove pool.nodes[done].symbol == new_symbol
+    prove pool.operands.size <= @nodes[node].first_operand + @nodes[node].arity by {
+      nodes_are_sound(self)
+    }
+
+    proof operands_come_in_order(self, kept, done)
+    prove every n in 0..done { pool.nodes[n].symbol == before.nodes[n].symbol }
   }
 
-  Compacted { pool, new_classes, old_symbols }
+  Compacted { pool, new_classes, old_symbols, old_classes }
+}
+
+pub spec fn Pool.has_only_leaders(self, count: Int) -> Bool {
+  @classes.size == count
+    and @leader_count == count
+    and every class in 0..count { @is_leader(class) }
+}
+
+type Renumbering {
+  new_classes: List<u32>,
+  old_classes: ProofOnly<List<u32>>,
+  class_count: Size,
+  operand_count: Size,
+}
+
+// Numbers the classes of the kept nodes, and counts what a pool of them needs room for.
+fn Pool.renumbering(self, kept: [Size]) -> Renumbering {
+  proved require @is_valid() and @is_closed(kept)
+  claim @is_renumbered(kept, result.new_classes, result.old_classes)
+  claim result.class_count == result.old_classes.size
+
+  var new_classes = List.filled(@classes.size, nothing), class_count = 0, operand_count = 0
+  spec var old_classes: List<u32> = []
+  proof pigeonhole_in_range(kept, node => node, 0, @nodes.size)
+  proof nodes_are_sound(self)
+  for done, node in kept {
+    invariant new_classes.size == @classes.size
+      and class_count == old_classes.size
+      and class_count <= done
+    invariant are_inverses(new_classes, old_classes)
+    invariant every class in old_classes { @is_leader(class) and @has_member(kept, class) }
+    invariant every earlier in kept[..done] { new_classes[@nodes[earlier].class] != nothing }
+
+    operand_count += @nodes[node].arity
+    class = @nodes[node].class
+    if new_classes[class] == nothing {
+      new_classes[class] = u32(class_count)
+      class_count += 1
+      spec old_classes = old_classes + [class]
+    }
+  }
+
+  spec of_leaders = new_classes
+  for class in 0..@classes.size {
+    invariant new_classes.size == @classes.size
+    invariant every c, new in new_classes {
+      new == of_leaders[if c < class { Int(@leader_of(c)) } else { c }]
+    }
+
+    new_classes[class] = new_classes[@leader(u32(class))]
+  }
+
+  Renumbering { new_classes, old_classes: proof_only(old_classes), class_count, operand_count }
 }
 
 fn Pool.with_room(nodes: Size, operands: Size, classes: Size) -> Pool {
+  claim result.is_valid_with(no_loser()) and result.has_only_leaders(0)
+  claim result.nodes.size == 0 and result.operands.size == 0 and result.lookup.size == 0
+
   var pool = Pool { lookup: Lookup.new(nodes) }
   pool.nodes.reserve(nodes)
   pool.operands.reserve(operands)

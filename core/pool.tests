@@ -1,4 +1,3 @@
-import bitset { BitSet }
 import random
 import ./samples { live_nodes, random_contents, random_pool, symbol_count }
 
@@ -125,8 +124,8 @@ test "a compacted pool has just the chosen nodes, under their new numbers" (seed
     node == before.first_node(before.nodes[node].class) or rng.chance(0.5)
   })
 
-  Compacted { pool, new_classes, old_symbols } =
-    before.compacted(BitSet.of(kept.map(node => Size(node))), symbol_count)
+  Compacted { pool, new_classes, old_symbols, .. } =
+    before.compacted(kept.map(node => Size(node)), symbol_count)
 
   pool.expect_consistent()
   expect pool.nodes.size == kept.size and pool.class_count() == before.leader_count

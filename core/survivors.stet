@@ -35,11 +35,12 @@ pub fn Survivors.of(pool: Pool, costs: Costs, roots: [u32]) -> Survivors {
 
 pub fn Survivors.node_count(self) -> Size { @classes.size + @runners_up.size }
 
-pub fn Survivors.nodes(self, costs: Costs) -> BitSet {
+// Lists the surviving nodes, oldest first.
+pub fn Survivors.nodes(self, costs: Costs) -> List<Size> {
   var nodes = BitSet.new()
   for class in @classes { nodes.add(costs.best_node(class)) }
   for node in @runners_up { nodes.add(node) }
-  nodes
+  nodes.list()
 }
 
 // Keeps the nearest runners-up that fit. This is Dijkstra's algorithm again, from the roots down,

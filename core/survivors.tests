@@ -69,7 +69,7 @@ test "the budget goes to the nearest runner-up that fits, until none does" (seed
     var survivors = copy cheapest
     survivors.spend(pool, costs, roots, budget)
 
-    kept = survivors.nodes(costs).list().map(node => u32(node))
+    kept = survivors.nodes(costs).map(node => u32(node))
     expect kept == plain.survivors(budget) and kept.size == survivors.node_count()
   }
 }

@@ -54,7 +54,7 @@ spec fn has_leaders(classes: [Class], leaders: [u32]) -> Bool {
 
 spec fn Node.owns(self, at: Int) -> Bool { @first_operand <= at < @first_operand + @arity }
 
-// Each operand belongs to just one node, which its use names.
+// The operands are in the order of their nodes, and each one's use names its node.
 spec fn Pool.has_layout(self) -> Bool {
   @nodes.size <= max_size
     and @operands.size <= max_size
@@ -66,6 +66,11 @@ spec fn Pool.has_layout(self) -> Bool {
 spec fn has_owners(nodes: [Node], uses: [Use]) -> Bool {
   opaque
   (every node in nodes { node.first_operand + node.arity <= uses.size })
+    and (every n, node in nodes {
+      every m, later in nodes {
+        if n < m { node.first_operand + node.arity <= later.first_operand }
+      }
+    })
     and (every at, use in uses { use.node < nodes.size and nodes[use.node].owns(at) })
     and every n, node in nodes {
       every at, use in uses {
@@ -252,4 +257,99 @@ spec fn Pool.has_contents_of(self, other: Pool) -> Bool {
   other.nodes.size <= @nodes.size and every n, node in other.nodes {
     @nodes[n].symbol == node.symbol and @operand_list(n) == other.operand_list(n)
   }
+}
+
+// Each old number that has a new one is listed there, and nothing else is.
+spec fn are_inverses(new_numbers: [u32], old_numbers: [u32]) -> Bool {
+  (every number, new in new_numbers {
+    new == nothing or (new < old_numbers.size and old_numbers[new] == number)
+  })
+    and every new, number in old_numbers {
+      number < new_numbers.size and new_numbers[number] == new
+    }
+}
+
+pub proof fn nodes_are_sound(pool: Pool) {
+  require pool.is_valid()
+  claim pool.nodes.size <= max_size and pool.class_count() <= pool.nodes.size
+  claim every class in 0..pool.class_count() {
+    pool.is_leader(pool.leader_of(class))
+      and pool.is_leader(class) == (pool.leader_of(class) == class)
+  }
+
+  claim every n, node in pool.nodes { pool.operand_list(n).size == node.arity }
+  claim every node in pool.nodes {
+    if node.class != nothing { pool.is_leader(node.class) }
+  }
+
+  claim every n, node in pool.nodes {
+    every operand in pool.operand_list(n) {
+      if node.class != nothing { pool.is_leader(operand) }
+    }
+  }
+}
+
+proof fn operands_come_in_order(pool: Pool, kept: [Size], done: Int) {
+  require pool.is_valid() and pool.is_closed(kept) and 0 <= done < kept.size
+  claim every node in kept { pool.has_node(node) }
+  claim every j in done + 1..kept.size {
+    pool.nodes[kept[done]].first_operand + pool.nodes[kept[done]].arity
+      <= pool.nodes[kept[j]].first_operand
+  }
+}
+
+proof fn operands_are_kept(
+  pool: Pool,
+  kept: [Size],
+  node: Size,
+  new_classes: [u32],
+  old_classes: [u32],
+) {
+  require pool.is_closed(kept)
+    and kept.has(node)
+    and pool.is_renumbered(kept, new_classes, old_classes)
+  claim every operand in renumbered(pool.operand_list(node), new_classes) {
+    operand != nothing and operand < old_classes.size
+  }
+}
+
+// If the next node's copy had a twin in the new pool, the node would have had one in the old.
+proof fn copy_is_new(
+  source: Pool,
+  pool: Pool,
+  kept: [Size],
+  done: Int,
+  new_classes: [u32],
+  old_classes: [u32],
+  old_symbols: [u32],
+  symbol: u32,
+) {
+  require source.is_valid() and source.is_closed(kept) and 0 <= done < kept.size
+  require source.is_renumbered(kept, new_classes, old_classes)
+  require pool.is_copy_of(source, kept[..done], new_classes, old_symbols)
+  require old_symbols.get(symbol) == source.nodes[kept[done]].symbol
+  claim every n in 0..done {
+    not pool.has_contents(n, symbol, renumbered(source.operand_list(kept[done]), new_classes))
+  } by {
+    numbers_are_reversible(source, kept, kept[n], new_classes, old_classes)
+    numbers_are_reversible(source, kept, kept[done], new_classes, old_classes)
+  }
+}
+
+proof fn numbers_are_reversible(
+  pool: Pool,
+  kept: [Size],
+  node: Size,
+  new_classes: [u32],
+  old_classes: [u32],
+) {
+  require pool.is_valid()
+    and pool.is_closed(kept)
+    and kept.has(node)
+    and pool.is_renumbered(kept, new_classes, old_classes)
+  claim renumbered(renumbered(pool.operand_list(node), new_classes), old_classes)
+    == pool.operand_list(node)
+
+  nodes_are_sound(pool)
+  operands_are_kept(pool, kept, node, new_classes, old_classes)
 }
