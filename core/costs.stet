@@ -3,10 +3,7 @@
 // A node is priced only when all of its operands are settled, and a settled class never changes its
 // choice. So the chosen nodes can't form a loop, even one that costs nothing.
 import ./pool { Pool, nothing }
-
-// Sharing lets a small graph hold astronomically costly formulas, and those mustn't stop the rest
-// from being priced. So sums stop at this value, which means "this much or more".
-pub const too_costly: u64 = 0xffff_ffff_ffff_ffff
+import ./prices { too_costly }
 
 // The cheapest formula that starts at `node`. Its size is how many nodes it has as a tree, which
 // only breaks ties, and stops at the largest u32.
