@@ -3,7 +3,7 @@
 //
 // A class that hasn't been merged into another is a leader. Between calls, every live node belongs
 // to a leader, has only leaders as operands, and differs from every other live node.
-part proofs/pool
+part proofs/pool, proofs/users
 
 import splitmix
 import ./lookup { Lookup }
@@ -94,16 +94,51 @@ pub fn Pool.first_node(self, class: u32) -> u32 { @classes[class].first_node }
 // Some of the nodes may be dead. The classes' lists are walked side by side, so that their cache
 // misses overlap.
 pub fn Pool.replace_with_users(self, edit list: List<u32>) {
+  proved require @is_valid()
+    and list.all_distinct(class => class)
+    and every class in list { @is_leader(class) }
+  claim every node in 0..@nodes.size {
+    list.count_of(u32(node)) == @operand_list(node).count(class => (old list).has(class))
+  }
+
+  claim every node in list { node < @nodes.size }
+
+  spec classes = list
   for edit item in list { item = @classes[item].first_use }
+  prove list == classes.map(class => use_head(@classes, class, nothing, nothing))
   list.retain(use => use != nothing)
+
+  spec all = @users_of(classes)
+  spec var left = all
+  proof walk_starts(self, classes)
 
   var at = 0
   while at < list.size {
+    invariant 0 <= at <= list.size and @is_walking(list[at..], left)
+    invariant every node in list[..at] { node < @nodes.size }
+    invariant every node in 0..@nodes.size {
+      list[..at].count_of(u32(node)) + left.count_of(u32(node)) == all.count_of(u32(node))
+    }
+
+    spec before = list
+    proof walk_goes_on(self, list[at..], left)
+    spec left = left.with_item_at(list[at], nothing)
+
     if list.get(at + 16) is some(upcoming) { @uses.prefetch(upcoming) }
     use = @uses[list[at]]
     list[at] = use.node
     if use.next != nothing { list.push(use.next) }
+    prove list[at + 1..] == @after_step(before[at..])
+      and list[..at + 1] == before[..at] + [use.node]
     at += 1
+  }
+
+  prove every user in left { user == nothing }
+  prove every node in 0..@nodes.size { left.count_of(u32(node)) == 0 }
+  prove every node in 0..@nodes.size {
+    all.count_of(u32(node)) == @operand_list(node).count(class => classes.has(class))
+  } by {
+    users_are_counted(self, classes, u32(node))
   }
 }
 
