@@ -2,8 +2,11 @@
 //
 // A node is priced only when all of its operands are settled, and a settled class never changes its
 // choice. So the chosen nodes can't form a loop, even one that costs nothing.
-import ./pool { Pool, nothing }
-import ./prices { too_costly }
+part proofs/costs
+
+import ./formulas { own_cost }
+import ./pool { Pool, nodes_are_sound, nothing }
+import ./prices { Prices, too_costly }
 
 // The cheapest formula that starts at `node`. Its size is how many nodes it has as a tree, which
 // only breaks ties, and stops at the largest u32.
@@ -13,7 +16,28 @@ const no_offer = Offer { cost: too_costly, size: 0xffff_ffff, node: nothing }
 
 fn is_better(a: Offer, b: Offer) -> Bool { (a.cost, a.size, a.node) < (b.cost, b.size, b.node) }
 
-pub type Costs { symbol_costs: List<u64>, best: List<Offer> }
+pub type Costs {
+  symbol_costs: List<u64>,
+  best: List<Offer>,
+  ranks: ProofOnly<Ranks> = proof_only(Ranks { list: [] }),
+}
+
+spec data Ranks { list: List<Int> }
+
+pub spec fn Costs.prices(self) -> Prices {
+  Prices {
+    symbol_costs: @symbol_costs,
+    costs: @best.map(offer => offer.cost),
+    nodes: @best.map(offer => offer.node),
+    ranks: @ranks.list,
+  }
+}
+
+spec fn Costs.node_cost(self, pool: Pool, node: Int) -> Int {
+  opaque
+  own_cost(pool, @symbol_costs, node)
+    + pool.operand_list(node).sum(class => Int(cost_in(@best, class)))
+}
 
 // These two take a leader.
 pub fn Costs.of_class(self, class: u32) -> u64 { @best[class].cost }
@@ -26,35 +50,40 @@ pub fn Costs.extra_cost(self, pool: Pool, node: u32) -> u64 {
 }
 
 pub fn Costs.of(pool: Pool, take symbol_costs: List<u64>) -> Costs {
-  var search = Search {
-    costs: Costs { symbol_costs, best: List.filled(pool.class_count(), no_offer) },
-    unsettled_operands: pool.nodes.map(node => if node.is_live() { node.arity } else { nothing }),
-    unpriced_nodes: List.filled(pool.class_count(), u32(0)),
-  }
+  proved require pool.is_valid()
+  claim result.prices().are_right(pool) and result.prices().symbol_costs == old symbol_costs
 
-  for node in pool.nodes {
-    if node.is_live() { search.unpriced_nodes[node.class] += 1 }
-  }
+  var search = Search.new(pool, symbol_costs)
 
   // The work is done in waves, since a loop over many unrelated nodes can load them all at once.
-  var ready = List<u32>()
-  for index, node in pool.nodes {
-    if node.is_live() and node.arity == 0 { ready.push(u32(index)) }
-  }
-
+  var ready = leaves(pool)
   loop {
+    invariant search.is_sound(pool, ready) and search.costs.symbol_costs == old symbol_costs
+
     search.price_all(pool, ready)
     if search.settled.is_empty() { search.settle_lowest(pool) }
     if search.settled.is_empty() { break }
     search.announce_settled(pool, edit ready)
   }
 
+  spec finished = search
+  search.costs.ranks = proof_only(Ranks { list: search.progress.ranks })
+  proof finished_search_is_right(pool, finished, search.costs)
   take search.costs
 }
 
 fn Costs.offer(self, pool: Pool, node: u32) -> Offer {
+  claim result.node == node and result.cost == min(@node_cost(pool, node), too_costly)
+
   var offer = Offer { cost: @symbol_costs[pool.nodes[node].symbol], size: 1, node }
-  for class in pool.operands_of(node) {
+  for at, class in pool.operands_of(node) {
+    invariant offer.node == node
+    invariant offer.cost == min(
+      own_cost(pool, @symbol_costs, node)
+        + pool.operand_list(node)[..at].sum(c => Int(cost_in(@best, c))),
+      too_costly,
+    )
+
     offer.cost = offer.cost.saturating_add(@best[class].cost)
     offer.size = offer.size.saturating_add(@best[class].size)
   }
@@ -74,10 +103,75 @@ type Search {
   // A class whose nodes have all been priced is settled at once, so only loops need the heap.
   settled: List<u32> = [],
   offers: Heap<Offer> = Heap(),
+
+  progress: ProofOnly<Progress>,
+}
+
+fn Search.new(pool: Pool, take symbol_costs: List<u64>) -> Search {
+  proved require pool.is_valid()
+  claim result.has_sizes(pool)
+    and result.has_sound_classes(pool)
+    and result.costs.symbol_costs == old symbol_costs
+  claim counts_operands(pool, result.unsettled_operands, result.progress.is_announced)
+  claim lists_settled(result.settled, result.progress.ranks, result.progress.is_announced)
+  claim every n, node in pool.nodes {
+    result.progress.unpriced[n] == node.class
+      and (node.class == nothing or result.unsettled_operands[n] == node.arity)
+  }
+
+  proof nodes_are_sound(pool)
+  spec progress = Progress.start(pool)
+  var unpriced_nodes = List.filled(pool.class_count(), u32(0))
+  for at, node in pool.nodes {
+    invariant unpriced_nodes.size == pool.class_count()
+    invariant every c, count in unpriced_nodes { count == progress.unpriced[..at].count_of(u32(c)) }
+
+    if node.is_live() { unpriced_nodes[node.class] += 1 }
+  }
+
+  prove every n, node in pool.nodes {
+    unannounced_count(pool.operand_list(n), progress.is_announced) == node.arity
+  }
+
+  Search {
+    costs: Costs { symbol_costs, best: List.filled(pool.class_count(), no_offer) },
+    unsettled_operands: pool.nodes.map(node => if node.is_live() { node.arity } else { nothing }),
+    unpriced_nodes,
+    progress: proof_only(progress),
+  }
+}
+
+fn leaves(pool: Pool) -> List<u32> {
+  claim result.all_distinct(node => node)
+  claim every node in result { pool.has_node(node) and pool.nodes[node].arity == 0 }
+  claim every n, node in pool.nodes {
+    node.class == nothing or node.arity > 0 or any leaf in result { leaf == n }
+  }
+
+  var found = List<u32>()
+  for index, node in pool.nodes {
+    invariant found.all_distinct(leaf => leaf)
+    invariant every leaf in found {
+      leaf < index and pool.has_node(leaf) and pool.nodes[leaf].arity == 0
+    }
+
+    invariant every n, earlier in pool.nodes[..index] {
+      earlier.class == nothing or earlier.arity > 0 or any leaf in found { leaf == n }
+    }
+
+    if node.is_live() and node.arity == 0 { found.push(u32(index)) }
+  }
+
+  found
 }
 
 fn Search.price_all(edit self, pool: Pool, nodes: [u32]) {
+  proved require @is_sound(pool, nodes) and pool.is_valid()
+  claim @is_sound(pool, []) and @costs.symbol_costs == old @costs.symbol_costs
+
   for at, node in nodes {
+    invariant @is_sound(pool, nodes[at..]) and @costs.symbol_costs == old @costs.symbol_costs
+
     // Each of these needs what the one before it fetched a few passes ago.
     if nodes.get(at + 24) is some(far) { pool.nodes.prefetch(far) }
     if nodes.get(at + 16) is some(middle) {
@@ -90,52 +184,209 @@ fn Search.price_all(edit self, pool: Pool, nodes: [u32]) {
       for class in pool.operands_of(near) { @costs.best.prefetch(class) }
     }
 
-    @price(pool, node)
+    @price(pool, node, proof_only(nodes[at..]))
   }
 }
 
-fn Search.price(edit self, pool: Pool, node: u32) {
+fn Search.price(edit self, pool: Pool, node: u32, ready: ProofOnly<List<u32>>) {
+  proved require pool.is_valid() and @is_sound(pool, ready) and ready.size > 0 and ready[0] == node
+  claim @is_sound(pool, ready[1..]) and @costs.symbol_costs == old @costs.symbol_costs
+
   class = pool.nodes[node].class
-  if @unpriced_nodes[class] == 0 { return }
+  proof nodes_are_sound(pool)
+  proof node_cost_covers_operands(pool, @costs, node)
+  prove @progress.unpriced[node] == class and class != nothing and @unsettled_operands[node] == 0
+  prove every operand in pool.operand_list(node) { is_settled(@progress.ranks, operand) }
+  prove @costs.node_cost(pool, node) >= @progress.floor
+  prove (@unpriced_nodes[class] == 0) == is_settled(@progress.ranks, class)
+
+  @progress = proof_only(@progress.pricing(node))
+  prove is_ready(pool, ready[1..], @unsettled_operands, @progress.unpriced)
+  if @unpriced_nodes[class] == 0 {
+    prove counts_nodes(
+      @unpriced_nodes, @costs.best, @progress.ranks, @progress.last_rank, @progress.unpriced,
+    )
+    prove has_lowest_offers(pool, @costs, @progress.unpriced, @progress.ranks)
+    prove is_floor(pool, @progress.floor, @costs.best, @progress.ranks, @progress.unpriced)
+    return
+  }
 
   offer = @costs.offer(pool, node)
   is_best = is_better(offer, @costs.best[class])
   if is_best { @costs.best[class] = offer }
+  proof other_node_costs_stay(pool, old @costs, @costs, class)
+  prove has_real_offers(pool, @costs, @progress.ranks)
+  prove has_lowest_offers(pool, @costs, @progress.unpriced, @progress.ranks)
+  prove is_floor(pool, @progress.floor, @costs.best, @progress.ranks, @progress.unpriced)
+  prove @costs.best[class].node != nothing
 
   @unpriced_nodes[class] -= 1
+  prove counts_nodes(
+    @unpriced_nodes, @costs.best, @progress.ranks, @progress.last_rank, @progress.unpriced,
+  )
   if @unpriced_nodes[class] == 0 {
-    @settled.push(class)
+    prove not @progress.unpriced.has(class)
+    @settle(pool, class)
   } else if is_best {
+    proof offers_are_ordered(@offers.items() + [offer])
     @offers.push(offer, is_better)
+    prove @offers.items().has(offer)
+      and every earlier in (old @offers).items() { @offers.items().has(earlier) }
   }
+
+  prove queues_offers(
+    pool,
+    @offers.items(),
+    @costs.best,
+    @unpriced_nodes,
+    @progress.ranks,
+    @progress.floor,
+  )
+}
+
+// Fixes a class's best offer for good.
+inline fn Search.settle(edit self, pool: Pool, class: u32) {
+  proved require @has_sizes(pool)
+    and class < @costs.best.size
+    and @progress.ranks[class] == 0
+    and @costs.best[class].node != nothing
+  proved require @costs.best[class].cost <= @progress.floor or not @progress.unpriced.has(class)
+  proved require counts_nodes(
+    @unpriced_nodes, @costs.best, @progress.ranks, @progress.last_rank, @progress.unpriced,
+  )
+  proved require has_real_offers(pool, @costs, @progress.ranks)
+    and has_lowest_offers(pool, @costs, @progress.unpriced, @progress.ranks)
+  proved require is_floor(pool, @progress.floor, @costs.best, @progress.ranks, @progress.unpriced)
+  proved require lists_settled(@settled, @progress.ranks, @progress.is_announced)
+  claim counts_nodes(
+    @unpriced_nodes, @costs.best, @progress.ranks, @progress.last_rank, @progress.unpriced,
+  )
+  claim has_real_offers(pool, @costs, @progress.ranks)
+    and has_lowest_offers(pool, @costs, @progress.unpriced, @progress.ranks)
+  claim is_floor(pool, @progress.floor, @costs.best, @progress.ranks, @progress.unpriced)
+  claim lists_settled(@settled, @progress.ranks, @progress.is_announced)
+  claim @progress == (old @progress).settling(class)
+    and @unpriced_nodes == (old @unpriced_nodes).with_item_at(class, 0)
+  claim @settled.size > 0 and @progress.last_rank > 0
+
+  @unpriced_nodes[class] = 0
+  @settled.push(class)
+  @progress = proof_only(@progress.settling(class))
 }
 
 // Settles the classes that tie for the lowest offer. Costs aren't negative, so nothing that's still
 // unpriced can beat it.
 fn Search.settle_lowest(edit self, pool: Pool) {
+  proved require @is_sound(pool, [])
+  claim @is_sound(pool, []) and (@settled.size > 0 or @offers.size == 0)
+
   while @settled.is_empty() and @offers.peek() is some(first) {
+    invariant @is_sound(pool, [])
+
     lowest = (first.cost, first.size)
+    proof unpriced_nodes_wait(pool, self)
+    proof offers_are_ordered(@offers.items())
+    proof heap_root_is_minimum(@offers.items(), is_better)
+    prove @progress.floor <= first.cost
+      and every offer in @offers.items() { first.cost <= offer.cost }
+    prove every c, offer in @costs.best {
+      is_settled(@progress.ranks, c) or first.cost <= offer.cost
+    }
+
+    @progress = proof_only(Progress { ..@progress, floor: first.cost })
+    prove is_floor(pool, @progress.floor, @costs.best, @progress.ranks, @progress.unpriced)
+    prove queues_offers(
+      pool,
+      @offers.items(),
+      @costs.best,
+      @unpriced_nodes,
+      @progress.ranks,
+      @progress.floor,
+    )
+
     while @offers.peek() is some(offer) and (offer.cost, offer.size) == lowest {
+      invariant @is_sound(pool, []) and @progress.floor == lowest.0
+
       class = pool.nodes[offer.node].class
+      spec before = @offers.items()
+      spec popped = offer
+      proof offers_are_ordered(before)
+      prove class < @costs.best.size
+        and @costs.best[class].node != nothing
+        and @costs.best[class].cost <= @progress.floor
+      prove (@unpriced_nodes[class] == 0) == is_settled(@progress.ranks, class)
       _ = @offers.pop(is_better)
-      if replace(edit @unpriced_nodes[class], 0) > 0 { @settled.push(class) }
+      prove every other in before { other == popped or @offers.items().has(other) }
+      if @unpriced_nodes[class] > 0 { @settle(pool, class) }
+      prove queues_offers(
+        pool,
+        @offers.items(),
+        @costs.best,
+        @unpriced_nodes,
+        @progress.ranks,
+        @progress.floor,
+      )
     }
   }
 }
 
 // Empties `settled`, and sets `ready` to the nodes that were only waiting for those classes.
 fn Search.announce_settled(edit self, pool: Pool, edit ready: List<u32>) {
+  proved require pool.is_valid() and @is_sound(pool, [])
+  claim @is_sound(pool, ready)
+
+  spec classes = @settled
+  proof nodes_are_sound(pool)
+  prove every class in classes {
+    class < @progress.is_announced.size
+      and not @progress.is_announced[class]
+      and pool.is_leader(class)
+  }
+
   swap(edit @settled, edit ready)
   @settled.clear()
   pool.replace_with_users(edit ready)
+  @progress =
+    proof_only(Progress { ..@progress, is_announced: announcing(@progress.is_announced, classes) })
+  prove lists_settled(@settled, @progress.ranks, @progress.is_announced)
 
-  var count = 0
-  for at in 0..ready.size {
-    node = ready[at]
-    @unsettled_operands[node] -= 1
-    ready[count] = node
-    count += Int(@unsettled_operands[node] == 0)
+  spec users = ready
+  count_down(edit @unsettled_operands, edit ready)
+  prove every n, node in pool.nodes {
+    @unsettled_operands[n]
+      == unannounced_count(pool.operand_list(n), @progress.is_announced)
+        + if node.class == nothing { nothing - node.arity } else { 0 }
+  } by {
+    announcing_counts_down(pool.operand_list(n), old @progress.is_announced, classes)
   }
 
-  ready.truncate(count)
+  prove every n, node in pool.nodes { node.class != nothing or @unsettled_operands[n] > 0 }
+  prove is_ready(pool, ready, @unsettled_operands, @progress.unpriced)
+}
+
+// Takes one from a node's count each time that it's listed, and keeps the nodes that reach 0.
+fn count_down(edit counts: List<u32>, edit nodes: List<u32>) {
+  proved require counts.size <= nothing
+  claim counts.size == old counts.size
+    and every n, left in counts { left == (old counts)[n] - (old nodes).count_of(u32(n)) }
+  claim lists_new_zeros(nodes, old counts, counts)
+
+  var count = 0
+  for at in 0..nodes.size {
+    invariant 0 <= count <= at
+      and nodes.size == old nodes.size
+      and every i in at..nodes.size { nodes[i] == (old nodes)[i] }
+    invariant counts.size == old counts.size
+      and every n, left in counts { left == (old counts)[n] - (old nodes)[..at].count_of(u32(n)) }
+    invariant lists_new_zeros(nodes[..count], old counts, counts)
+
+    spec before = nodes[..count]
+    node = nodes[at]
+    counts[node] -= 1
+    nodes[count] = node
+    count += Int(counts[node] == 0)
+    prove nodes[..count] == if counts[node] == 0 { before + [node] } else { before }
+  }
+
+  nodes.truncate(count)
 }

@@ -277,7 +277,10 @@ pub proof fn nodes_are_sound(pool: Pool) {
       and pool.is_leader(class) == (pool.leader_of(class) == class)
   }
 
-  claim every n, node in pool.nodes { pool.operand_list(n).size == node.arity }
+  claim every n, node in pool.nodes {
+    pool.operand_list(n).size == node.arity and node.arity <= max_size
+  }
+
   claim every node in pool.nodes {
     if node.class != nothing { pool.is_leader(node.class) }
   }
