@@ -1,8 +1,11 @@
 // Chooses the nodes that survive a collection: first the cheapest formulas of the roots, and then
 // as many of the nearest runners-up as the budget allows.
+part proofs/survivors
+
 import bitset { BitSet }
 import ./costs { Costs }
-import ./pool { Pool, nothing }
+import ./pool { Pool, lists_have_members, max_size, nodes_are_sound, nothing }
+import ./prices { Prices }
 
 // It takes a search to learn that a runner-up doesn't fit, and a million runners-up might all use
 // the same huge formula. So the searches that fail share an allowance, counted in operands. It
@@ -19,14 +22,85 @@ pub type Survivors {
   runners_up: List<u32> = [],
 }
 
+pub spec fn Survivors.are_right(self, pool: Pool, prices: Prices, roots: [u32]) -> Bool {
+  @lists_kept()
+    and @are_wanted(pool, prices, roots)
+    and @is_traced(pool, prices, @classes.size)
+    and every root in roots { @classes.has(root) }
+}
+
+// These are the best node of each class and the runners-up, in ascending order.
+pub spec fn Survivors.lists_nodes(self, prices: Prices, kept: [Size]) -> Bool {
+  opaque
+  (every k in 1..kept.size { kept[k - 1] < kept[k] })
+    and (every class in @classes {
+      any node in kept { node == prices.node(class) }
+    })
+    and (every runner_up in @runners_up {
+      any node in kept { node == runner_up }
+    })
+    and every node in kept {
+      (any class in @classes { prices.node(class) == node })
+        or any runner_up in @runners_up { runner_up == node }
+    }
+}
+
+pub spec fn Survivors.class_count(self) -> Int { @classes.size }
+pub spec fn Survivors.runner_up_count(self) -> Int { @runners_up.size }
+
+// The kept nodes include a whole cheapest formula for each root and for each of their own classes,
+// and nothing that the roots can't reach through them.
+pub spec fn is_thinning(pool: Pool, prices: Prices, roots: [u32], kept: [Size]) -> Bool {
+  opaque
+  pool.is_closed(kept)
+    and (every root in roots { pool.has_member(kept, root) })
+    and (every node in kept {
+      pool.has_node(node) and any best in kept { best == prices.node(pool.nodes[node].class) }
+    })
+    and any classes: List<u32> { is_trail(pool, roots, kept, classes) }
+}
+
+// It lists the kept nodes' classes, and each is a root or an operand in an earlier one.
+pub spec fn is_trail(pool: Pool, roots: [u32], kept: [Size], classes: [u32]) -> Bool {
+  opaque
+  (every node in kept { pool.has_node(node) and classes.has(pool.nodes[node].class) })
+    and every i, class in classes {
+      roots.has(class) or any node in kept {
+        pool.operand_list(node).has(class) and classes[..i].has(pool.nodes[node].class)
+      }
+    }
+}
+
+pub spec fn has_only_best(pool: Pool, prices: Prices, kept: [Size]) -> Bool {
+  every node in kept {
+    pool.has_node(node) and prices.node(pool.nodes[node].class) == node
+  }
+}
+
 // Traces the cheapest formulas of the roots, which have to be leaders.
 pub fn Survivors.of(pool: Pool, costs: Costs, roots: [u32]) -> Survivors {
+  spec prices = costs.prices()
+  proved require pool.is_valid() and prices.are_right(pool)
+  claim result.are_right(pool, prices, roots) and result.runner_up_count() == 0
+
   var survivors = Survivors {}
-  for root in roots { survivors.keep_class(root) }
+  for at, root in roots {
+    invariant survivors.lists_kept() and survivors.runners_up.size == 0
+    invariant every class in survivors.classes { roots.has(class) }
+    invariant every earlier in roots[..at] { survivors.classes.has(earlier) }
+
+    survivors.keep_class(root)
+  }
 
   var traced = 0
   while traced < survivors.classes.size {
-    survivors.keep_operands(pool, costs.best_node(survivors.classes[traced]))
+    invariant survivors.lists_kept()
+      and survivors.are_wanted(pool, prices, roots)
+      and survivors.runners_up.size == 0
+    invariant survivors.is_traced(pool, prices, traced) and 0 <= traced <= survivors.classes.size
+    invariant every root in roots { survivors.classes.has(root) }
+
+    survivors.trace(pool, costs, traced, proof_only(roots))
     traced += 1
   }
 
@@ -37,26 +111,72 @@ pub fn Survivors.node_count(self) -> Size { @classes.size + @runners_up.size }
 
 // Lists the surviving nodes, oldest first.
 pub fn Survivors.nodes(self, costs: Costs) -> List<Size> {
+  claim @lists_nodes(costs.prices(), result)
+
   var nodes = BitSet.new()
-  for class in @classes { nodes.add(costs.best_node(class)) }
-  for node in @runners_up { nodes.add(node) }
+  for at, class in @classes {
+    invariant every node: Int {
+      nodes.has(node) == any earlier in @classes[..at] { costs.prices().node(earlier) == node }
+    }
+
+    nodes.add(costs.best_node(class))
+  }
+
+  spec best = nodes
+  for at, runner_up in @runners_up {
+    invariant every node: Int {
+      nodes.has(node) == (best.has(node) or any earlier in @runners_up[..at] { earlier == node })
+    }
+
+    nodes.add(runner_up)
+  }
+
+  prove every class in @classes { nodes.has(costs.prices().node(class)) }
+  prove every runner_up in @runners_up { nodes.has(runner_up) }
   nodes.list()
 }
 
 // Keeps the nearest runners-up that fit. This is Dijkstra's algorithm again, from the roots down,
 // and it only passes through nodes that survive.
 pub fn Survivors.spend(edit self, pool: Pool, costs: Costs, roots: [u32], budget: Int) {
+  spec prices = costs.prices()
+  proved require pool.is_valid() and prices.are_right(pool) and @are_right(pool, prices, roots)
+  claim @are_right(pool, prices, roots) and @class_count() >= (old self).class_count()
+  claim if (old self).node_count() < budget {
+    @node_count() <= budget
+  } else {
+    identical(self, old self)
+  }
+
   var frontier = Frontier {}, allowance = spare_passes * pool.operand_count()
-  for root in roots { frontier.reach(pool, costs, root, extra_cost: 0, depth: 0) }
+  for root in roots {
+    invariant frontier.is_within(pool, @classes)
+
+    frontier.reach(pool, costs, root, extra_cost: 0, depth: 0)
+  }
 
   while @node_count() < budget and frontier.candidates.pop(is_nearer) is some(candidate) {
+    invariant @are_right(pool, prices, roots)
+      and @classes.size >= old @classes.size
+      and frontier.is_within(pool, @classes)
+    invariant if (old self).node_count() < budget {
+      @node_count() <= budget
+    } else {
+      identical(self, old self)
+    }
+
     Candidate { extra_cost, depth, node } = candidate
     if node != costs.best_node(pool.nodes[node].class) {
       allowance += steps_per_runner_up
-      if not @try_runner_up(pool, costs, node, budget, edit allowance) { continue }
+      if not @try_runner_up(pool, costs, node, budget, edit allowance, proof_only(roots)) {
+        continue
+      }
     }
 
+    prove has_operands(@classes, pool, node)
     for class in pool.operands_of(node) {
+      invariant frontier.is_within(pool, @classes)
+
       frontier.reach(pool, costs, class, extra_cost, depth + 1)
     }
   }
@@ -70,34 +190,101 @@ fn Survivors.try_runner_up(
   node: u32,
   budget: Int,
   edit allowance: Int,
+  roots: ProofOnly<List<u32>>,
 ) -> Bool {
+  spec prices = costs.prices()
+  proved require pool.is_valid() and prices.are_right(pool) and @are_right(pool, prices, roots)
+  proved require pool.has_node(node) and @classes.has(pool.nodes[node].class)
+  claim @are_right(pool, prices, roots) and (old @classes).is_prefix_of(@classes)
+  claim if result {
+    @node_count() <= budget and has_operands(@classes, pool, node)
+  } else {
+    @classes == old @classes and @runners_up == old @runners_up
+  }
+
   first_new = @classes.size
   @runners_up.push(node)
-  @keep_operands(pool, node)
+  prove @lists_kept() and @are_wanted(pool, prices, roots)
+  @keep_operands(pool, node, proof_only(prices), roots)
 
   var traced = first_new, steps = 0
   while traced < @classes.size and @node_count() <= budget {
+    invariant @lists_kept()
+      and @are_wanted(pool, prices, roots)
+      and @is_traced(pool, prices, traced)
+    invariant (old @classes).is_prefix_of(@classes)
+      and first_new <= traced <= @classes.size
+      and @runners_up == old @runners_up + [node]
+
     best = costs.best_node(@classes[traced])
     if steps + pool.nodes[best].arity > allowance { break }
     steps += pool.nodes[best].arity
-    @keep_operands(pool, best)
+    @trace(pool, costs, traced, roots)
     traced += 1
   }
 
   if traced == @classes.size and @node_count() <= budget { return true }
 
   allowance -= steps
-  for class in @classes[first_new..] { @is_kept.remove(class) }
+  spec with_new = @is_kept
+  for at, class in @classes[first_new..] {
+    invariant every other: u32 {
+      @is_kept.has(other)
+        == (with_new.has(other) and not @classes[first_new..first_new + at].has(other))
+    }
+
+    @is_kept.remove(class)
+  }
+
   @classes.truncate(first_new)
   _ = @runners_up.pop()
+  prove @classes == old @classes and @runners_up == old @runners_up
   false
 }
 
-fn Survivors.keep_operands(edit self, pool: Pool, node: u32) {
-  for class in pool.operands_of(node) { @keep_class(class) }
+// Keeps the operands of the best node of the class at this position.
+fn Survivors.trace(edit self, pool: Pool, costs: Costs, at: Int, roots: ProofOnly<List<u32>>) {
+  spec prices = costs.prices()
+  proved require pool.is_valid() and prices.are_right(pool) and 0 <= at < @classes.size
+  proved require @lists_kept() and @are_wanted(pool, prices, roots) and @is_traced(pool, prices, at)
+  claim @lists_kept() and @are_wanted(pool, prices, roots) and @is_traced(pool, prices, at + 1)
+  claim (old @classes).is_prefix_of(@classes)
+
+  @keep_operands(pool, costs.best_node(@classes[at]), proof_only(prices), roots)
+}
+
+fn Survivors.keep_operands(
+  edit self,
+  pool: Pool,
+  node: u32,
+  prices: ProofOnly<Prices>,
+  roots: ProofOnly<List<u32>>,
+) {
+  proved require @lists_kept() and @are_wanted(pool, prices, roots)
+  proved require if node < pool.nodes.size {
+    @is_choice(pool, prices, node) and @classes.has(pool.nodes[node].class)
+  }
+
+  claim @lists_kept() and @are_wanted(pool, prices, roots)
+  claim (old @classes).is_prefix_of(@classes) and has_operands(@classes, pool, node)
+
+  for at, class in pool.operands_of(node) {
+    invariant @lists_kept() and (old @classes).is_prefix_of(@classes)
+    invariant every i in old @classes.size..@classes.size {
+      pool.operand_list(node).has(@classes[i])
+    }
+
+    invariant every earlier in pool.operand_list(node)[..at] { @classes.has(earlier) }
+
+    @keep_class(class)
+  }
 }
 
 fn Survivors.keep_class(edit self, class: u32) {
+  proved require @lists_kept()
+  claim @lists_kept()
+    and @classes == if (old @classes).has(class) { old @classes } else { old @classes + [class] }
+
   if @is_kept.add(class) { @classes.push(class) }
 }
 
@@ -113,10 +300,23 @@ type Frontier { candidates: Heap<Candidate> = Heap(), reached: BitSet = BitSet.n
 
 // Makes candidates of a class's nodes. The first path to reach a class is its nearest.
 fn Frontier.reach(edit self, pool: Pool, costs: Costs, class: u32, extra_cost: u64, depth: u32) {
+  proved require pool.is_valid()
+  claim every candidate in @candidates.items() {
+    (old @candidates).items().has(candidate)
+      or (pool.has_node(candidate.node) and pool.nodes[candidate.node].class == class)
+  }
+
+  proof lists_have_members(pool)
   if not @reached.add(class) { return }
 
   var node = pool.first_node(class)
   while node != nothing {
+    invariant node == nothing or (pool.has_node(node) and pool.nodes[node].class == class)
+    invariant every candidate in @candidates.items() {
+      (old @candidates).items().has(candidate)
+        or (pool.has_node(candidate.node) and pool.nodes[candidate.node].class == class)
+    }
+
     total = extra_cost.saturating_add(costs.extra_cost(pool, node))
     @candidates.push(Candidate { extra_cost: total, depth, node }, is_nearer)
     node = pool.nodes[node].next
