@@ -4,8 +4,10 @@
 pub module
 
 import ./core/costs { Costs }
+import ./core/formulas { costs_at_least, is_cheapest }
 import ./core/pool { Compacted, Pool, max_size, nothing }
-import ./core/survivors { Survivors }
+import ./core/prices { Prices, right_prices_are_cheapest }
+import ./core/survivors { Survivors, has_only_best, is_thinning, listed_nodes_are_right }
 
 // What one use of an operator costs. A formula costs the sum of its operators, written as a tree.
 pub type Cost = Int where it >= 0
@@ -85,6 +87,21 @@ pub type Graph<Op: Key + Copy + Owned> {
   // `add` reuses this list, so that it needn't allocate.
   operand_buffer: List<u32> = [],
 }
+  claim @pool.is_valid()
+  claim every node in @pool.nodes { node.symbol < @operators.size }
+  claim every number, class in @held { number < @next_handle and class < @pool.class_count() }
+
+spec fn Graph.symbol_costs(self) -> [u64] { @operators.entry_list().map(entry => u64(entry.value)) }
+
+// The class of each handle.
+spec fn Graph.held_classes(self) -> [u32] {
+  @held.entry_list().map(entry => @pool.leader_of(entry.value))
+}
+
+// Every formula of the class costs more than an Int can hold.
+spec fn Graph.overflows(self, class: Int) -> Bool {
+  costs_at_least(@pool, @symbol_costs(), class, Int.max_value() + 1)
+}
 
 pub fn Graph.new(take cost_of: fn(Op) -> Cost, capacity: Capacity = max_size) -> Graph<Op> {
   Graph { cost_of, capacity }
@@ -99,7 +116,11 @@ pub fn Graph.pool_size(self) -> Size { @pool.nodes.size }
 // Returns the class of a formula, and adds the formula if it's new.
 pub fn Graph.add(edit self, operator: Op, operands: [Class] = []) -> Class fails Full | StaleClass {
   @operand_buffer.clear()
-  for operand in operands { @operand_buffer.push(@leader(operand)) }
+  for operand in operands {
+    invariant every leader in @operand_buffer { @pool.is_leader(leader) }
+
+    @operand_buffer.push(@leader(operand))
+  }
 
   symbol = @operators.position(operator) else @operators.size
   class = @pool.add(u32(symbol), @operand_buffer, @capacity) else fail Full { capacity: @capacity }
@@ -166,6 +187,8 @@ pub fn Graph.cheapest(self) -> Cheapest<Op> { Cheapest { graph: self, costs: @co
 
 // Returns the smallest budget that `collect` would accept now.
 pub fn Graph.min_budget(self) -> Size fails CostOverflow {
+  claim fails == any class in @held_classes() { @overflows(class) }
+
   costs = @costs()
   Survivors.of(@pool, costs, @roots(costs)).node_count()
 }
@@ -179,11 +202,32 @@ pub fn Graph.collect(edit self, budget: Int) -> Collection fails BudgetTooSmall 
   // The new classes are numbered above all the old ones, so `leader` refuses an old name.
   claim if succeeds { @first_class == old @first_class + (old @pool).class_count() }
 
-  tested claim if succeeds { @pool_size() <= budget }
+  // A budget is refused exactly when it's below `min_budget`, unless a cost overflows.
+  claim if any class in (old self).held_classes() { (old self).overflows(class) } {
+    fails CostOverflow
+  }
+
+  claim if (old self).min_budget() returns needed {
+    if budget < needed {
+      fails BudgetTooSmall { budget, needed }
+    } else {
+      succeeds and @pool_size() >= needed
+    }
+  }
+
+  claim if succeeds { @pool_size() <= budget and @node_count() == @pool_size() }
+
+  // No operator outlives its last node.
+  claim if succeeds {
+    every symbol in 0..@operators.size {
+      any node in @pool.nodes { node.symbol == symbol }
+    }
+  }
+
   tested claim if succeeds { @held_costs() == (old self).held_costs() }
   tested claim if succeeds { @held_groups() == (old self).held_groups() }
 
-  kept = @surviving_nodes(budget)
+  Thinning { kept, .. } = @thinning(budget)
   Compacted { pool, new_classes, old_symbols, .. } = @pool.compacted(kept, @operators.size)
   collection = Collection {
     nodes_kept: pool.live_count(),
@@ -203,8 +247,30 @@ pub fn Graph.collect(edit self, budget: Int) -> Collection fails BudgetTooSmall 
   collection
 }
 
+type Thinning { kept: List<Size>, prices: ProofOnly<Prices> }
+
 // This is a function of its own so that its tables are freed before the new pool is allocated.
-fn Graph.surviving_nodes(self, budget: Int) -> List<Size> {
+fn Graph.thinning(self, budget: Int) -> Thinning {
+  claim if any class in @held_classes() { @overflows(class) } { fails CostOverflow }
+  claim if @min_budget() returns needed {
+    if budget < needed {
+      fails BudgetTooSmall { budget, needed }
+    } else {
+      succeeds
+        and result.kept.size >= needed
+        and (budget > needed or has_only_best(@pool, result.prices, result.kept))
+    }
+  }
+
+  claim if succeeds { result.kept.size <= budget and @is_priced_by(result.prices) }
+  claim if succeeds {
+    is_thinning(@pool, result.prices, @held_classes(), result.kept)
+  }
+
+  claim if succeeds {
+    every class in @held_classes() { result.prices.cost(class) <= Int.max_value() }
+  }
+
   costs = @costs()
   roots = @roots(costs)
   var survivors = Survivors.of(@pool, costs, roots)
@@ -212,22 +278,50 @@ fn Graph.surviving_nodes(self, budget: Int) -> List<Size> {
   if needed > budget { fail BudgetTooSmall { budget, needed } }
 
   survivors.spend(@pool, costs, roots, budget)
-  survivors.nodes(costs)
+  kept = survivors.nodes(costs)
+  proof listed_nodes_are_right(survivors, @pool, costs.prices(), roots, kept)
+  Thinning { kept, prices: proof_only(costs.prices()) }
+}
+
+spec fn Graph.is_priced_by(self, prices: Prices) -> Bool {
+  prices.are_right(@pool) and prices.symbol_costs == @symbol_costs()
 }
 
 // Returns the held classes. If a cost overflowed, a collection might drop the cheapest formula.
 fn Graph.roots(self, costs: Costs) -> List<u32> {
+  proved require @is_priced_by(costs.prices())
+  claim fails == any class in @held_classes() { @overflows(class) }
+  claim if succeeds {
+    result == @held_classes()
+      and every class in result { costs.prices().cost(class) <= Int.max_value() }
+  }
+
   roots = @held.map((_, class) => @pool.leader(class))
-  for root in roots { _ = exact_cost(costs, root) }
+  prove roots == @held_classes()
+  for at, root in roots {
+    invariant every earlier in roots[..at] {
+      not @overflows(earlier) and costs.prices().cost(earlier) <= Int.max_value()
+    }
+
+    _ = @exact_cost(costs, root)
+  }
+
   roots
 }
 
-fn Graph.costs(self) -> Costs { Costs.of(@pool, @operators.map((_, cost) => u64(cost))) }
+fn Graph.costs(self) -> Costs {
+  claim @is_priced_by(result.prices())
+
+  Costs.of(@pool, @operators.map((_, cost) => u64(cost)))
+}
 
 fn Graph.name(self, class: u32) -> Class { Class { number: @first_class + class } }
 
 fn Graph.leader(self, class: Class) -> u32 {
   claim succeeds == (@first_class <= class.number < @first_class + @pool.class_count())
+  claim if succeeds {
+    result == @pool.leader_of(class.number - @first_class) and @pool.is_leader(result)
+  }
 
   index = class.number - @first_class
   if not 0 <= index < @pool.class_count() { fail StaleClass {} }
@@ -292,19 +386,20 @@ pub Nodes<Op: Key + Copy + Owned> is Iterator {
 }
 
 pub type Cheapest<Op: Key + Copy + Owned> { graph: read Graph<Op>, costs: Costs }
+  claim @graph.is_priced_by(@costs.prices())
 
 // One step of a formula. Its operands are the positions of earlier steps.
 pub data Step<Op: Key + Copy + Owned> { operator: Op, operands: List<Int> }
 
 pub fn Cheapest.cost(self, class: Class) -> Cost fails CostOverflow | StaleClass {
-  exact_cost(@costs, @graph.leader(class))
+  @graph.exact_cost(@costs, @graph.leader(class))
 }
 
 // Returns a class's cheapest formula, with its root last. A part that's used twice is listed once,
 // so the list is never longer than the graph has classes.
 pub fn Cheapest.formula(self, class: Class) -> List<Step<Op>> fails CostOverflow | StaleClass {
   root = @graph.leader(class)
-  _ = exact_cost(@costs, root)
+  _ = @graph.exact_cost(@costs, root)
 
   var steps = List<Step<Op>>(), positions = Map<u32, Int>()
   var path: List<(u32, Int)> = [(root, 0)]  // Each class comes with its next operand to visit.
@@ -323,6 +418,13 @@ pub fn Cheapest.formula(self, class: Class) -> List<Step<Op>> fails CostOverflow
   steps
 }
 
-fn exact_cost(costs: Costs, class: u32) -> Cost {
+fn Graph.exact_cost(self, costs: Costs, class: u32) -> Cost {
+  proved require @is_priced_by(costs.prices())
+  claim fails == @overflows(class)
+  claim if succeeds {
+    result == costs.prices().cost(class) and is_cheapest(@pool, @symbol_costs(), class, result)
+  }
+
+  proof right_prices_are_cheapest(@pool, costs.prices(), class)
   Int.of(costs.of_class(class)) else fail CostOverflow {}
 }
