@@ -4,10 +4,11 @@
 pub module
 
 import ./core/costs { Costs }
-import ./core/formulas { costs_at_least, is_cheapest }
-import ./core/pool { Compacted, Pool, max_size, nothing }
+import ./core/formulas { costs_at_least, has_formula, is_cheapest, is_reachable }
+import ./core/pool { Compacted, Pool, max_size, nodes_are_sound, nothing, renumbered }
 import ./core/prices { Prices, right_prices_are_cheapest }
 import ./core/survivors { Survivors, has_only_best, is_thinning, listed_nodes_are_right }
+import ./core/thinning { Outcome, costs_survive, roots_survive, survivors_are_reachable }
 
 // What one use of an operator costs. A formula costs the sum of its operators, written as a tree.
 pub type Cost = Int where it >= 0
@@ -96,6 +97,28 @@ spec fn Graph.symbol_costs(self) -> [u64] { @operators.entry_list().map(entry =>
 // The class of each handle.
 spec fn Graph.held_classes(self) -> [u32] {
   @held.entry_list().map(entry => @pool.leader_of(entry.value))
+}
+
+spec fn Graph.is_cheapest(self, class: Int, cost: Int) -> Bool {
+  is_cheapest(@pool, @symbol_costs(), class, cost)
+}
+
+// The node has the operator that a live node of the old graph had, and its classes are that one's.
+spec fn Graph.is_moved_node(
+  self,
+  node: Int,
+  before: Graph<Op>,
+  was: Int,
+  new_classes: [u32],
+) -> Bool {
+  @pool.has_node(node)
+    and before.pool.has_node(was)
+    and identical(
+      @operators.entry_list().get(@pool.nodes[node].symbol),
+      before.operators.entry_list().get(before.pool.nodes[was].symbol),
+    )
+    and new_classes.get(before.pool.nodes[was].class) == @pool.nodes[node].class
+    and @pool.operand_list(node) == renumbered(before.pool.operand_list(was), new_classes)
 }
 
 // Every formula of the class costs more than an Int can hold.
@@ -224,11 +247,51 @@ pub fn Graph.collect(edit self, budget: Int) -> Collection fails BudgetTooSmall 
     }
   }
 
-  tested claim if succeeds { @held_costs() == (old self).held_costs() }
-  tested claim if succeeds { @held_groups() == (old self).held_groups() }
+  // Every handle lasts, and the cheapest cost of its class is exactly unchanged.
+  claim if succeeds {
+    @held.keys() == (old @held).keys() and @next_handle == old @next_handle
+  }
 
-  Thinning { kept, .. } = @thinning(budget)
-  Compacted { pool, new_classes, old_symbols, .. } = @pool.compacted(kept, @operators.size)
+  claim if succeeds {
+    every i, was in (old self).held_classes() {
+      any cost: Int {
+        (old self).is_cheapest(was, cost) and @is_cheapest(@held_classes()[i], cost)
+      }
+    }
+  }
+
+  // Handles that were equal stay equal, and those that weren't stay apart.
+  claim if succeeds {
+    every i, a in (old self).held_classes() {
+      every j, b in (old self).held_classes() {
+        (@held_classes()[i] == @held_classes()[j]) == (a == b)
+      }
+    }
+  }
+
+  // Every class that survives has a finite formula, and a held result reaches it.
+  claim if succeeds {
+    every class in 0..@pool.class_count() { has_formula(@pool, class) }
+  }
+
+  claim if succeeds {
+    every class in 0..@pool.class_count() { is_reachable(@pool, @held_classes(), class) }
+  }
+
+  // Every node that survives is an old one, with its classes renamed as `moved` says.
+  claim if succeeds {
+    every node in 0..@pool.nodes.size {
+      any was in 0..old @pool.nodes.size { @is_moved_node(node, old self, was, result.new_classes) }
+    }
+  }
+
+  // The least budget has no room to spare, since it leaves each class just one node.
+  claim if succeeds and (old self).min_budget() returns needed and budget == needed {
+    @pool.nodes.all_distinct(node => node.class)
+  }
+
+  Thinning { kept, prices } = @thinning(budget)
+  Compacted { pool, new_classes, old_symbols, old_classes } = @pool.compacted(kept, @operators.size)
   collection = Collection {
     nodes_kept: pool.live_count(),
     nodes_removed: @node_count() - pool.live_count(),
@@ -244,6 +307,48 @@ pub fn Graph.collect(edit self, budget: Int) -> Collection fails BudgetTooSmall 
   @operators = Map.of(old_symbols, at => (copy @operators.key_at(at), @operators.value_at(at)))
   @first_class += @pool.class_count()
   @pool = pool
+
+  spec outcome = Outcome {
+    before: old @pool,
+    prices,
+    roots: (old self).held_classes(),
+    kept,
+    after: @pool,
+    symbol_costs: @symbol_costs(),
+    new_classes: collection.new_classes,
+    old_classes,
+    old_symbols,
+  }
+
+  proof nodes_are_sound(old @pool)
+  proof nodes_are_sound(@pool)
+  prove @operators.size == old_symbols.size and every new, entry in @operators.entry_list() {
+    identical(entry, (old @operators).entry_list()[old_symbols[new]])
+  }
+
+  prove outcome.is_right()
+  proof roots_survive(outcome)
+  prove @held.size == old @held.size and every i, entry in @held.entry_list() {
+    entry.key == (old @held).entry_list()[i].key and entry.value == outcome.moved(outcome.roots[i])
+  }
+
+  prove @held_classes() == renumbered(outcome.roots, outcome.new_classes)
+  prove every i, was in outcome.roots {
+    (old self).is_cheapest(was, prices.cost(was))
+      and @is_cheapest(@held_classes()[i], prices.cost(was))
+  } by {
+    costs_survive(outcome, outcome.moved(was))
+  }
+
+  prove every class in 0..@pool.class_count() { has_formula(@pool, class) } by {
+    costs_survive(outcome, class)
+  }
+
+  prove every class in 0..@pool.class_count() { is_reachable(@pool, @held_classes(), class) } by {
+    survivors_are_reachable(outcome, class)
+  }
+
+  prove every node, was in kept { @is_moved_node(node, old self, was, collection.new_classes) }
   collection
 }
 
@@ -326,19 +431,6 @@ fn Graph.leader(self, class: Class) -> u32 {
   index = class.number - @first_class
   if not 0 <= index < @pool.class_count() { fail StaleClass {} }
   @pool.leader(u32(index))
-}
-
-// These two are only for the claims on `collect`, and have an item for each handle.
-
-fn Graph.held_costs(self) -> List<u64> {
-  costs = @costs()
-  @held.map((_, class) => costs.of_class(@pool.leader(class)))
-}
-
-// Returns the position of the first handle that's equal to each.
-fn Graph.held_groups(self) -> List<Int?> {
-  leaders = @held.map((_, class) => @pool.leader(class))
-  leaders.map(leader => leaders.find(leader))
 }
 
 // What a collection did. It takes four bytes for each old class, so drop it when you're done.

@@ -43,3 +43,20 @@ pub spec fn is_cheapest(pool: Pool, symbol_costs: [u64], class: Int, cost: Int) 
     produces(pool, class, formula) and formula_cost(pool, symbol_costs, formula) == cost
   }
 }
+
+// The class is a root, or lies below one by way of live nodes.
+pub spec fn is_reachable(pool: Pool, roots: [u32], class: Int) -> Bool {
+  opaque
+  any steps: Int { is_within(pool, roots, class, steps) }
+}
+
+pub spec fn is_within(pool: Pool, roots: [u32], class: Int, steps: Int) -> Bool {
+  decreases steps
+
+  if any root in roots { root == class } { return true }
+  steps > 0 and any n, node in pool.nodes {
+    pool.has_node(n)
+      and (any operand in pool.operand_list(n) { operand == class })
+      and is_within(pool, roots, node.class, steps - 1)
+  }
+}
