@@ -92,7 +92,33 @@ pub type Graph<Op: Key + Copy + Owned> {
   claim every node in @pool.nodes { node.symbol < @operators.size }
   claim every number, class in @held { number < @next_handle and class < @pool.class_count() }
 
+  // A stale class and a released handle stay stale.
+  claim every pub method {
+    @first_class >= old @first_class and @next_handle >= old @next_handle
+  }
+  claim every pub method {
+    every number, _ in @held { (old @held).has(number) or number >= old @next_handle }
+  }
+
 spec fn Graph.symbol_costs(self) -> [u64] { @operators.entry_list().map(entry => u64(entry.value)) }
+
+// The class was named since the last collection.
+spec fn Graph.knows(self, class: Class) -> Bool {
+  @first_class <= class.number < @first_class + @pool.class_count()
+}
+
+spec fn Graph.leader_of(self, class: Class) -> u32 { @pool.leader_of(class.number - @first_class) }
+
+// This is the graph's own name for the pool's class.
+spec fn Graph.is_name(self, name: Class, class: Int) -> Bool {
+  name.number == @first_class + class and @pool.is_leader(class)
+}
+
+// The live node has this operator and these operands.
+spec fn Graph.is_node(self, node: Int, operator: Op, operands: [Class]) -> Bool {
+  @operators.position(operator) is some(symbol)
+    and @pool.has_contents(node, symbol, operands.map(operand => @leader_of(operand)))
+}
 
 // The class of each handle.
 spec fn Graph.held_classes(self) -> [u32] {
@@ -138,8 +164,36 @@ pub fn Graph.pool_size(self) -> Size { @pool.nodes.size }
 
 // Returns the class of a formula, and adds the formula if it's new.
 pub fn Graph.add(edit self, operator: Op, operands: [Class] = []) -> Class fails Full | StaleClass {
+  claim (fails StaleClass) == any operand in operands { not (old self).knows(operand) }
+  claim if succeeds {
+    any node in 0..@pool.nodes.size {
+      @is_node(node, operator, operands) and @is_name(result, @pool.nodes[node].class)
+    }
+  }
+
+  // A formula that the graph has is found, even if the graph is full.
+  claim if (old self).lookup(operator, operands) returns some(class) {
+    succeeds and result == class and identical(@pool, old @pool)
+  }
+
+  claim if fails {
+    identical(@pool, old @pool) and identical(@operators, old @operators)
+  }
+
+  claim if fails Full {
+    @pool_size() >= @capacity or @pool.operand_count() + operands.size > max_size
+  }
+
+  // An operator is priced once, when it's new.
+  claim every other, cost in old @operators { @operators.get(other) == cost }
+  claim if succeeds and not (old @operators).has(operator) {
+    @operators.get(operator) == @cost_of(operator)
+  }
+
   @operand_buffer.clear()
-  for operand in operands {
+  for at, operand in operands {
+    invariant @operand_buffer == operands[..at].map(earlier => @leader_of(earlier))
+    invariant every earlier in operands[..at] { @knows(earlier) }
     invariant every leader in @operand_buffer { @pool.is_leader(leader) }
 
     @operand_buffer.push(@leader(operand))
@@ -153,6 +207,21 @@ pub fn Graph.add(edit self, operator: Op, operands: [Class] = []) -> Class fails
 
 // Returns the class of a formula, if the graph has it.
 pub fn Graph.lookup(self, operator: Op, operands: [Class] = []) -> Class? fails StaleClass {
+  claim fails == any operand in operands { not @knows(operand) }
+  claim if succeeds and result is some(class) {
+    any node in 0..@pool.nodes.size {
+      @is_node(node, operator, operands) and @is_name(class, @pool.nodes[node].class)
+    }
+  }
+
+  // Every live node is found, including each one that has survived a collection.
+  claim if succeeds {
+    every n, node in @pool.nodes {
+      if @is_node(n, operator, operands) { result is some(class) and @is_name(class, node.class) }
+    }
+  }
+
+  proof nodes_are_sound(@pool)
   leaders = operands.map(operand => @leader(operand))
   node = try @pool.find(u32(try @operators.position(operator)), leaders)
   @name(@pool.nodes[node].class)
@@ -161,13 +230,31 @@ pub fn Graph.lookup(self, operator: Op, operands: [Class] = []) -> Class? fails 
 // Records that two classes are equal. Formulas that differ only in those classes become equal at
 // once, so there's no separate step to rebuild the graph. Returns false if they already were.
 pub fn Graph.merge(edit self, a: Class, b: Class) -> ignorable Bool fails StaleClass {
+  claim succeeds == ((old self).knows(a) and (old self).knows(b))
+  claim if fails { identical(self, old self) }
+  claim if succeeds {
+    @leader_of(a) == @leader_of(b)
+      and result == ((old self).leader_of(a) != (old self).leader_of(b))
+  }
+
+  claim @pool.is_coarser_than(old @pool)
+
+  proof nodes_are_sound(@pool)
   @pool.merge(@leader(a), @leader(b))
 }
 
 // Returns the name that the graph itself uses for this class, until the next merge.
-pub fn Graph.find(self, class: Class) -> Class fails StaleClass { @name(@leader(class)) }
+pub fn Graph.find(self, class: Class) -> Class fails StaleClass {
+  claim succeeds == @knows(class)
+  claim if succeeds { @is_name(result, @leader_of(class)) }
+
+  @name(@leader(class))
+}
 
 pub fn Graph.are_equal(self, a: Class, b: Class) -> Bool fails StaleClass {
+  claim succeeds == (@knows(a) and @knows(b))
+  claim if succeeds { result == (@leader_of(a) == @leader_of(b)) }
+
   @leader(a) == @leader(b)
 }
 
@@ -183,11 +270,20 @@ pub fn Graph.classes(self) -> List<Class> {
 
 // Goes through the nodes of a class, in no particular order and without allocating.
 pub fn Graph.nodes(self, class: Class) -> Nodes<Op> fails StaleClass {
+  claim succeeds == @knows(class)
+
   Nodes { graph: self, upcoming: @pool.first_node(@leader(class)) }
 }
 
 // Marks a class as a result that's still wanted. Each call returns a handle of its own.
 pub fn Graph.hold(edit self, class: Class) -> Handle fails StaleClass {
+  claim succeeds == @knows(class)
+  claim if succeeds {
+    not (old @held).has(result.number) and @held.get(result.number) == @leader_of(class)
+  }
+
+  claim every number, held in old @held { @held.get(number) == held }
+
   handle = Handle { number: @next_handle }
   @held[handle.number] = @leader(class)
   @next_handle += 1
@@ -195,11 +291,19 @@ pub fn Graph.hold(edit self, class: Class) -> Handle fails StaleClass {
 }
 
 pub fn Graph.release(edit self, handle: Handle) fails StaleHandle {
+  claim succeeds == (old @held).has(handle.number)
+  claim every number: Int {
+    @held.get(number) == if number == handle.number { none } else { (old @held).get(number) }
+  }
+
   if @held.swap_remove(handle.number) is none { fail StaleHandle {} }
 }
 
 // Two handles are equal results exactly when this returns the same class for both.
 pub fn Graph.class_of(self, handle: Handle) -> Class fails StaleHandle {
+  claim succeeds == @held.has(handle.number)
+  claim if succeeds { @is_name(result, @pool.leader_of(@held[handle.number])) }
+
   class = @held.get(handle.number) else fail StaleHandle {}
   @name(@pool.leader(class))
 }
@@ -423,10 +527,8 @@ fn Graph.costs(self) -> Costs {
 fn Graph.name(self, class: u32) -> Class { Class { number: @first_class + class } }
 
 fn Graph.leader(self, class: Class) -> u32 {
-  claim succeeds == (@first_class <= class.number < @first_class + @pool.class_count())
-  claim if succeeds {
-    result == @pool.leader_of(class.number - @first_class) and @pool.is_leader(result)
-  }
+  claim succeeds == @knows(class)
+  claim if succeeds { result == @leader_of(class) and @pool.is_leader(result) }
 
   index = class.number - @first_class
   if not 0 <= index < @pool.class_count() { fail StaleClass {} }
@@ -446,6 +548,8 @@ pub type Collection {
 // Returns the new name of a class from just before this collection, or none if it was removed. Use
 // it to carry over a table of your own, such as the facts that you know about each class.
 pub fn Collection.moved(self, class: Class) -> Class? fails StaleClass {
+  claim succeeds == (@old_first_class <= class.number < @old_first_class + @new_classes.size)
+
   index = @new_classes.get(class.number - @old_first_class) else fail StaleClass {}
   if index == nothing { return none }
   Class { number: @old_first_class + @new_classes.size + index }
@@ -484,12 +588,24 @@ pub type Cheapest<Op: Key + Copy + Owned> { graph: read Graph<Op>, costs: Costs 
 pub data Step<Op: Key + Copy + Owned> { operator: Op, operands: List<Int> }
 
 pub fn Cheapest.cost(self, class: Class) -> Cost fails CostOverflow | StaleClass {
+  spec leader = @graph.leader_of(class)
+  claim (fails StaleClass) == not @graph.knows(class)
+  claim if @graph.knows(class) {
+    if @graph.overflows(leader) {
+      fails CostOverflow
+    } else {
+      succeeds and @graph.is_cheapest(leader, result)
+    }
+  }
+
   @graph.exact_cost(@costs, @graph.leader(class))
 }
 
 // Returns a class's cheapest formula, with its root last. A part that's used twice is listed once,
 // so the list is never longer than the graph has classes.
 pub fn Cheapest.formula(self, class: Class) -> List<Step<Op>> fails CostOverflow | StaleClass {
+  claim (fails StaleClass) == not @graph.knows(class)
+
   root = @graph.leader(class)
   _ = @graph.exact_cost(@costs, root)
 

@@ -197,7 +197,15 @@ pub fn Pool.add(edit self, symbol: u32, operands: [u32], capacity: Size = max_si
     }
   }
 
-  claim if result is none { identical(self, old self) }
+  claim if result is none {
+    identical(self, old self)
+      and (@nodes.size >= capacity or @operand_count() + operands.size > max_size)
+  }
+
+  claim every class in 0..(old self).class_count() {
+    @leader_of(class) == (old self).leader_of(class)
+  }
+
   claim if result is some(class) {
     any node in 0..@nodes.size {
       @has_contents(node, symbol, operands) and @nodes[node].class == class
