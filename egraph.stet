@@ -239,6 +239,11 @@ pub fn Graph.merge(edit self, a: Class, b: Class) -> ignorable Bool fails StaleC
 
   claim @pool.is_coarser_than(old @pool)
 
+  // All that follows from the merge becomes equal, and nothing else does.
+  claim if succeeds {
+    @pool.is_closure_of(old @pool, (old self).leader_of(a), (old self).leader_of(b))
+  }
+
   proof nodes_are_sound(@pool)
   @pool.merge(@leader(a), @leader(b))
 }

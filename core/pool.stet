@@ -3,7 +3,7 @@
 //
 // A class that hasn't been merged into another is a leader. Between calls, every live node belongs
 // to a leader, has only leaders as operands, and differs from every other live node.
-part proofs/pool, proofs/users
+part proofs/merging, proofs/pool, proofs/users
 
 import splitmix
 import ./lookup { Lookup }
@@ -321,7 +321,7 @@ fn Pool.push_uses(edit self, node: u32, operands: [u32]) {
 pub fn Pool.merge(edit self, first: u32, second: u32) -> Bool {
   proved require @is_valid()
   claim @is_valid() and @is_coarser_than(old self)
-  claim @leader_of(first) == @leader_of(second)
+  claim @leader_of(first) == @leader_of(second) and @is_closure_of(old self, first, second)
   claim result == ((old self).leader_of(first) != (old self).leader_of(second))
 
   var pending = List<(u32, u32)>()
@@ -329,10 +329,55 @@ pub fn Pool.merge(edit self, first: u32, second: u32) -> Bool {
   while pending.pop() is some((a, b)) {
     invariant @is_valid() and @is_coarser_than(old self) and @leader_of(first) == @leader_of(second)
 
+    invariant @means_the_same(pending, old self, [(first, second)])
+
     _ = @merge_pair(a, b, edit pending)
   }
 
+  proof same_meaning_is_closure(old self, self, first, second)
   is_new
+}
+
+// A labeling says which classes are equal, by giving them the same label.
+pub spec fn label_of(labels: [u32], class: Int) -> u32 { labels.get(class) else nothing }
+
+pub spec fn labeled(classes: [u32], labels: [u32]) -> [u32] {
+  classes.map(class => label_of(labels, class))
+}
+
+pub spec fn follows_leaders(leaders: [u32], labels: [u32]) -> Bool {
+  labels.size == leaders.size
+    and every class, leader in leaders { labels[class] == label_of(labels, leader) }
+}
+
+// Nodes that have the same symbol and equal operands are in equal classes.
+pub spec fn Pool.is_congruent(self, labels: [u32]) -> Bool {
+  opaque
+  every n, a in @nodes {
+    every m, b in @nodes {
+      if @has_node(n)
+          and @has_node(m)
+          and a.symbol == b.symbol
+          and labeled(@operand_list(n), labels) == labeled(@operand_list(m), labels) {
+        label_of(labels, a.class) == label_of(labels, b.class)
+      }
+    }
+  }
+}
+
+pub spec fn Pool.allows(self, labels: [u32]) -> Bool {
+  follows_leaders(@leaders, labels) and @is_congruent(labels)
+}
+
+// Its leaders are a labeling that the other pool allows and that joins the two classes. Classes are
+// equal here only if they are in every such labeling.
+pub spec fn Pool.is_closure_of(self, other: Pool, first: Int, second: Int) -> Bool {
+  opaque
+  other.allows(@leaders) and @leader_of(first) == @leader_of(second) and every labels: List<u32> {
+    if other.allows(labels) and label_of(labels, first) == label_of(labels, second) {
+      follows_leaders(@leaders, labels)
+    }
+  }
 }
 
 // It has the other pool's classes and symbols, and classes that were equal there still are.
@@ -354,10 +399,15 @@ fn Pool.merge_pair(edit self, first: u32, second: u32, edit pending: List<(u32, 
   proved require @is_valid()
   claim @is_valid() and @is_coarser_than(old self)
   claim @leader_of(first) == @leader_of(second) and first < @classes.size and second < @classes.size
+  claim @means_the_same(pending, old self, old pending + [(first, second)])
   claim result == ((old self).leader_of(first) != (old self).leader_of(second))
 
   (a, b) = (@leader(first), @leader(second))
-  if a == b { return false }
+  if a == b {
+    prove @leaders == @leaders.map(leader => if leader == a { a } else { leader })
+    proof union_means_the_pair(self, self, first, second, a, a, pending)
+    return false
+  }
 
   (winner, loser) = if @classes[a].weight >= @classes[b].weight { (a, b) } else { (b, a) }
   lost = replace(edit @classes[loser], Class { parent: winner })
@@ -374,26 +424,32 @@ fn Pool.merge_pair(edit self, first: u32, second: u32, edit pending: List<(u32, 
     first_use: lost.first_use,
   })
 
-  spec leaders = @leaders
+  proof union_means_the_pair(old self, self, first, second, winner, loser, pending)
 
   var node = lost.first_node
   while node != nothing {
     invariant @is_valid_with(Loser { class: loser, first_node: node, first_use: lost.first_use })
-    invariant @is_leader(winner)
+    invariant @means_the_same(pending, old self, old pending + [(first, second)])
+    invariant @leader_of(loser) == winner
+      and @is_leader(winner)
       and @classes.size == old @classes.size
       and has_symbols_of(@nodes, old @nodes)
 
+    spec before = self
     node = @move_node(
       node,
       winner,
       proof_only(Loser { class: loser, first_node: node, first_use: lost.first_use }),
     )
+    proof renaming_means_the_same(before, self, pending)
   }
 
   var at = lost.first_use
   while at != nothing {
     invariant @is_valid_with(Loser { class: loser, first_node: nothing, first_use: at })
-    invariant @is_leader(winner)
+    invariant @means_the_same(pending, old self, old pending + [(first, second)])
+    invariant @leader_of(loser) == winner
+      and @is_leader(winner)
       and @classes.size == old @classes.size
       and has_symbols_of(@nodes, old @nodes)
 
@@ -417,6 +473,8 @@ fn Pool.move_node(edit self, node: u32, winner: u32, loser: ProofOnly<Loser>) ->
     and node == loser.first_node
     and node != nothing
     and @is_leader(winner)
+  proved require @leader_of(loser.class) == winner
+  claim @is_renaming_of(old self)
   claim @is_valid_with(Loser { ..loser, first_node: result })
   claim @is_leader(winner)
     and @classes.size == old @classes.size
@@ -448,7 +506,8 @@ fn Pool.move_use(
     and at == loser.first_use
     and at != nothing
     and @is_leader(winner)
-  proved require loser.first_node == nothing
+  proved require loser.first_node == nothing and @leader_of(loser.class) == winner
+  claim @means_the_same(pending, old self, old pending)
   claim @is_valid_with(Loser { ..loser, first_use: result })
   claim @is_leader(winner)
     and @classes.size == old @classes.size
@@ -471,6 +530,8 @@ fn Pool.move_use(
     prove lists_nodes(@nodes, @classes, @ranks.nodes, loser.class, nothing)
     prove lists_uses(@uses, @operands, @classes, @ranks.uses, loser.class, use.next)
     prove @lists_live_uses(rest)
+    prove @is_renaming_of(old self)
+    proof renaming_means_the_same(old self, self, pending)
     @reinsert(use.node, edit pending, proof_only(rest))
   } else {
     prove lists_uses(@uses, @operands, @classes, @ranks.uses, loser.class, use.next)
@@ -486,6 +547,12 @@ fn Pool.change_operand(edit self, node: u32, at: u32, class: u32) {
   proved require @has_node(node) and @nodes[node].owns(at)
   claim @has_layout() and @has_hashes() and @indexes_all_but(node)
   claim at < old @operands.size and @operands == (old @operands).with_item_at(at, class)
+  claim every n in 0..@nodes.size {
+    before = (old self).operand_list(n)
+    @operand_list(n)
+      == if n == node { before.with_item_at(at - @nodes[n].first_operand, class) } else { before }
+  }
+
   claim @nodes.size == old @nodes.size
     and every n, changed in @nodes { changed == Node { ..(old @nodes)[n], hash: changed.hash } }
 
@@ -515,12 +582,14 @@ fn Pool.reinsert(edit self, node: u32, edit pending: List<(u32, u32)>, loser: Pr
     and @has_node(node)
     and loser.first_node == nothing
   claim @is_valid_with(loser) and has_symbols_of(@nodes, old @nodes)
+  claim @means_the_same(pending, old self, old pending)
   claim @classes.size == old @classes.size
     and every c, class in @classes { class.parent == (old @classes)[c].parent }
 
   hash = @nodes[node].hash
   twin = @find_hashed(hash, @nodes[node].symbol, @operands_of(node)) else {
     @lookup.insert(hash, node)
+    proof renaming_means_the_same(old self, self, pending)
     prove @has_hashes() and @lists_live_uses(loser)
     prove @indexes_all_but(nothing)
     return
@@ -538,6 +607,7 @@ fn Pool.reinsert(edit self, node: u32, edit pending: List<(u32, u32)>, loser: Pr
   prove lists_uses(@uses, @operands, @classes, @ranks.uses, loser.class, loser.first_use)
   prove @lists_live_uses(loser)
   prove @has_contents_of(old self)
+  proof twin_means_the_pair(old self, self, node, twin, old pending)
   prove @has_hashes()
   prove @indexes_all_but(nothing)
 }
