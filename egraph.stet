@@ -308,6 +308,11 @@ pub fn Graph.release(edit self, handle: Handle) fails StaleHandle {
 pub fn Graph.class_of(self, handle: Handle) -> Class fails StaleHandle {
   claim succeeds == @held.has(handle.number)
   claim if succeeds { @is_name(result, @pool.leader_of(@held[handle.number])) }
+  claim if succeeds {
+    @leader_of(result) == @held_classes()[@held.position(handle.number) else -1]
+  }
+
+  proof nodes_are_sound(@pool)
 
   class = @held.get(handle.number) else fail StaleHandle {}
   @name(@pool.leader(class))
@@ -392,6 +397,20 @@ pub fn Graph.collect(edit self, budget: Int) -> Collection fails BudgetTooSmall 
     every node in 0..@pool.nodes.size {
       any was in 0..old @pool.nodes.size { @is_moved_node(node, old self, was, result.new_classes) }
     }
+  }
+
+  // The answer has the counts, and says where each held class went.
+  claim if succeeds {
+    result.nodes_kept == @node_count() and result.classes_kept == @pool.class_count()
+  }
+
+  claim if succeeds {
+    result.old_first_class == old @first_class
+      and result.new_classes.size == (old @pool).class_count()
+  }
+
+  claim if succeeds {
+    @held_classes() == renumbered((old self).held_classes(), result.new_classes)
   }
 
   // The least budget has no room to spare, since it leaves each class just one node.
