@@ -221,7 +221,6 @@ pub fn Graph.lookup(self, operator: Op, operands: [Class] = []) -> Class? fails 
     }
   }
 
-  proof nodes_are_sound(@pool)
   leaders = operands.map(operand => @leader(operand))
   node = try @pool.find(u32(try @operators.position(operator)), leaders)
   @name(@pool.nodes[node].class)
@@ -244,7 +243,6 @@ pub fn Graph.merge(edit self, a: Class, b: Class) -> ignorable Bool fails StaleC
     @pool.is_closure_of(old @pool, (old self).leader_of(a), (old self).leader_of(b))
   }
 
-  proof nodes_are_sound(@pool)
   @pool.merge(@leader(a), @leader(b))
 }
 
@@ -311,8 +309,6 @@ pub fn Graph.class_of(self, handle: Handle) -> Class fails StaleHandle {
   claim if succeeds {
     @leader_of(result) == @held_classes()[@held.position(handle.number) else -1]
   }
-
-  proof nodes_are_sound(@pool)
 
   class = @held.get(handle.number) else fail StaleHandle {}
   @name(@pool.leader(class))
@@ -530,14 +526,7 @@ fn Graph.roots(self, costs: Costs) -> List<u32> {
   }
 
   roots = @held.map((_, class) => @pool.leader(class))
-  prove roots == @held_classes()
-  for at, root in roots {
-    invariant every earlier in roots[..at] {
-      not @overflows(earlier) and costs.prices().cost(earlier) <= Int.max_value()
-    }
-
-    _ = @exact_cost(costs, root)
-  }
+  for root in roots { _ = @exact_cost(costs, root) }
 
   roots
 }

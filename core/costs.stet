@@ -58,8 +58,6 @@ pub fn Costs.of(pool: Pool, take symbol_costs: List<u64>) -> Costs {
   // The work is done in waves, since a loop over many unrelated nodes can load them all at once.
   var ready = leaves(pool)
   loop {
-    invariant search.is_sound(pool, ready) and search.costs.symbol_costs == old symbol_costs
-
     search.price_all(pool, ready)
     if search.settled.is_empty() { search.settle_lowest(pool) }
     if search.settled.is_empty() { break }
@@ -122,15 +120,8 @@ fn Search.new(pool: Pool, take symbol_costs: List<u64>) -> Search {
   proof nodes_are_sound(pool)
   spec progress = Progress.start(pool)
   var unpriced_nodes = List.filled(pool.class_count(), u32(0))
-  for at, node in pool.nodes {
-    invariant unpriced_nodes.size == pool.class_count()
-    invariant every c, count in unpriced_nodes { count == progress.unpriced[..at].count_of(u32(c)) }
-
+  for node in pool.nodes {
     if node.is_live() { unpriced_nodes[node.class] += 1 }
-  }
-
-  prove every n, node in pool.nodes {
-    unannounced_count(pool.operand_list(n), progress.is_announced) == node.arity
   }
 
   Search {
@@ -150,15 +141,6 @@ fn leaves(pool: Pool) -> List<u32> {
 
   var found = List<u32>()
   for index, node in pool.nodes {
-    invariant found.all_distinct(leaf => leaf)
-    invariant every leaf in found {
-      leaf < index and pool.has_node(leaf) and pool.nodes[leaf].arity == 0
-    }
-
-    invariant every n, earlier in pool.nodes[..index] {
-      earlier.class == nothing or earlier.arity > 0 or any leaf in found { leaf == n }
-    }
-
     if node.is_live() and node.arity == 0 { found.push(u32(index)) }
   }
 
@@ -170,8 +152,6 @@ fn Search.price_all(edit self, pool: Pool, nodes: [u32]) {
   claim @is_sound(pool, []) and @costs.symbol_costs == old @costs.symbol_costs
 
   for at, node in nodes {
-    invariant @is_sound(pool, nodes[at..]) and @costs.symbol_costs == old @costs.symbol_costs
-
     // Each of these needs what the one before it fetched a few passes ago.
     if nodes.get(at + 24) is some(far) { pool.nodes.prefetch(far) }
     if nodes.get(at + 16) is some(middle) {
@@ -284,25 +264,8 @@ fn Search.settle_lowest(edit self, pool: Pool) {
     invariant @is_sound(pool, [])
 
     lowest = (first.cost, first.size)
-    proof unpriced_nodes_wait(pool, self)
-    proof offers_are_ordered(@offers.items())
     proof heap_root_is_minimum(@offers.items(), is_better)
-    prove @progress.floor <= first.cost
-      and every offer in @offers.items() { first.cost <= offer.cost }
-    prove every c, offer in @costs.best {
-      is_settled(@progress.ranks, c) or first.cost <= offer.cost
-    }
-
     @progress = proof_only(Progress { ..@progress, floor: first.cost })
-    prove is_floor(pool, @progress.floor, @costs.best, @progress.ranks, @progress.unpriced)
-    prove queues_offers(
-      pool,
-      @offers.items(),
-      @costs.best,
-      @unpriced_nodes,
-      @progress.ranks,
-      @progress.floor,
-    )
 
     while @offers.peek() is some(offer) and (offer.cost, offer.size) == lowest {
       invariant @is_sound(pool, []) and @progress.floor == lowest.0
@@ -310,11 +273,9 @@ fn Search.settle_lowest(edit self, pool: Pool) {
       class = pool.nodes[offer.node].class
       spec before = @offers.items()
       spec popped = offer
-      proof offers_are_ordered(before)
       prove class < @costs.best.size
         and @costs.best[class].node != nothing
         and @costs.best[class].cost <= @progress.floor
-      prove (@unpriced_nodes[class] == 0) == is_settled(@progress.ranks, class)
       _ = @offers.pop(is_better)
       prove every other in before { other == popped or @offers.items().has(other) }
       if @unpriced_nodes[class] > 0 { @settle(pool, class) }
@@ -336,21 +297,12 @@ fn Search.announce_settled(edit self, pool: Pool, edit ready: List<u32>) {
   claim @is_sound(pool, ready)
 
   spec classes = @settled
-  proof nodes_are_sound(pool)
-  prove every class in classes {
-    class < @progress.is_announced.size
-      and not @progress.is_announced[class]
-      and pool.is_leader(class)
-  }
-
   swap(edit @settled, edit ready)
   @settled.clear()
   pool.replace_with_users(edit ready)
   @progress =
     proof_only(Progress { ..@progress, is_announced: announcing(@progress.is_announced, classes) })
-  prove lists_settled(@settled, @progress.ranks, @progress.is_announced)
 
-  spec users = ready
   count_down(edit @unsettled_operands, edit ready)
   prove every n, node in pool.nodes {
     @unsettled_operands[n]
@@ -359,9 +311,6 @@ fn Search.announce_settled(edit self, pool: Pool, edit ready: List<u32>) {
   } by {
     announcing_counts_down(pool.operand_list(n), old @progress.is_announced, classes)
   }
-
-  prove every n, node in pool.nodes { node.class != nothing or @unsettled_operands[n] > 0 }
-  prove is_ready(pool, ready, @unsettled_operands, @progress.unpriced)
 }
 
 // Takes one from a node's count each time that it's listed, and keeps the nodes that reach 0.
@@ -373,19 +322,10 @@ fn count_down(edit counts: List<u32>, edit nodes: List<u32>) {
 
   var count = 0
   for at in 0..nodes.size {
-    invariant 0 <= count <= at
-      and nodes.size == old nodes.size
-      and every i in at..nodes.size { nodes[i] == (old nodes)[i] }
-    invariant counts.size == old counts.size
-      and every n, left in counts { left == (old counts)[n] - (old nodes)[..at].count_of(u32(n)) }
-    invariant lists_new_zeros(nodes[..count], old counts, counts)
-
-    spec before = nodes[..count]
     node = nodes[at]
     counts[node] -= 1
     nodes[count] = node
     count += Int(counts[node] == 0)
-    prove nodes[..count] == if counts[node] == 0 { before + [node] } else { before }
   }
 
   nodes.truncate(count)

@@ -30,11 +30,7 @@ pub fn Lookup.new(room: Size) -> Lookup {
   }
 
   var slot_count = min_slots
-  while slot_count < 2 * room {
-    invariant is_power_of_two(slot_count)
-
-    slot_count *= 2
-  }
+  while slot_count < 2 * room { slot_count *= 2 }
 
   Lookup { slots: List.filled(slot_count, Slot {}), size: 0 }
 }
@@ -94,8 +90,6 @@ pub fn Lookup.remove(edit self, hash: u32, node: u32) {
 
   var gap = @home(hash)
   while @slots[gap].node != node {
-    invariant 0 <= gap < @slots.size
-
     if @slots[gap].node == vacant {
       panic("a node is removed by the hash that it was added with")
     }
@@ -105,12 +99,10 @@ pub fn Lookup.remove(edit self, hash: u32, node: u32) {
 
   // Some slot is vacant, and that stops `at` from coming round to the gap.
   spec end = @slots.find_where(slot => slot.node == vacant) else -1
-  prove 0 <= end < @slots.size
 
   // Later entries move back into the gap, so that merges don't fill the table with tombstones.
   var at = @after(gap)
   while @slots[at].node != vacant {
-    invariant @slots.size == old @slots.size and @size == old @size
     invariant 0 <= gap < @slots.size and 0 <= at < @slots.size and at != gap
     invariant @slots[end].node == vacant
       and @slots[gap].node != vacant
@@ -153,8 +145,6 @@ fn Lookup.grow(edit self) {
 
   larger = List.filled(2 * @slots.size, Slot {})
   for at, slot in replace(edit @slots, larger) {
-    invariant is_table(@slots) and @slots.size == 2 * old @slots.size and @size == old @size
-    invariant used_count(@slots) == used_count((old @slots)[..at])
     invariant every s: Slot {
       if s.node != vacant { @slots.has(s) == (old @slots)[..at].has(s) }
     }
@@ -173,14 +163,7 @@ fn Lookup.place(edit self, slot: Slot) {
   }
 
   var at = @home(slot.hash)
-  while @slots[at].node != vacant {
-    invariant 0 <= at < @slots.size
-    invariant every i, other in @slots {
-      if is_between(home_of(slot.hash, @slots.size), i, at) { other.node != vacant }
-    }
-
-    at = @after(at)
-  }
+  while @slots[at].node != vacant { at = @after(at) }
 
   @slots[at] = slot
 }

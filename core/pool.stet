@@ -114,8 +114,6 @@ pub fn Pool.replace_with_users(self, edit list: List<u32>) {
 
   var at = 0
   while at < list.size {
-    invariant 0 <= at <= list.size and @is_walking(list[at..], left)
-    invariant every node in list[..at] { node < @nodes.size }
     invariant every node in 0..@nodes.size {
       list[..at].count_of(u32(node)) + left.count_of(u32(node)) == all.count_of(u32(node))
     }
@@ -147,12 +145,7 @@ pub fn Pool.leader(self, class: u32) -> u32 {
   claim result == @leader_of(class) and @is_leader(result) and class < @classes.size
 
   var at = class
-  while @classes[at].parent != at {
-    invariant @leader_of(at) == @leader_of(class) and (at == class or class < @classes.size)
-
-    at = @classes[at].parent
-  }
-
+  while @classes[at].parent != at { at = @classes[at].parent }
   at
 }
 
@@ -287,20 +280,7 @@ fn Pool.push_uses(edit self, node: u32, operands: [u32]) {
       and (@is_leader(c) or class.first_use == (old @classes)[c].first_use)
   }
 
-  for done, operand in operands {
-    invariant @operands == old @operands + operands[..done] and @ranks.nodes == old @ranks.nodes
-    invariant @uses.size == @operands.size and every at, use in @uses {
-      use.node == if at < old @uses.size { (old @uses)[at].node } else { node }
-    }
-
-    invariant @classes.size == old @classes.size and every c, class in @classes {
-      class.parent == (old @classes)[c].parent
-        and class.first_node == (old @classes)[c].first_node
-        and (@is_leader(c) or class.first_use == (old @classes)[c].first_use)
-    }
-
-    invariant lists_uses(@uses, @operands, @classes, @ranks.uses, nothing, nothing)
-
+  for operand in operands {
     @ranks = proof_only(
       Ranks {
         ..@ranks,
@@ -327,8 +307,6 @@ pub fn Pool.merge(edit self, first: u32, second: u32) -> Bool {
   var pending = List<(u32, u32)>()
   is_new = @merge_pair(first, second, edit pending)
   while pending.pop() is some((a, b)) {
-    invariant @is_valid() and @is_coarser_than(old self) and @leader_of(first) == @leader_of(second)
-
     invariant @means_the_same(pending, old self, [(first, second)])
 
     _ = @merge_pair(a, b, edit pending)
@@ -403,11 +381,7 @@ fn Pool.merge_pair(edit self, first: u32, second: u32, edit pending: List<(u32, 
   claim result == ((old self).leader_of(first) != (old self).leader_of(second))
 
   (a, b) = (@leader(first), @leader(second))
-  if a == b {
-    prove @leaders == @leaders.map(leader => if leader == a { a } else { leader })
-    proof union_means_the_pair(self, self, first, second, a, a, pending)
-    return false
-  }
+  if a == b { return false }
 
   (winner, loser) = if @classes[a].weight >= @classes[b].weight { (a, b) } else { (b, a) }
   lost = replace(edit @classes[loser], Class { parent: winner })
@@ -428,13 +402,6 @@ fn Pool.merge_pair(edit self, first: u32, second: u32, edit pending: List<(u32, 
 
   var node = lost.first_node
   while node != nothing {
-    invariant @is_valid_with(Loser { class: loser, first_node: node, first_use: lost.first_use })
-    invariant @means_the_same(pending, old self, old pending + [(first, second)])
-    invariant @leader_of(loser) == winner
-      and @is_leader(winner)
-      and @classes.size == old @classes.size
-      and has_symbols_of(@nodes, old @nodes)
-
     spec before = self
     node = @move_node(
       node,
@@ -447,11 +414,6 @@ fn Pool.merge_pair(edit self, first: u32, second: u32, edit pending: List<(u32, 
   var at = lost.first_use
   while at != nothing {
     invariant @is_valid_with(Loser { class: loser, first_node: nothing, first_use: at })
-    invariant @means_the_same(pending, old self, old pending + [(first, second)])
-    invariant @leader_of(loser) == winner
-      and @is_leader(winner)
-      and @classes.size == old @classes.size
-      and has_symbols_of(@nodes, old @nodes)
 
     at = @move_use(
       at,
@@ -523,18 +485,13 @@ fn Pool.move_use(
         uses: @ranks.uses.with_item_at(at, rank_above(@ranks.uses, @uses[at].next)),
       }
     )
-    prove has_owners(@nodes, @uses)
-    prove @has_hashes() and @indexes_all_but(nothing)
     @change_operand(use.node, at, winner)
     prove has_leaders(@classes, @leaders)
-    prove lists_nodes(@nodes, @classes, @ranks.nodes, loser.class, nothing)
     prove lists_uses(@uses, @operands, @classes, @ranks.uses, loser.class, use.next)
     prove @lists_live_uses(rest)
-    prove @is_renaming_of(old self)
     proof renaming_means_the_same(old self, self, pending)
     @reinsert(use.node, edit pending, proof_only(rest))
   } else {
-    prove lists_uses(@uses, @operands, @classes, @ranks.uses, loser.class, use.next)
     prove @lists_live_uses(rest)
   }
 
@@ -606,9 +563,7 @@ fn Pool.reinsert(edit self, node: u32, edit pending: List<(u32, u32)>, loser: Pr
   prove has_leaders(@classes, @leaders)
   prove lists_uses(@uses, @operands, @classes, @ranks.uses, loser.class, loser.first_use)
   prove @lists_live_uses(loser)
-  prove @has_contents_of(old self)
   proof twin_means_the_pair(old self, self, node, twin, old pending)
-  prove @has_hashes()
   prove @indexes_all_but(nothing)
 }
 
@@ -736,7 +691,6 @@ pub fn Pool.compacted(self, kept: [Size], symbol_count: Size) -> Compacted {
   proof pigeonhole_in_range(kept, node => node, 0, @nodes.size)
   for made in 0..class_count {
     invariant pool.is_valid_with(no_loser()) and pool.has_only_leaders(made)
-    invariant pool.nodes.size == 0 and pool.operands.size == 0 and pool.lookup.size == 0
 
     _ = pool.push_class()
   }
@@ -745,18 +699,10 @@ pub fn Pool.compacted(self, kept: [Size], symbol_count: Size) -> Compacted {
   var new_symbols = List.filled(symbol_count, nothing), old_symbols = List<u32>()
   var operands = List<u32>()
   for done, node in kept {
-    invariant pool.is_valid_with(no_loser()) and pool.has_only_leaders(class_count)
     invariant pool.nodes.size == done and pool.lookup.size == done and old_symbols.size <= done
     invariant every j in done..kept.size { pool.operands.size <= @nodes[kept[j]].first_operand }
     invariant new_symbols.size == symbol_count and are_inverses(new_symbols, old_symbols)
-    invariant every new in 0..old_symbols.size {
-      any copied in pool.nodes { copied.symbol == new }
-    }
 
-    invariant pool.is_copy_of(self, kept[..done], new_classes, old_symbols)
-
-    spec before = pool
-    spec symbols_before = old_symbols
     Node { symbol, class, .. } = @nodes[node]
     if new_symbols[symbol] == nothing {
       new_symbols[symbol] = u32(old_symbols.size)
@@ -764,9 +710,6 @@ pub fn Pool.compacted(self, kept: [Size], symbol_count: Size) -> Compacted {
     }
 
     new_symbol = new_symbols[symbol]
-    prove are_inverses(new_symbols, old_symbols)
-    prove pool.is_copy_of(self, kept[..done], new_classes, old_symbols)
-
     operands.clear()
     for at, operand in @operands_of(u32(node)) {
       invariant operands == renumbered(@operand_list(node)[..at], new_classes)
@@ -774,17 +717,9 @@ pub fn Pool.compacted(self, kept: [Size], symbol_count: Size) -> Compacted {
       operands.push(new_classes[operand])
     }
 
-    prove operands == renumbered(@operand_list(node), new_classes)
     proof copy_is_new(self, pool, kept, done, new_classes, old_classes, old_symbols, new_symbol)
-    proof operands_are_kept(self, kept, node, new_classes, old_classes)
     pool.push_node(new_classes[class], hash_of(new_symbol, operands), new_symbol, operands)
-    prove pool.nodes[done].symbol == new_symbol
-    prove pool.operands.size <= @nodes[node].first_operand + @nodes[node].arity by {
-      nodes_are_sound(self)
-    }
-
     proof operands_come_in_order(self, kept, done)
-    prove every n in 0..done { pool.nodes[n].symbol == before.nodes[n].symbol }
   }
 
   Compacted { pool, new_classes, old_symbols, old_classes }
@@ -812,7 +747,6 @@ fn Pool.renumbering(self, kept: [Size]) -> Renumbering {
   var new_classes = List.filled(@classes.size, nothing), class_count = 0, operand_count = 0
   spec var old_classes: List<u32> = []
   proof pigeonhole_in_range(kept, node => node, 0, @nodes.size)
-  proof nodes_are_sound(self)
   for done, node in kept {
     invariant new_classes.size == @classes.size
       and class_count == old_classes.size
@@ -830,15 +764,7 @@ fn Pool.renumbering(self, kept: [Size]) -> Renumbering {
     }
   }
 
-  spec of_leaders = new_classes
-  for class in 0..@classes.size {
-    invariant new_classes.size == @classes.size
-    invariant every c, new in new_classes {
-      new == of_leaders[if c < class { Int(@leader_of(c)) } else { c }]
-    }
-
-    new_classes[class] = new_classes[@leader(u32(class))]
-  }
+  for class in 0..@classes.size { new_classes[class] = new_classes[@leader(u32(class))] }
 
   Renumbering { new_classes, old_classes: proof_only(old_classes), class_count, operand_count }
 }
@@ -861,12 +787,7 @@ fn hash_of(symbol: u32, operands: [u32]) -> u32 {
   claim result == plain_hash(symbol, operands)
 
   var hash = hash_term(nothing, symbol)
-  for position, class in operands {
-    invariant hash == plain_hash(symbol, operands[..position])
-
-    hash = hash +% hash_term(u32(position), class)
-  }
-
+  for position, class in operands { hash = hash +% hash_term(u32(position), class) }
   hash
 }
 

@@ -79,23 +79,6 @@ proof fn no_formula_is_cheaper(pool: Pool, prices: Prices, class: Int, formula: 
   } by {
     no_formula_is_cheaper(pool, prices, classes[i], operand)
   }
-
-  sums_keep_order(pool, prices, classes, formula.operands)
-  prove formula_cost(pool, prices.symbol_costs, formula) >= prices.node_cost(pool, formula.node)
-}
-
-proof fn sums_keep_order(pool: Pool, prices: Prices, classes: [u32], formulas: [Formula]) {
-  require classes.size == formulas.size
-  require every i, formula in formulas {
-    formula_cost(pool, prices.symbol_costs, formula) >= prices.cost(classes[i])
-  }
-
-  claim formulas.sum(formula => formula_cost(pool, prices.symbol_costs, formula))
-    >= classes.sum(class => Int(prices.cost(class)))
-
-  if classes.size > 0 {
-    sums_keep_order(pool, prices, classes[..classes.size - 1], formulas[..classes.size - 1])
-  }
 }
 
 // Follows each class's choice, for at most `depth` levels.
@@ -135,7 +118,6 @@ proof fn choices_make_a_formula(pool: Pool, prices: Prices, class: Int, depth: I
 
   classes = pool.operand_list(prices.node(class))
   formula = chosen_formula(pool, prices, class, depth)
-  prove depth > 0 and formula.node == prices.node(class) and formula.operands.size == classes.size
   prove every i, operand in formula.operands {
     produces(pool, classes[i], operand)
       and if prices.cost(classes[i]) < too_costly {
@@ -147,21 +129,6 @@ proof fn choices_make_a_formula(pool: Pool, prices: Prices, class: Int, depth: I
 
   if prices.cost(class) < too_costly {
     node_costs_more_than_its_operands(pool, prices, prices.node(class))
-    sums_agree(pool, prices, classes, formula.operands)
-  }
-}
-
-proof fn sums_agree(pool: Pool, prices: Prices, classes: [u32], formulas: [Formula]) {
-  require classes.size == formulas.size
-  require every i, formula in formulas {
-    formula_cost(pool, prices.symbol_costs, formula) == prices.cost(classes[i])
-  }
-
-  claim formulas.sum(formula => formula_cost(pool, prices.symbol_costs, formula))
-    == classes.sum(class => Int(prices.cost(class)))
-
-  if classes.size > 0 {
-    sums_agree(pool, prices, classes[..classes.size - 1], formulas[..classes.size - 1])
   }
 }
 

@@ -85,8 +85,6 @@ pub fn Survivors.of(pool: Pool, costs: Costs, roots: [u32]) -> Survivors {
 
   var survivors = Survivors {}
   for at, root in roots {
-    invariant survivors.lists_kept() and survivors.runners_up.size == 0
-    invariant every class in survivors.classes { roots.has(class) }
     invariant every earlier in roots[..at] { survivors.classes.has(earlier) }
 
     survivors.keep_class(root)
@@ -97,8 +95,6 @@ pub fn Survivors.of(pool: Pool, costs: Costs, roots: [u32]) -> Survivors {
     invariant survivors.lists_kept()
       and survivors.are_wanted(pool, prices, roots)
       and survivors.runners_up.size == 0
-    invariant survivors.is_traced(pool, prices, traced) and 0 <= traced <= survivors.classes.size
-    invariant every root in roots { survivors.classes.has(root) }
 
     survivors.trace(pool, costs, traced, proof_only(roots))
     traced += 1
@@ -149,21 +145,12 @@ pub fn Survivors.spend(edit self, pool: Pool, costs: Costs, roots: [u32], budget
   }
 
   var frontier = Frontier {}, allowance = spare_passes * pool.operand_count()
-  for root in roots {
-    invariant frontier.is_within(pool, @classes)
-
-    frontier.reach(pool, costs, root, extra_cost: 0, depth: 0)
-  }
+  for root in roots { frontier.reach(pool, costs, root, extra_cost: 0, depth: 0) }
 
   while @node_count() < budget and frontier.candidates.pop(is_nearer) is some(candidate) {
     invariant @are_right(pool, prices, roots)
       and @classes.size >= old @classes.size
       and frontier.is_within(pool, @classes)
-    invariant if (old self).node_count() < budget {
-      @node_count() <= budget
-    } else {
-      identical(self, old self)
-    }
 
     Candidate { extra_cost, depth, node } = candidate
     if node != costs.best_node(pool.nodes[node].class) {
@@ -175,8 +162,6 @@ pub fn Survivors.spend(edit self, pool: Pool, costs: Costs, roots: [u32], budget
 
     prove has_operands(@classes, pool, node)
     for class in pool.operands_of(node) {
-      invariant frontier.is_within(pool, @classes)
-
       frontier.reach(pool, costs, class, extra_cost, depth + 1)
     }
   }
@@ -204,7 +189,6 @@ fn Survivors.try_runner_up(
 
   first_new = @classes.size
   @runners_up.push(node)
-  prove @lists_kept() and @are_wanted(pool, prices, roots)
   @keep_operands(pool, node, proof_only(prices), roots)
 
   var traced = first_new, steps = 0
@@ -212,9 +196,6 @@ fn Survivors.try_runner_up(
     invariant @lists_kept()
       and @are_wanted(pool, prices, roots)
       and @is_traced(pool, prices, traced)
-    invariant (old @classes).is_prefix_of(@classes)
-      and first_new <= traced <= @classes.size
-      and @runners_up == old @runners_up + [node]
 
     best = costs.best_node(@classes[traced])
     if steps + pool.nodes[best].arity > allowance { break }
@@ -268,16 +249,7 @@ fn Survivors.keep_operands(
   claim @lists_kept() and @are_wanted(pool, prices, roots)
   claim (old @classes).is_prefix_of(@classes) and has_operands(@classes, pool, node)
 
-  for at, class in pool.operands_of(node) {
-    invariant @lists_kept() and (old @classes).is_prefix_of(@classes)
-    invariant every i in old @classes.size..@classes.size {
-      pool.operand_list(node).has(@classes[i])
-    }
-
-    invariant every earlier in pool.operand_list(node)[..at] { @classes.has(earlier) }
-
-    @keep_class(class)
-  }
+  for class in pool.operands_of(node) { @keep_class(class) }
 }
 
 fn Survivors.keep_class(edit self, class: u32) {
@@ -306,16 +278,11 @@ fn Frontier.reach(edit self, pool: Pool, costs: Costs, class: u32, extra_cost: u
       or (pool.has_node(candidate.node) and pool.nodes[candidate.node].class == class)
   }
 
-  proof lists_have_members(pool)
   if not @reached.add(class) { return }
 
   var node = pool.first_node(class)
   while node != nothing {
     invariant node == nothing or (pool.has_node(node) and pool.nodes[node].class == class)
-    invariant every candidate in @candidates.items() {
-      (old @candidates).items().has(candidate)
-        or (pool.has_node(candidate.node) and pool.nodes[candidate.node].class == class)
-    }
 
     total = extra_cost.saturating_add(costs.extra_cost(pool, node))
     @candidates.push(Candidate { extra_cost: total, depth, node }, is_nearer)

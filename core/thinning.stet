@@ -75,7 +75,6 @@ pub proof fn costs_survive(outcome: Outcome, class: Int) {
   }
 
   prices_stay_right(outcome)
-  best_node_survives(outcome, class)
   right_prices_are_cheapest(outcome.before, outcome.prices, was)
   right_prices_are_cheapest(outcome.after, outcome.new_prices(), class)
 }
@@ -108,21 +107,6 @@ proof fn node_cost_stays(outcome: Outcome, node: Int) {
   node_survives(outcome, node)
   prove own_cost(outcome.after, outcome.symbol_costs, node)
     == own_cost(outcome.before, outcome.prices.symbol_costs, outcome.kept[node])
-  totals_agree(
-    outcome.new_prices(),
-    outcome.after.operand_list(node),
-    outcome.prices,
-    outcome.before.operand_list(outcome.kept[node]),
-  )
-}
-
-proof fn totals_agree(a: Prices, a_classes: [u32], b: Prices, b_classes: [u32]) {
-  require a_classes.size == b_classes.size
-    and every i, class in a_classes { a.cost(class) == b.cost(b_classes[i]) }
-  claim a_classes.sum(class => Int(a.cost(class))) == b_classes.sum(class => Int(b.cost(class)))
-
-  last = a_classes.size - 1
-  if last >= 0 { totals_agree(a, a_classes[..last], b, b_classes[..last]) }
 }
 
 proof fn best_node_survives(outcome: Outcome, class: Int) {
@@ -138,7 +122,6 @@ proof fn best_node_survives(outcome: Outcome, class: Int) {
   nodes_are_sound(outcome.before)
   nodes_are_sound(outcome.after)
   prove outcome.before.has_member(outcome.kept, outcome.old_classes[class])
-  prove any best in outcome.kept { best == outcome.prices.node(outcome.old_classes[class]) }
 }
 
 proof fn prices_stay_right(outcome: Outcome) {
@@ -166,7 +149,6 @@ proof fn prices_stay_right(outcome: Outcome) {
 
   prove every n, node in pool.nodes { prices.cost(node.class) <= prices.node_cost(pool, n) } by {
     node_survives(outcome, n)
-    node_cost_stays(outcome, n)
   }
 }
 
@@ -180,7 +162,6 @@ pub proof fn survivors_are_reachable(outcome: Outcome, class: Int) {
       is_reachable(outcome.after, renumbered(outcome.roots, outcome.new_classes), class)
     }
   } by {
-    prove trail.has(outcome.old_classes[class])
     trail_is_followed(outcome, trail, trail.size)
   }
 }
@@ -198,29 +179,5 @@ proof fn trail_is_followed(outcome: Outcome, trail: [u32], steps: Int) {
     )
   }
 
-  if steps > 0 {
-    trail_is_followed(outcome, trail, steps - 1)
-    prove every i in 0..steps {
-      is_within(
-        outcome.after,
-        renumbered(outcome.roots, outcome.new_classes),
-        outcome.moved(trail[i]),
-        steps,
-      )
-    } by {
-      prove every new, node in outcome.kept {
-        if outcome.before.operand_list(node).has(trail[i])
-            and trail[..i].has(outcome.before.nodes[node].class) {
-          outcome.after.has_node(new)
-            and outcome.after.operand_list(new).has(outcome.moved(trail[i]))
-            and is_within(
-              outcome.after,
-              renumbered(outcome.roots, outcome.new_classes),
-              outcome.after.nodes[new].class,
-              steps - 1,
-            )
-        }
-      }
-    }
-  }
+  if steps > 0 { trail_is_followed(outcome, trail, steps - 1) }
 }

@@ -224,14 +224,6 @@ proof fn other_node_costs_stay(pool: Pool, before: Costs, after: Costs, class: u
   require every c, offer in before.best { c == class or after.best[c] == offer }
   claim every n in 0..pool.nodes.size {
     pool.operand_list(n).has(class) or after.node_cost(pool, n) == before.node_cost(pool, n)
-  } by {
-    if not pool.operand_list(n).has(class) {
-      sum_same(
-        pool.operand_list(n),
-        c => Int(cost_in(before.best, c)),
-        c => Int(cost_in(after.best, c)),
-      )
-    }
   }
 }
 
@@ -252,26 +244,15 @@ proof fn finished_search_is_right(pool: Pool, search: Search, costs: Costs) {
 
   prices = costs.prices()
   unpriced_nodes_wait(pool, search)
-  prove every c, offer in costs.best {
-    is_settled(search.progress.ranks, c) == (offer.node != nothing)
-  }
 
   prove every n in 0..pool.nodes.size {
     prices.node_cost(pool, n) == search.costs.node_cost(pool, n)
-  } by {
-    sum_same(
-      pool.operand_list(n),
-      c => Int(prices.cost(c)),
-      c => Int(cost_in(search.costs.best, c)),
-    )
   }
 
   prove every n, node in pool.nodes {
     if node.class != nothing {
       cost_in(costs.best, node.class) <= search.costs.node_cost(pool, n)
     }
-  } by {
-    node_cost_covers_operands(pool, search.costs, n)
   }
 }
 

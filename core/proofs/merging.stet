@@ -38,18 +38,9 @@ proof fn renaming_means_the_same(before: Pool, after: Pool, pending: [(u32, u32)
 
   prove every labels: List<u32> { after.allows(labels) == before.allows(labels) } by {
     if follows_leaders(after.leaders, labels) {
-      prove every class: u32 {
-        label_of(labels, class) == label_of(labels, after.leader_of(class))
-      }
-
       prove every n in 0..after.nodes.size {
         label_of(labels, after.nodes[n].class) == label_of(labels, before.nodes[n].class)
           and labeled(after.operand_list(n), labels) == labeled(before.operand_list(n), labels)
-      } by {
-        prove every i, operand in after.operand_list(n) {
-          labeled(after.operand_list(n), after.leaders)[i] == after.leader_of(operand)
-            and after.leader_of(operand) == after.leader_of(before.operand_list(n)[i])
-        }
       }
     }
   }
@@ -73,18 +64,6 @@ proof fn union_means_the_pair(
     == before.leaders.map(leader => if leader == loser { winner } else { leader })
   require after.nodes == before.nodes and after.operands == before.operands
   claim after.means_the_same(pending, before, pending + [(first, second)])
-
-  prove every labels: List<u32> {
-    (after.allows(labels) and joins(pending, labels))
-      == (before.allows(labels) and joins(pending + [(first, second)], labels))
-  } by {
-    prove follows_leaders(after.leaders, labels)
-      == (follows_leaders(before.leaders, labels)
-        and label_of(labels, first) == label_of(labels, second))
-    prove after.is_congruent(labels) == before.is_congruent(labels)
-    prove joins(pending + [(first, second)], labels)
-      == (joins(pending, labels) and label_of(labels, first) == label_of(labels, second))
-  }
 }
 
 // A twin says nothing that the other doesn't, apart from that their classes are equal.
@@ -107,16 +86,6 @@ proof fn twin_means_the_pair(
 
   spec pair = (before.nodes[node].class, before.nodes[twin].class)
   claim after.means_the_same(pending + [pair], before, pending)
-
-  prove every labels: List<u32> {
-    (after.allows(labels) and joins(pending + [pair], labels))
-      == (before.allows(labels) and joins(pending, labels))
-  } by {
-    prove before.is_congruent(labels)
-      == (after.is_congruent(labels) and label_of(labels, pair.0) == label_of(labels, pair.1))
-    prove joins(pending + [pair], labels)
-      == (joins(pending, labels) and label_of(labels, pair.0) == label_of(labels, pair.1))
-  }
 }
 
 proof fn leaders_are_allowed(pool: Pool) {
@@ -125,7 +94,6 @@ proof fn leaders_are_allowed(pool: Pool) {
     and pool.leaders.size <= max_size
     and pool.allows(pool.leaders)
 
-  nodes_are_sound(pool)
   prove every n in 0..pool.nodes.size {
     if pool.has_node(n) {
       labeled(pool.operand_list(n), pool.leaders) == pool.operand_list(n)
@@ -138,12 +106,4 @@ proof fn same_meaning_is_closure(before: Pool, after: Pool, first: u32, second: 
   claim after.is_closure_of(before, first, second)
 
   leaders_are_allowed(after)
-  prove before.allows(after.leaders) and joins([(first, second)], after.leaders)
-  prove every labels: List<u32> {
-    if before.allows(labels) and label_of(labels, first) == label_of(labels, second) {
-      follows_leaders(after.leaders, labels)
-    }
-  } by {
-    prove joins([(first, second)], labels) and after.allows(labels)
-  }
 }

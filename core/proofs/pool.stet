@@ -221,12 +221,7 @@ proof fn hash_follows_change(symbol: u32, operands: [u32], position: u32, class:
       +% hash_term(position, class)
 
   rest = operands[..operands.size - 1]
-  if position < rest.size {
-    hash_follows_change(symbol, rest, position, class)
-    prove operands.with_item_at(position, class)[..rest.size] == rest.with_item_at(position, class)
-  } else {
-    prove operands.with_item_at(position, class)[..rest.size] == rest
-  }
+  if position < rest.size { hash_follows_change(symbol, rest, position, class) }
 }
 
 spec fn Pool.has_hashes(self) -> Bool {
@@ -315,21 +310,6 @@ proof fn operands_come_in_order(pool: Pool, kept: [Size], done: Int) {
   }
 }
 
-proof fn operands_are_kept(
-  pool: Pool,
-  kept: [Size],
-  node: Size,
-  new_classes: [u32],
-  old_classes: [u32],
-) {
-  require pool.is_closed(kept)
-    and kept.has(node)
-    and pool.is_renumbered(kept, new_classes, old_classes)
-  claim every operand in renumbered(pool.operand_list(node), new_classes) {
-    operand != nothing and operand < old_classes.size
-  }
-}
-
 // If the next node's copy had a twin in the new pool, the node would have had one in the old.
 proof fn copy_is_new(
   source: Pool,
@@ -349,7 +329,6 @@ proof fn copy_is_new(
     not pool.has_contents(n, symbol, renumbered(source.operand_list(kept[done]), new_classes))
   } by {
     numbers_are_reversible(source, kept, kept[n], new_classes, old_classes)
-    numbers_are_reversible(source, kept, kept[done], new_classes, old_classes)
   }
 }
 
@@ -368,5 +347,4 @@ proof fn numbers_are_reversible(
     == pool.operand_list(node)
 
   nodes_are_sound(pool)
-  operands_are_kept(pool, kept, node, new_classes, old_classes)
 }

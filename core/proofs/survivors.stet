@@ -63,9 +63,6 @@ pub proof fn listed_nodes_are_right(
     every i in 0..j { kept[i] < kept[j] }
   }
 
-  prove every class in classes { has_operands(classes, pool, prices.node(class)) }
-  prove pool.nodes.size <= max_size by { nodes_are_sound(pool) }
-  prove every class in classes { prices.node(class) != nothing }
   prove every class in classes {
     pool.has_node(prices.node(class)) and pool.nodes[prices.node(class)].class == class
   }
@@ -88,9 +85,7 @@ pub proof fn listed_nodes_are_right(
   best = classes.map(class => Int(prices.node(class)))
   prove every class in classes { best.has(prices.node(class)) }
   others = survivors.runners_up.map(node => Int(node))
-  prove every node in survivors.runners_up { others.has(node) }
   pigeonhole(kept, node => Int(node), best + others)
   numbers = kept.map(node => Int(node))
-  prove every node in kept { numbers.has(node) }
   pigeonhole(classes, class => Int(prices.node(class)), numbers)
 }

@@ -72,10 +72,6 @@ proof fn walk_starts(pool: Pool, classes: [u32]) {
       and classes.has(pool.operands[cursor])
       and pool.classes[pool.operands[cursor]].first_use == cursor
   }
-
-  prove every class in classes {
-    pool.classes[class].first_use == nothing or cursors.has(pool.classes[class].first_use)
-  }
 }
 
 proof fn walk_goes_on(pool: Pool, cursors: [u32], left: [u32]) {
@@ -84,18 +80,6 @@ proof fn walk_goes_on(pool: Pool, cursors: [u32], left: [u32]) {
   claim left[cursors[0]] == pool.uses[cursors[0]].node
     and left[cursors[0]] < pool.nodes.size <= max_size
   claim pool.is_walking(pool.after_step(cursors), left.with_item_at(cursors[0], nothing))
-
-  (first, after) = (cursors[0], pool.after_step(cursors))
-  next = pool.uses[first].next
-  prove every i in 1..cursors.size { after[i - 1] == cursors[i] }
-  prove next == nothing
-    or (after[after.size - 1] == next and pool.operands[next] == pool.operands[first])
-  prove every at in 0..left.size {
-    if pool.operands[at] == pool.operands[first] {
-      (at != first and pool.ranks.uses[at] <= pool.ranks.uses[first])
-        == (next != nothing and pool.ranks.uses[at] <= pool.ranks.uses[next])
-    }
-  }
 }
 
 proof fn users_are_counted(pool: Pool, classes: [u32], node: u32) {
@@ -106,12 +90,10 @@ proof fn users_are_counted(pool: Pool, classes: [u32], node: u32) {
   users = pool.users_of(classes)
   start = Int(pool.nodes[node].first_operand)
   end = start + pool.nodes[node].arity
-  prove end <= users.size and users == users[..start] + users[start..end] + users[end..]
   prove every at, user in users {
     (user == node) == (start <= at < end and classes.has(pool.operands[at]))
   }
 
-  prove users[..start].count_of(node) == 0 and users[end..].count_of(node) == 0
   counts_agree(users[start..end], node, pool.operand_list(node), classes)
 }
 
