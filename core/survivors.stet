@@ -224,7 +224,13 @@ fn Survivors.try_runner_up(
 }
 
 // Keeps the operands of the best node of the class at this position.
-fn Survivors.trace(edit self, pool: Pool, costs: Costs, at: Int, roots: ProofOnly<List<u32>>) {
+inline fn Survivors.trace(
+  edit self,
+  pool: Pool,
+  costs: Costs,
+  at: Int,
+  roots: ProofOnly<List<u32>>,
+) {
   spec prices = costs.prices()
   proved require pool.is_valid() and prices.are_right(pool) and 0 <= at < @classes.size
   proved require @lists_kept() and @are_wanted(pool, prices, roots) and @is_traced(pool, prices, at)
@@ -234,7 +240,7 @@ fn Survivors.trace(edit self, pool: Pool, costs: Costs, at: Int, roots: ProofOnl
   @keep_operands(pool, costs.best_node(@classes[at]), proof_only(prices), roots)
 }
 
-fn Survivors.keep_operands(
+inline fn Survivors.keep_operands(
   edit self,
   pool: Pool,
   node: u32,
