@@ -3,6 +3,8 @@
 
 pub module
 
+part proofs/collecting
+
 import ./core/costs { Costs }
 import ./core/formulas { costs_at_least, has_formula, is_cheapest, is_reachable }
 import ./core/pool { Compacted, Pool, max_size, nodes_are_sound, nothing, renumbered }
@@ -99,58 +101,6 @@ pub type Graph<Op: Key + Copy + Owned> {
   claim every pub method {
     every number, _ in @held { (old @held).has(number) or number >= old @next_handle }
   }
-
-spec fn Graph.symbol_costs(self) -> [u64] { @operators.entry_list().map(entry => u64(entry.value)) }
-
-// The class was named since the last collection.
-spec fn Graph.knows(self, class: Class) -> Bool {
-  @first_class <= class.number < @first_class + @pool.class_count()
-}
-
-spec fn Graph.leader_of(self, class: Class) -> u32 { @pool.leader_of(class.number - @first_class) }
-
-// This is the graph's own name for the pool's class.
-spec fn Graph.is_name(self, name: Class, class: Int) -> Bool {
-  name.number == @first_class + class and @pool.is_leader(class)
-}
-
-// The live node has this operator and these operands.
-spec fn Graph.is_node(self, node: Int, operator: Op, operands: [Class]) -> Bool {
-  @operators.position(operator) is some(symbol)
-    and @pool.has_contents(node, symbol, operands.map(operand => @leader_of(operand)))
-}
-
-// The class of each handle.
-spec fn Graph.held_classes(self) -> [u32] {
-  @held.entry_list().map(entry => @pool.leader_of(entry.value))
-}
-
-spec fn Graph.is_cheapest(self, class: Int, cost: Int) -> Bool {
-  is_cheapest(@pool, @symbol_costs(), class, cost)
-}
-
-// The node has the operator that a live node of the old graph had, and its classes are that one's.
-spec fn Graph.is_moved_node(
-  self,
-  node: Int,
-  before: Graph<Op>,
-  was: Int,
-  new_classes: [u32],
-) -> Bool {
-  @pool.has_node(node)
-    and before.pool.has_node(was)
-    and identical(
-      @operators.entry_list().get(@pool.nodes[node].symbol),
-      before.operators.entry_list().get(before.pool.nodes[was].symbol),
-    )
-    and new_classes.get(before.pool.nodes[was].class) == @pool.nodes[node].class
-    and @pool.operand_list(node) == renumbered(before.pool.operand_list(was), new_classes)
-}
-
-// Every formula of the class costs more than an Int can hold.
-spec fn Graph.overflows(self, class: Int) -> Bool {
-  costs_at_least(@pool, @symbol_costs(), class, Int.max_value() + 1)
-}
 
 pub fn Graph.new(take cost_of: fn(Op) -> Cost, capacity: Capacity = max_size) -> Graph<Op> {
   Graph { cost_of, capacity }
@@ -444,35 +394,11 @@ pub fn Graph.collect(edit self, budget: Int) -> Collection fails BudgetTooSmall 
     old_symbols,
   }
 
-  proof nodes_are_sound(old @pool)
-  proof nodes_are_sound(@pool)
   prove @operators.size == old_symbols.size and every new, entry in @operators.entry_list() {
     identical(entry, (old @operators).entry_list()[old_symbols[new]])
   }
 
-  prove outcome.is_right()
-  proof roots_survive(outcome)
-  prove @held.size == old @held.size and every i, entry in @held.entry_list() {
-    entry.key == (old @held).entry_list()[i].key and entry.value == outcome.moved(outcome.roots[i])
-  }
-
-  prove @held_classes() == renumbered(outcome.roots, outcome.new_classes)
-  prove every i, was in outcome.roots {
-    (old self).is_cheapest(was, prices.cost(was))
-      and @is_cheapest(@held_classes()[i], prices.cost(was))
-  } by {
-    costs_survive(outcome, outcome.moved(was))
-  }
-
-  prove every class in 0..@pool.class_count() { has_formula(@pool, class) } by {
-    costs_survive(outcome, class)
-  }
-
-  prove every class in 0..@pool.class_count() { is_reachable(@pool, @held_classes(), class) } by {
-    survivors_are_reachable(outcome, class)
-  }
-
-  prove every node, was in kept { @is_moved_node(node, old self, was, collection.new_classes) }
+  proof collection_keeps_promises(old self, self, outcome)
   collection
 }
 
@@ -510,10 +436,6 @@ fn Graph.thinning(self, budget: Int) -> Thinning {
   kept = survivors.nodes(costs)
   proof listed_nodes_are_right(survivors, @pool, costs.prices(), roots, kept)
   Thinning { kept, prices: proof_only(costs.prices()) }
-}
-
-spec fn Graph.is_priced_by(self, prices: Prices) -> Bool {
-  prices.are_right(@pool) and prices.symbol_costs == @symbol_costs()
 }
 
 // Returns the held classes. If a cost overflowed, a collection might drop the cheapest formula.
@@ -648,4 +570,62 @@ fn Graph.exact_cost(self, costs: Costs, class: u32) -> Cost {
 
   proof right_prices_are_cheapest(@pool, costs.prices(), class)
   Int.of(costs.of_class(class)) else fail CostOverflow {}
+}
+
+// The rest of this file defines the words that the claims use.
+
+spec fn Graph.symbol_costs(self) -> [u64] { @operators.entry_list().map(entry => u64(entry.value)) }
+
+// The class was named since the last collection.
+spec fn Graph.knows(self, class: Class) -> Bool {
+  @first_class <= class.number < @first_class + @pool.class_count()
+}
+
+spec fn Graph.leader_of(self, class: Class) -> u32 { @pool.leader_of(class.number - @first_class) }
+
+// This is the graph's own name for the pool's class.
+spec fn Graph.is_name(self, name: Class, class: Int) -> Bool {
+  name.number == @first_class + class and @pool.is_leader(class)
+}
+
+// The live node has this operator and these operands.
+spec fn Graph.is_node(self, node: Int, operator: Op, operands: [Class]) -> Bool {
+  @operators.position(operator) is some(symbol)
+    and @pool.has_contents(node, symbol, operands.map(operand => @leader_of(operand)))
+}
+
+// The class of each handle.
+spec fn Graph.held_classes(self) -> [u32] {
+  @held.entry_list().map(entry => @pool.leader_of(entry.value))
+}
+
+spec fn Graph.is_cheapest(self, class: Int, cost: Int) -> Bool {
+  is_cheapest(@pool, @symbol_costs(), class, cost)
+}
+
+// The node has the operator that a live node of the old graph had, and its classes are that one's.
+spec fn Graph.is_moved_node(
+  self,
+  node: Int,
+  before: Graph<Op>,
+  was: Int,
+  new_classes: [u32],
+) -> Bool {
+  @pool.has_node(node)
+    and before.pool.has_node(was)
+    and identical(
+      @operators.entry_list().get(@pool.nodes[node].symbol),
+      before.operators.entry_list().get(before.pool.nodes[was].symbol),
+    )
+    and new_classes.get(before.pool.nodes[was].class) == @pool.nodes[node].class
+    and @pool.operand_list(node) == renumbered(before.pool.operand_list(was), new_classes)
+}
+
+// Every formula of the class costs more than an Int can hold.
+spec fn Graph.overflows(self, class: Int) -> Bool {
+  costs_at_least(@pool, @symbol_costs(), class, Int.max_value() + 1)
+}
+
+spec fn Graph.is_priced_by(self, prices: Prices) -> Bool {
+  prices.are_right(@pool) and prices.symbol_costs == @symbol_costs()
 }

@@ -108,10 +108,10 @@ type Search {
 fn Search.new(pool: Pool, take symbol_costs: List<u64>) -> Search {
   proved require pool.is_valid()
   claim result.has_sizes(pool)
-    and result.has_sound_classes(pool)
+    and result.has_sound_offers(pool)
+    and result.has_sound_heap(pool)
     and result.costs.symbol_costs == old symbol_costs
   claim counts_operands(pool, result.unsettled_operands, result.progress.is_announced)
-  claim lists_settled(result.settled, result.progress.ranks, result.progress.is_announced)
   claim every n, node in pool.nodes {
     result.progress.unpriced[n] == node.class
       and (node.class == nothing or result.unsettled_operands[n] == node.arity)
@@ -183,11 +183,7 @@ fn Search.price(edit self, pool: Pool, node: u32, ready: ProofOnly<List<u32>>) {
   @progress = proof_only(@progress.pricing(node))
   prove is_ready(pool, ready[1..], @unsettled_operands, @progress.unpriced)
   if @unpriced_nodes[class] == 0 {
-    prove counts_nodes(
-      @unpriced_nodes, @costs.best, @progress.ranks, @progress.last_rank, @progress.unpriced,
-    )
-    prove has_lowest_offers(pool, @costs, @progress.unpriced, @progress.ranks)
-    prove is_floor(pool, @progress.floor, @costs.best, @progress.ranks, @progress.unpriced)
+    prove @has_sound_offers(pool)
     return
   }
 
@@ -195,15 +191,10 @@ fn Search.price(edit self, pool: Pool, node: u32, ready: ProofOnly<List<u32>>) {
   is_best = is_better(offer, @costs.best[class])
   if is_best { @costs.best[class] = offer }
   proof other_node_costs_stay(pool, old @costs, @costs, class)
-  prove has_real_offers(pool, @costs, @progress.ranks)
-  prove has_lowest_offers(pool, @costs, @progress.unpriced, @progress.ranks)
-  prove is_floor(pool, @progress.floor, @costs.best, @progress.ranks, @progress.unpriced)
   prove @costs.best[class].node != nothing
 
   @unpriced_nodes[class] -= 1
-  prove counts_nodes(
-    @unpriced_nodes, @costs.best, @progress.ranks, @progress.last_rank, @progress.unpriced,
-  )
+  prove @has_sound_offers(pool)
   if @unpriced_nodes[class] == 0 {
     prove not @progress.unpriced.has(class)
     @settle(pool, class)
@@ -214,40 +205,15 @@ fn Search.price(edit self, pool: Pool, node: u32, ready: ProofOnly<List<u32>>) {
       and every earlier in (old @offers).items() { @offers.items().has(earlier) }
   }
 
-  prove queues_offers(
-    pool,
-    @offers.items(),
-    @costs.best,
-    @unpriced_nodes,
-    @progress.ranks,
-    @progress.floor,
-  )
+  prove @has_sound_heap(pool)
 }
 
 // Fixes a class's best offer for good.
 inline fn Search.settle(edit self, pool: Pool, class: u32) {
-  proved require @has_sizes(pool)
-    and class < @costs.best.size
-    and @progress.ranks[class] == 0
-    and @costs.best[class].node != nothing
-  proved require @costs.best[class].cost <= @progress.floor or not @progress.unpriced.has(class)
-  proved require counts_nodes(
-    @unpriced_nodes, @costs.best, @progress.ranks, @progress.last_rank, @progress.unpriced,
-  )
-  proved require has_real_offers(pool, @costs, @progress.ranks)
-    and has_lowest_offers(pool, @costs, @progress.unpriced, @progress.ranks)
-  proved require is_floor(pool, @progress.floor, @costs.best, @progress.ranks, @progress.unpriced)
-  proved require lists_settled(@settled, @progress.ranks, @progress.is_announced)
-  claim counts_nodes(
-    @unpriced_nodes, @costs.best, @progress.ranks, @progress.last_rank, @progress.unpriced,
-  )
-  claim has_real_offers(pool, @costs, @progress.ranks)
-    and has_lowest_offers(pool, @costs, @progress.unpriced, @progress.ranks)
-  claim is_floor(pool, @progress.floor, @costs.best, @progress.ranks, @progress.unpriced)
-  claim lists_settled(@settled, @progress.ranks, @progress.is_announced)
-  claim @progress == (old @progress).settling(class)
-    and @unpriced_nodes == (old @unpriced_nodes).with_item_at(class, 0)
-  claim @settled.size > 0 and @progress.last_rank > 0
+  proved require @has_sizes(pool) and @has_sound_offers(pool) and @can_settle(class)
+  claim @has_sound_offers(pool) and @settled.size > 0
+  claim @progress == (old @progress).settling(class) and @progress.last_rank > 0
+  claim @unpriced_nodes == (old @unpriced_nodes).with_item_at(class, 0)
 
   @unpriced_nodes[class] = 0
   @settled.push(class)
@@ -279,14 +245,7 @@ fn Search.settle_lowest(edit self, pool: Pool) {
       _ = @offers.pop(is_better)
       prove every other in before { other == popped or @offers.items().has(other) }
       if @unpriced_nodes[class] > 0 { @settle(pool, class) }
-      prove queues_offers(
-        pool,
-        @offers.items(),
-        @costs.best,
-        @unpriced_nodes,
-        @progress.ranks,
-        @progress.floor,
-      )
+      prove @has_sound_heap(pool)
     }
   }
 }

@@ -38,6 +38,8 @@ pub type Pool {
   classes: List<Class> = [],
   lookup: Lookup = Lookup.new(0),
   pub readonly leader_count: Size = 0,
+
+  // These are only for proofs. `leaders` has each class's leader.
   leaders: ProofOnly<List<u32>> = proof_only([]),
   ranks: ProofOnly<Ranks> = proof_only(Ranks { nodes: [], uses: [] }),
 }
@@ -281,18 +283,12 @@ fn Pool.push_uses(edit self, node: u32, operands: [u32]) {
   }
 
   for operand in operands {
-    @ranks = proof_only(
-      Ranks {
-        ..@ranks,
-        uses: @ranks.uses
-          + [rank_above(@ranks.uses, (@classes.get(operand) else Class { parent: 0 }).first_use)],
-      }
-    )
     edit used = @classes[operand]
     @uses.push(Use { node, next: used.first_use })
     used.first_use = u32(@operands.size)
     used.weight += 1
     @operands.push(operand)
+    @ranks = proof_only(@ranks.with_new_use(@uses[@uses.size - 1].next))
   }
 }
 
@@ -392,35 +388,23 @@ fn Pool.merge_pair(edit self, first: u32, second: u32, edit pending: List<(u32, 
   prove has_leaders(@classes, @leaders)
   prove lists_nodes(@nodes, @classes, @ranks.nodes, loser, lost.first_node)
   prove lists_uses(@uses, @operands, @classes, @ranks.uses, loser, lost.first_use)
-  prove @is_valid_with(Loser {
-    class: loser,
-    first_node: lost.first_node,
-    first_use: lost.first_use,
-  })
-
+  spec rest = Loser { class: loser, first_node: lost.first_node, first_use: lost.first_use }
+  prove @is_valid_with(rest)
   proof union_means_the_pair(old self, self, first, second, winner, loser, pending)
 
   var node = lost.first_node
   while node != nothing {
     spec before = self
-    node = @move_node(
-      node,
-      winner,
-      proof_only(Loser { class: loser, first_node: node, first_use: lost.first_use }),
-    )
+    node = @move_node(node, winner, proof_only(Loser { ..rest, first_node: node }))
     proof renaming_means_the_same(before, self, pending)
   }
 
   var at = lost.first_use
   while at != nothing {
-    invariant @is_valid_with(Loser { class: loser, first_node: nothing, first_use: at })
+    invariant @is_valid_with(Loser { ..rest, first_node: nothing, first_use: at })
 
-    at = @move_use(
-      at,
-      winner,
-      edit pending,
-      proof_only(Loser { class: loser, first_node: nothing, first_use: at }),
-    )
+    spec left = Loser { ..rest, first_node: nothing, first_use: at }
+    at = @move_use(at, winner, edit pending, proof_only(left))
   }
 
   prove lists_nodes(@nodes, @classes, @ranks.nodes, nothing, nothing)
@@ -479,12 +463,7 @@ fn Pool.move_use(
   spec rest = Loser { ..loser, first_use: use.next }
   if @nodes[use.node].is_live() {
     @uses[at].next = replace(edit @classes[winner].first_use, at)
-    @ranks = proof_only(
-      Ranks {
-        ..@ranks,
-        uses: @ranks.uses.with_item_at(at, rank_above(@ranks.uses, @uses[at].next)),
-      }
-    )
+    @ranks = proof_only(@ranks.with_use_before(at, @uses[at].next))
     @change_operand(use.node, at, winner)
     prove has_leaders(@classes, @leaders)
     prove lists_uses(@uses, @operands, @classes, @ranks.uses, loser.class, use.next)

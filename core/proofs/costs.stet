@@ -41,25 +41,37 @@ spec fn Search.is_sound(self, pool: Pool, ready: [u32]) -> Bool {
   @has_sizes(pool)
     and counts_operands(pool, @unsettled_operands, @progress.is_announced)
     and is_ready(pool, ready, @unsettled_operands, @progress.unpriced)
-    and @has_sound_classes(pool)
-    and lists_settled(@settled, @progress.ranks, @progress.is_announced)
+    and @has_sound_offers(pool)
+    and @has_sound_heap(pool)
 }
 
-spec fn Search.has_sound_classes(self, pool: Pool) -> Bool {
+spec fn Search.has_sound_offers(self, pool: Pool) -> Bool {
   counts_nodes(
     @unpriced_nodes, @costs.best, @progress.ranks, @progress.last_rank, @progress.unpriced,
   )
     and has_real_offers(pool, @costs, @progress.ranks)
     and has_lowest_offers(pool, @costs, @progress.unpriced, @progress.ranks)
-    and queues_offers(
-      pool,
-      @offers.items(),
-      @costs.best,
-      @unpriced_nodes,
-      @progress.ranks,
-      @progress.floor,
-    )
     and is_floor(pool, @progress.floor, @costs.best, @progress.ranks, @progress.unpriced)
+    and lists_settled(@settled, @progress.ranks, @progress.is_announced)
+}
+
+spec fn Search.has_sound_heap(self, pool: Pool) -> Bool {
+  queues_offers(
+    pool,
+    @offers.items(),
+    @costs.best,
+    @unpriced_nodes,
+    @progress.ranks,
+    @progress.floor,
+  )
+}
+
+// The class is open, and has an offer that none of its unpriced nodes can beat.
+spec fn Search.can_settle(self, class: u32) -> Bool {
+  @progress.ranks.get(class) == 0
+    and @costs.best.get(class) is some(offer)
+    and offer.node != nothing
+    and (offer.cost <= @progress.floor or not @progress.unpriced.has(class))
 }
 
 spec fn Search.has_sizes(self, pool: Pool) -> Bool {

@@ -12,6 +12,15 @@ spec fn Ranks.with_node_before(self, node: u32, next: u32) -> Ranks {
   Ranks { ..self, nodes: @nodes.with_item_at(node, rank_above(@nodes, next)) }
 }
 
+spec fn Ranks.with_new_use(self, next: u32) -> Ranks {
+  Ranks { ..self, uses: @uses + [rank_above(@uses, next)] }
+}
+
+spec fn Ranks.with_use_before(self, at: u32, next: u32) -> Ranks {
+  if at >= @uses.size { return self }
+  Ranks { ..self, uses: @uses.with_item_at(at, rank_above(@uses, next)) }
+}
+
 // Partway through a merge, the class that lost still has the ends of its two lists.
 spec data Loser { class: u32, first_node: u32, first_use: u32 }
 
