@@ -1,4 +1,5 @@
 import random
+import sim
 import ./samples { live_nodes, random_contents, random_pool, symbol_count }
 
 // Checks the lists and the lookup table against the nodes themselves.
@@ -152,4 +153,35 @@ test "nodes aren't confused when their hashes collide" {
   expect pool.find_hashed(hash, 2, [x, y]) == 2
   expect pool.find_hashed(hash, 3, [x, y]) is none
   expect pool.find_hashed(hash, 2, [y, x]) is none and pool.find_hashed(hash, 2, [x]) is none
+}
+
+// The next three guard speed and memory, which a wrong answer would never show.
+
+test "a merge rewrites the class that has had fewer nodes and uses" {
+  var pool = Pool.new()
+  (light, heavy) = (try pool.add(0, []), try pool.add(1, []))
+  if each(true, false) {
+    _ = pool.add(2, [heavy])
+  } else {
+    _ = pool.merge(heavy, try pool.add(2, []))
+  }
+
+  leader = pool.leader(heavy)
+  (first, second) = each((light, heavy), (heavy, light))
+  _ = pool.merge(first, second)
+  expect pool.leader(light) == leader
+}
+
+test "nodes that differ only in the order of their operands have different hashes" {
+  hashes = List.filled_by(100, i => hash_of(0, [u32(i / 10), u32(i % 10)]))
+  expect Set.of(hashes).size == 100
+}
+
+test "a compacted pool has no room for the nodes that were left behind" {
+  var pool = Pool.new(), class = try pool.add(0, [])
+  for _ in 1..5000 { class = try pool.add(1, [class]) }
+
+  // Only the table of new class numbers is as long as the old pool.
+  kept = List.filled_by(16, node => Size(node))
+  expect sim.bytes_allocated(() => { _ = pool.compacted(kept, 2) }) < 4 * 5000 + 2000
 }

@@ -49,3 +49,14 @@ test "a class that the graph has never had is refused" {
   x = other.add(op("x"))
   expect new_graph().find(x) fails StaleClass {}
 }
+
+test "the capacity counts duplicates until a collection removes them" {
+  var graph = Graph<Op>.new(cost_of, capacity: 4)
+  (x, y) = (graph.add(op("x")), graph.add(op("y")))
+  for class in [x, y] { _ = graph.hold(graph.add(op("f"), [class])) }
+  graph.merge(x, y)
+  expect graph.add(op("z")) fails Full { capacity: 4 }
+
+  _ = graph.collect(4)
+  expect graph.add(op("z")) succeeds
+}

@@ -101,3 +101,8 @@ test "a cost that overflows stops a collection only if it's a held result's chea
   _ = graph.collect(1)
   expect graph.cheapest().cost(graph.class_of(handle)) == 7
 }
+
+test "a refusal says how many nodes are needed" {
+  refusal = BudgetTooSmall { budget: 2, needed: 3 }
+  expect "{refusal}" == "the held results need 3 nodes, and the budget is 2"
+}

@@ -90,12 +90,14 @@ test "a runner-up comes last if the extra costs on the way to it pass 2^64 toget
   expect names_in(graph, try collection.moved(inner)) == ["x"]
 }
 
-// Each of the crowd needs 301 nodes, and there's room for 200.
+// Each of the crowd needs 301 nodes, and there's room for 200. So each search takes 199 steps, and
+// eight passes over the operands leave enough for "large" after 21 of them.
 test "a crowd that doesn't fit can use up the search for large runners-up, but not small ones" {
   var graph = new_graph()
   root = graph.add(op("best"))
   too_long = add_chain(edit graph, "x", 300)
-  (crowd, names) = each((8, "best large small"), (300, "best small"))
+  crowd = each(8, 21, 22, 300)
+  names = if crowd <= 21 { "best large small" } else { "best small" }
   for i in 0..crowd { graph.merge(root, graph.add(op("crowd {i}"), [too_long])) }
   graph.merge(root, graph.add(op("large", 1000), [add_chain(edit graph, "y", 100)]))
   graph.merge(root, graph.add(op("small", 2000), [add_chain(edit graph, "z", 33)]))
