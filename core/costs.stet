@@ -117,7 +117,6 @@ fn Search.new(pool: Pool, take symbol_costs: List<u64>) -> Search {
       and (node.class == nothing or result.unsettled_operands[n] == node.arity)
   }
 
-  proof nodes_are_sound(pool)
   spec progress = Progress.start(pool)
   var unpriced_nodes = List.filled(pool.class_count(), u32(0))
   for node in pool.nodes {

@@ -115,6 +115,7 @@ pub fn Lookup.remove(edit self, hash: u32, node: u32) {
       }
     }
 
+    // The gap still holds a stale copy. Without it, the table has all the old entries but one.
     invariant has_no_repeats(@slots.with_item_at(gap, Slot {}))
     invariant every slot: Slot {
       if slot.node != vacant {

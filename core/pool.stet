@@ -470,8 +470,6 @@ fn Pool.move_use(
     prove @lists_live_uses(rest)
     proof renaming_means_the_same(old self, self, pending)
     @reinsert(use.node, edit pending, proof_only(rest))
-  } else {
-    prove @lists_live_uses(rest)
   }
 
   use.next

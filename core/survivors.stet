@@ -4,7 +4,7 @@ part proofs/survivors
 
 import bitset { BitSet }
 import ./costs { Costs }
-import ./pool { Pool, lists_have_members, max_size, nodes_are_sound, nothing }
+import ./pool { Pool, nothing }
 import ./prices { Prices }
 
 // It takes a search to learn that a runner-up doesn't fit, and a million runners-up might all use

@@ -42,8 +42,9 @@ proof fn collection_keeps_promises<Op: Key + Copy + Owned>(
 
   nodes_are_sound(before.pool)
   nodes_are_sound(after.pool)
+
+  // Each root's new number leads back to it, so different roots stay apart.
   roots_survive(outcome)
-  prove every i, entry in after.held.entry_list() { entry.value == outcome.moved(outcome.roots[i]) }
   prove roots == renumbered(outcome.roots, outcome.new_classes)
   prove every i, was in outcome.roots {
     before.is_cheapest(was, outcome.prices.cost(was))

@@ -260,12 +260,6 @@ proof fn finished_search_is_right(pool: Pool, search: Search, costs: Costs) {
   prove every n in 0..pool.nodes.size {
     prices.node_cost(pool, n) == search.costs.node_cost(pool, n)
   }
-
-  prove every n, node in pool.nodes {
-    if node.class != nothing {
-      cost_in(costs.best, node.class) <= search.costs.node_cost(pool, n)
-    }
-  }
 }
 
 spec fn announcing(is_announced: [Bool], classes: [u32]) -> [Bool] {

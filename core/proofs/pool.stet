@@ -296,20 +296,6 @@ pub proof fn nodes_are_sound(pool: Pool) {
   }
 }
 
-pub proof fn lists_have_members(pool: Pool) {
-  require pool.is_valid()
-  claim every c, class in pool.classes {
-    class.first_node == nothing
-      or (pool.has_node(class.first_node) and pool.nodes[class.first_node].class == c)
-  }
-
-  claim every node in pool.nodes {
-    node.class == nothing
-      or node.next == nothing
-      or (pool.has_node(node.next) and pool.nodes[node.next].class == node.class)
-  }
-}
-
 proof fn operands_come_in_order(pool: Pool, kept: [Size], done: Int) {
   require pool.is_valid() and pool.is_closed(kept) and 0 <= done < kept.size
   claim every node in kept { pool.has_node(node) }

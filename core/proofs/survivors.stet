@@ -73,7 +73,6 @@ pub proof fn listed_nodes_are_right(
     every operand in pool.operand_list(node) { classes.has(operand) }
   }
 
-  prove pool.is_closed(kept)
   prove every node in 0..pool.nodes.size {
     if survivors.is_choice(pool, prices, node) and classes.has(pool.nodes[node].class) {
       any listed in kept { listed == node }

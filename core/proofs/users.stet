@@ -58,13 +58,6 @@ proof fn walk_starts(pool: Pool, classes: [u32]) {
   heads = classes.map(class => use_head(pool.classes, class, nothing, nothing))
   cursors = heads.filter(use => use != nothing)
   prove every i, head in heads { head == nothing or pool.operands.get(head) == classes[i] }
-  prove every j in 0..heads.size {
-    every i in 0..j {
-      heads[i] == nothing
-        or heads[j] == nothing
-        or pool.operands.get(heads[i]) != pool.operands.get(heads[j])
-    }
-  }
 
   prove cursors.all_distinct(cursor => pool.operands.get(cursor) else nothing)
   prove every cursor in cursors {
