@@ -102,6 +102,22 @@ pub type Graph<Op: Key + Copy + Owned> {
     every number, _ in @held { (old @held).has(number) or number >= old @next_handle }
   }
 
+  // Nothing else makes a class or a handle stale.
+  claim every pub method except [collect] {
+    @first_class == old @first_class and @pool.class_count() >= (old @pool).class_count()
+  }
+  claim every pub method except [release] {
+    every number, _ in old @held { @held.has(number) }
+  }
+
+  // Only a collection renumbers what a handle holds, and no call changes an operator's cost.
+  claim every pub method except [collect] {
+    every number, class in @held { ((old @held).get(number) else class) == class }
+  }
+  claim every pub method {
+    every operator, cost in @operators { ((old @operators).get(operator) else cost) == cost }
+  }
+
 pub fn Graph.new(take cost_of: fn(Op) -> Cost, capacity: Capacity = max_size) -> Graph<Op> {
   Graph { cost_of, capacity }
 }
