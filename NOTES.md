@@ -13,8 +13,10 @@
 5. The rest of my budget goes to the nearest runners-up, and none of it to what my results can't reach.
 6. I can go on optimizing afterward: adding a surviving node finds its class, and a merge spreads to the formulas that use it.
 7. An old class or a released handle is refused, and never mistaken for something else.
+8. A collection forgets the operators that no survivor uses, so I can keep making new constants without the graph growing.
 
 ## Other rules
+- `cost_of` is called once for each new operator, and again if a collection forgets it and it's added back.
 - A runner-up is only considered once its own class has survived, and the nodes that it brings with it count against the budget.
 - Among runners-up that tie in extra cost and depth, the older node comes first. One whose cost passes 2^64 comes last.
 - Searches for runners-up that turn out not to fit share an allowance of eight passes over the graph's operands, so that a collection can't take quadratic time. Once it's used up, a large runner-up that would have fit may be passed over. One whose missing formulas have at most 32 operands never is.
