@@ -13,10 +13,22 @@ stet add "$package" local/egraph > /dev/null
 
 # Releases the program on standard input, and checks that it prints this.
 expect_output() {
-  cat > src/main.stet
+  sed -E 's|^import (\./)?egraph|import local/egraph|' > src/main.stet
   stet release
   printed=$(out/main)
   [ "$printed" = "$1" ] || { echo "it printed '$printed' and not '$1'"; exit 1; }
 }
 
+every_call=$package/tests/every_call.stet
+for call in $(sed -n 's/^pub fn [A-Za-z]*\.\([a-z_]*\).*/\1/p' "$package/egraph.stet"); do
+  grep -q "\.$call(" "$every_call" || { echo "every_call.stet doesn't call $call"; exit 1; }
+done
+
+expect_output "3 2 3
+true true
+same/1 loops, x/0: 1 1" < "$every_call"
+
 sed -n '/^```stet$/,/^```$/{/^```/!p;}' "$package/README.md" | expect_output "removed 2 nodes, cost 3"
+
+# A user's own claims can rest on the package's.
+{ cat "$package/proved.stet"; printf '\nfn main() {}\n'; } | expect_output ""
