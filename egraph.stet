@@ -463,7 +463,9 @@ fn Graph.roots(self, costs: Costs) -> List<u32> {
       and every class in result { costs.prices().cost(class) <= Int.max_value() }
   }
 
-  roots = @held.map((_, class) => @pool.leader(class))
+  // With `map` in place of this loop, the release of a program that imports us isn't proved.
+  var roots = List<u32>()
+  for _, class in @held { roots.push(@pool.leader(class)) }
   for root in roots { _ = @exact_cost(costs, root) }
 
   roots
