@@ -1,6 +1,6 @@
 // Runs random sessions on both a Graph and a plain model, and checks the rules in NOTES.md at each
 // collection. The model is written from the spec, and uses only the package's public calls.
-import egraph { BudgetTooSmall, Class, Graph, Handle, StaleClass, StaleHandle }
+import egraph { BudgetTooSmall, Class, Graph, Handle, StaleClass, StaleHandle, Step }
 import random { Rng }
 import ./terms { Op, new_graph, op }
 
@@ -89,6 +89,29 @@ fn Session.expect_agreement(self) {
   }
 
   for (handle, label) in @held { expect @graph.class_of(handle) == @graph.find(@names[label]) }
+
+  (costs, cheapest) = (@costs(), @graph.cheapest())
+  for label in @labels() {
+    expect @graph.nodes(@names[label]).count() == @entries.count(entry => entry.label == label)
+    expect @label_and_cost(cheapest.formula(@names[label])) == (label, costs[label])
+  }
+}
+
+// Follows a formula through the model. Each step has to be an entry, and to be listed only once.
+fn Session.label_and_cost(self, formula: [Step<Op>]) -> (Int, Int) {
+  var labels = List<Int>(), costs = List<Int>()
+  for at, step in formula {
+    operands = step.operands.map(position => labels[position])
+    entry = @entries.first_where(e => e.operator == step.operator and e.operands == operands)
+      else panic("a step isn't a node of the graph")
+
+    expect not labels.has(entry.label)
+    expect at == formula.size - 1 or formula.any(later => later.operands.has(at))
+    labels.push(entry.label)
+    costs.push(step.operator.cost + step.operands.sum(position => costs[position]))
+  }
+
+  (labels[formula.size - 1], costs[formula.size - 1])
 }
 
 fn Session.collect(edit self, spare: Int) {
@@ -112,6 +135,10 @@ fn Session.collect(edit self, spare: Int) {
   @expect_agreement()
   expect collection.nodes_kept == @entries.size and @graph.pool_size() == @entries.size
   expect collection.nodes_removed == before.entries.size - @entries.size
+  expect collection.classes_kept == @labels().size
+  expect collection.classes_removed == before.labels().size - @labels().size
+  for label in before.labels() { expect (moved[label] is not none) == @labels().has(label) }
+
   expect needed <= @entries.size <= needed + spare
   expect @reachable_entries() == @entries
   if needed + spare >= before.reachable_entries().size {
