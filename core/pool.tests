@@ -181,7 +181,9 @@ test "a compacted pool has no room for the nodes that were left behind" {
   var pool = Pool.new(), class = try pool.add(0, [])
   for _ in 1..5000 { class = try pool.add(1, [class]) }
 
-  // Only the table of new class numbers is as long as the old pool.
-  kept = List.filled_by(16, node => Size(node))
-  expect sim.bytes_allocated(() => { _ = pool.compacted(kept, 2) }) < 4 * 5000 + 2000
+  // Only the table of new class numbers is as long as the old pool. A kept node takes 72 bytes,
+  // with its operand, its class and two slots of the lookup table.
+  kept = List.filled_by(each(16, 1024), node => Size(node))
+  bytes = sim.bytes_allocated(() => { _ = pool.compacted(kept, 2) })
+  expect bytes < 4 * 5000 + 72 * kept.size + 800
 }
