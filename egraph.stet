@@ -91,6 +91,7 @@ pub type Graph<Op: Key + Copy + Owned> {
   operand_buffer: List<u32> = [],
 }
   claim @pool.is_valid()
+  claim @pool.nodes.size <= @capacity
   claim every node in @pool.nodes { node.symbol < @operators.size }
   claim every number, class in @held { number < @next_handle and class < @pool.class_count() }
 
@@ -118,6 +119,11 @@ pub type Graph<Op: Key + Copy + Owned> {
     every operator, cost in @operators { ((old @operators).get(operator) else cost) == cost }
   }
 
+  // Only these calls change the formulas, and none changes the capacity.
+  claim every pub method except [add, merge, collect] { identical(@pool, old @pool) }
+  claim every pub method except [add, collect] { identical(@operators, old @operators) }
+  claim every pub method { @capacity == old @capacity }
+
 pub fn Graph.new(take cost_of: fn(Op) -> Cost, capacity: Capacity = max_size) -> Graph<Op> {
   Graph { cost_of, capacity }
 }
@@ -140,6 +146,16 @@ pub fn Graph.add(edit self, operator: Op, operands: [Class] = []) -> Class fails
   // A formula that the graph has is found, even if the graph is full.
   claim if (old self).lookup(operator, operands) returns some(class) {
     succeeds and result == class and identical(@pool, old @pool)
+  }
+
+  // A new formula gets a class of its own, and the rest of the graph stays as it was.
+  claim if succeeds and (old self).lookup(operator, operands) returns none {
+    not (old self).knows(result) and @pool_size() == (old self).pool_size() + 1
+  }
+
+  claim @pool.extends(old @pool)
+  claim every other, _ in old @operators {
+    @operators.position(other) == (old @operators).position(other)
   }
 
   claim if fails {

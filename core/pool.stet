@@ -197,10 +197,6 @@ pub fn Pool.add(edit self, symbol: u32, operands: [u32], capacity: Size = max_si
       and (@nodes.size >= capacity or @operand_count() + operands.size > max_size)
   }
 
-  claim every class in 0..(old self).class_count() {
-    @leader_of(class) == (old self).leader_of(class)
-  }
-
   claim if result is some(class) {
     any node in 0..@nodes.size {
       @has_contents(node, symbol, operands) and @nodes[node].class == class
@@ -211,6 +207,11 @@ pub fn Pool.add(edit self, symbol: u32, operands: [u32], capacity: Size = max_si
     node.symbol == if n < old @nodes.size { (old @nodes)[n].symbol } else { symbol }
   }
 
+  claim @extends(old self) and @nodes.size <= max(old @nodes.size, capacity)
+  claim if result is some(class) and (old self).find(symbol, operands) returns none {
+    class == (old self).class_count() and @nodes.size == old @nodes.size + 1
+  }
+
   hash = hash_of(symbol, operands)
   if @find_hashed(hash, symbol, operands) is some(node) { return @nodes[node].class }
   if @nodes.size >= capacity or operands.size > max_size - @operands.size { return none }
@@ -218,6 +219,13 @@ pub fn Pool.add(edit self, symbol: u32, operands: [u32], capacity: Size = max_si
   class = @push_class()
   @push_node(class, hash, symbol, operands)
   class
+}
+
+// Each of the other pool's nodes and classes is as it was there.
+pub spec fn Pool.extends(self, other: Pool) -> Bool {
+  @has_contents_of(other)
+    and (every n, node in other.nodes { @nodes[n].class == node.class })
+    and every class in 0..other.class_count() { @leader_of(class) == other.leader_of(class) }
 }
 
 fn Pool.push_class(edit self) -> u32 {
@@ -655,6 +663,7 @@ pub spec fn Pool.is_copy_of(
 pub fn Pool.compacted(self, kept: [Size], symbol_count: Size) -> Compacted {
   proved require @is_valid() and @is_closed(kept)
   claim result.pool.is_valid() and result.pool.live_count() == kept.size
+  claim result.pool.nodes.size <= @nodes.size
   claim @is_renumbered(kept, result.new_classes, result.old_classes)
   claim result.pool.is_copy_of(self, kept, result.new_classes, result.old_symbols)
   claim result.pool.has_only_leaders(result.old_classes.size)
