@@ -225,6 +225,9 @@ pub fn Graph.merge(edit self, a: Class, b: Class) -> ignorable Bool fails StaleC
     @pool.is_closure_of(old @pool, (old self).leader_of(a), (old self).leader_of(b))
   }
 
+  // No node is lost, and none is made up.
+  claim if succeeds { @pool.has_merged_nodes_of(old @pool) }
+
   @pool.merge(@leader(a), @leader(b))
 }
 

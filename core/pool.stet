@@ -304,7 +304,7 @@ fn Pool.push_uses(edit self, node: u32, operands: [u32]) {
 // f(b) if a is b. Returns false if the two were already one class.
 pub fn Pool.merge(edit self, first: u32, second: u32) -> Bool {
   proved require @is_valid()
-  claim @is_valid() and @is_coarser_than(old self)
+  claim @is_valid() and @is_coarser_than(old self) and @has_merged_nodes_of(old self)
   claim @leader_of(first) == @leader_of(second) and @is_closure_of(old self, first, second)
   claim result == ((old self).leader_of(first) != (old self).leader_of(second))
 
@@ -360,6 +360,27 @@ pub spec fn Pool.is_closure_of(self, other: Pool, first: Int, second: Int) -> Bo
       follows_leaders(@leaders, labels)
     }
   }
+}
+
+// Its live nodes are just the other pool's, with each class replaced by its leader here.
+pub spec fn Pool.has_merged_nodes_of(self, other: Pool) -> Bool {
+  opaque
+  (every was in 0..other.nodes.size {
+    if other.has_node(was) {
+      any node in 0..@nodes.size { @is_merged_node(node, other, was) }
+    }
+  })
+    and every node in 0..@nodes.size {
+      if @has_node(node) {
+        any was in 0..other.nodes.size { @is_merged_node(node, other, was) }
+      }
+    }
+}
+
+pub spec fn Pool.is_merged_node(self, node: Int, other: Pool, was: Int) -> Bool {
+  other.has_node(was)
+    and @has_contents(node, other.nodes[was].symbol, labeled(other.operand_list(was), @leaders))
+    and @nodes[node].class == @leader_of(other.nodes[was].class)
 }
 
 // It has the other pool's classes and symbols, and classes that were equal there still are.

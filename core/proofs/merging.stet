@@ -6,7 +6,30 @@ spec fn joins(pairs: [(u32, u32)], labels: [u32]) -> Bool {
   every pair in pairs { label_of(labels, pair.0) == label_of(labels, pair.1) }
 }
 
-// The labelings that this pool and its pending merges allow are those that the other's did.
+// Some live node has this symbol, and these labels for its operands and its class.
+spec fn Pool.has_labeled(self, labels: [u32], symbol: u32, operands: [u32], class: u32) -> Bool {
+  opaque
+  any n, node in @nodes {
+    @has_node(n)
+      and node.symbol == symbol
+      and labeled(@operand_list(n), labels) == operands
+      and label_of(labels, node.class) == class
+  }
+}
+
+spec fn Pool.has_same_nodes(self, other: Pool, labels: [u32]) -> Bool {
+  every symbol: u32 {
+    every operands: List<u32> {
+      every class: u32 {
+        @has_labeled(labels, symbol, operands, class)
+          == other.has_labeled(labels, symbol, operands, class)
+      }
+    }
+  }
+}
+
+// The labelings that this pool and its pending merges allow are those that the other's did, and
+// under each of them the two have the same nodes.
 spec fn Pool.means_the_same(
   self,
   pending: [(u32, u32)],
@@ -16,7 +39,8 @@ spec fn Pool.means_the_same(
   opaque
   every labels: List<u32> {
     (@allows(labels) and joins(pending, labels))
-      == (other.allows(labels) and joins(other_pending, labels))
+        == (other.allows(labels) and joins(other_pending, labels))
+      and if @allows(labels) and joins(pending, labels) { @has_same_nodes(other, labels) }
   }
 }
 
@@ -93,6 +117,12 @@ proof fn leaders_are_allowed(pool: Pool) {
   claim pool.leaders.size == pool.classes.size
     and pool.leaders.size <= max_size
     and pool.allows(pool.leaders)
+  claim every n, node in pool.nodes {
+    if pool.has_node(n) {
+      labeled(pool.operand_list(n), pool.leaders) == pool.operand_list(n)
+        and pool.leader_of(node.class) == node.class
+    }
+  }
 
   prove every n in 0..pool.nodes.size {
     if pool.has_node(n) {
@@ -103,7 +133,31 @@ proof fn leaders_are_allowed(pool: Pool) {
 
 proof fn same_meaning_is_closure(before: Pool, after: Pool, first: u32, second: u32) {
   require after.is_valid() and after.means_the_same([], before, [(first, second)])
-  claim after.is_closure_of(before, first, second)
+  claim after.is_closure_of(before, first, second) and after.has_merged_nodes_of(before)
 
   leaders_are_allowed(after)
+  prove after.has_same_nodes(before, after.leaders)
+  prove every was in 0..before.nodes.size {
+    if before.has_node(was) {
+      any node in 0..after.nodes.size { after.is_merged_node(node, before, was) }
+    }
+  } by {
+    node_is_labeled(before, after.leaders, was)
+  }
+
+  prove every node in 0..after.nodes.size {
+    if after.has_node(node) {
+      any was in 0..before.nodes.size { after.is_merged_node(node, before, was) }
+    }
+  } by {
+    node_is_labeled(after, after.leaders, node)
+  }
+}
+
+proof fn node_is_labeled(pool: Pool, labels: [u32], node: Int) {
+  claim if pool.has_node(node) {
+    operands = labeled(pool.operand_list(node), labels)
+    class = label_of(labels, pool.nodes[node].class)
+    pool.has_labeled(labels, pool.nodes[node].symbol, operands, class)
+  }
 }
