@@ -364,6 +364,16 @@ pub fn Graph.collect(edit self, budget: Int) -> Collection fails BudgetTooSmall 
     }
   }
 
+  // So do the other classes that survive, under the names that `moved` gives them.
+  claim if succeeds {
+    every a, new_a in result.new_classes {
+      every b, new_b in result.new_classes {
+        were_equal = (old @pool).leader_of(a) == (old @pool).leader_of(b)
+        if new_a != nothing { @pool.is_leader(new_a) and (new_a == new_b) == were_equal }
+      }
+    }
+  }
+
   // Every class that survives has a finite formula, and a held result reaches it.
   claim if succeeds {
     every class in 0..@pool.class_count() { has_formula(@pool, class) }

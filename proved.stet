@@ -26,6 +26,20 @@ pub fn handles_stay_equal_or_unequal(
   graph.are_equal(graph.class_of(a), graph.class_of(b)) == before
 }
 
+pub fn survivors_stay_equal_or_unequal(
+  edit graph: Graph<Int>,
+  a: Class,
+  b: Class,
+  budget: Int,
+) -> Bool {
+  claim succeeds and result
+
+  before = graph.are_equal(a, b) catch _ { return true }
+  collection = graph.collect(budget) catch _ { return true }
+  (some(new_a), some(new_b)) = (collection.moved(a), collection.moved(b)) else return true
+  graph.are_equal(new_a, new_b) == before
+}
+
 pub fn min_budget_is_the_limit(edit graph: Graph<Int>, budget: Int) -> Bool {
   claim succeeds and result
 
