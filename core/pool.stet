@@ -430,6 +430,7 @@ fn Pool.merge_pair(edit self, first: u32, second: u32, edit pending: List<(u32, 
 
   var at = lost.first_use
   while at != nothing {
+    // The loser's nodes have all moved, and so have its uses before `at`.
     invariant @is_valid_with(Loser { ..rest, first_node: nothing, first_use: at })
 
     spec left = Loser { ..rest, first_node: nothing, first_use: at }
