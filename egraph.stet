@@ -5,8 +5,9 @@ pub module
 
 part proofs/collecting
 
+import ./core/amounts { cost_limit }
 import ./core/costs { Costs }
-import ./core/formulas { costs_at_least, has_formula, is_cheapest, is_reachable }
+import ./core/formulas { Total, costs_at_least, has_formula, is_cheapest, is_reachable }
 import ./core/pool { Compacted, Pool, max_size, nodes_are_sound, nothing, renumbered }
 import ./core/prices { Prices, right_prices_are_cheapest }
 import ./core/survivors { Survivors, has_only_best, is_thinning, listed_nodes_are_right }
@@ -40,7 +41,8 @@ pub data StaleClass {}
 // The pool has as many nodes as its capacity, or has no room for the new node's operands.
 pub data Full { capacity: Int }
 
-// Even the cheapest formula costs more than an Int can hold, so it can't be told from the others.
+// Even the cheapest formula costs 2^1024 or more, so it can't be told from the others. From `cost`,
+// it means that the answer doesn't fit in an Int.
 pub data CostOverflow {}
 
 // The cheapest formulas of the held results have `needed` nodes between them.
@@ -67,7 +69,7 @@ Full is Shown {
 }
 
 CostOverflow is Shown {
-  fn text(self) -> Text { "the cheapest formula's cost doesn't fit in 63 bits" }
+  fn text(self) -> Text { "the cheapest formula's cost is too large" }
 }
 
 // Op is the caller's type of operator, which includes constants and variables.
@@ -349,8 +351,8 @@ pub fn Graph.collect(edit self, budget: Int) -> Collection fails BudgetTooSmall 
 
   claim if succeeds {
     every i, was in (old self).held_classes() {
-      any cost: Int {
-        (old self).is_cheapest(was, cost) and @is_cheapest(@held_classes()[i], cost)
+      any cost: Total {
+        (old self).is_cheapest(was, cost.value) and @is_cheapest(@held_classes()[i], cost.value)
       }
     }
   }
@@ -468,7 +470,7 @@ fn Graph.thinning(self, budget: Int) -> Thinning {
   }
 
   claim if succeeds {
-    every class in @held_classes() { result.prices.cost(class) <= Int.max_value() }
+    every class in @held_classes() { result.prices.cost(class) < cost_limit() }
   }
 
   costs = @costs()
@@ -489,13 +491,13 @@ fn Graph.roots(self, costs: Costs) -> List<u32> {
   claim fails == any class in @held_classes() { @overflows(class) }
   claim if succeeds {
     result == @held_classes()
-      and every class in result { costs.prices().cost(class) <= Int.max_value() }
+      and every class in result { costs.prices().cost(class) < cost_limit() }
   }
 
   // With `map` in place of this loop, the release of a program that imports us isn't proved.
   var roots = List<u32>()
   for _, class in @held { roots.push(@pool.leader(class)) }
-  for root in roots { _ = @exact_cost(costs, root) }
+  for root in roots { @check_cost(costs, root) }
 
   roots
 }
@@ -573,23 +575,26 @@ pub fn Cheapest.cost(self, class: Class) -> Cost fails CostOverflow | StaleClass
   spec leader = @graph.leader_of(class)
   claim (fails StaleClass) == not @graph.knows(class)
   claim if @graph.knows(class) {
-    if @graph.overflows(leader) {
+    if @graph.costs_at_least(leader, Int.max_value() + 1) {
       fails CostOverflow
     } else {
       succeeds and @graph.is_cheapest(leader, result)
     }
   }
 
-  @graph.exact_cost(@costs, @graph.leader(class))
+  root = @graph.leader(class)
+  proof right_prices_are_cheapest(@graph.pool, @costs.prices(), root)
+  @costs.as_int(root) else fail CostOverflow {}
 }
 
 // Returns a class's cheapest formula, with its root last. A part that's used twice is listed once,
 // so the list is never longer than the graph has classes.
 pub fn Cheapest.formula(self, class: Class) -> List<Step<Op>> fails CostOverflow | StaleClass {
   claim (fails StaleClass) == not @graph.knows(class)
+  claim if @graph.knows(class) { fails == @graph.overflows(@graph.leader_of(class)) }
 
   root = @graph.leader(class)
-  _ = @graph.exact_cost(@costs, root)
+  @graph.check_cost(@costs, root)
 
   var steps = List<Step<Op>>(), positions = Map<u32, Int>()
   var path: List<(u32, Int)> = [(root, 0)]  // Each class comes with its next operand to visit.
@@ -608,15 +613,13 @@ pub fn Cheapest.formula(self, class: Class) -> List<Step<Op>> fails CostOverflow
   steps
 }
 
-fn Graph.exact_cost(self, costs: Costs, class: u32) -> Cost {
+fn Graph.check_cost(self, costs: Costs, class: u32) {
   proved require @is_priced_by(costs.prices())
   claim fails == @overflows(class)
-  claim if succeeds {
-    result == costs.prices().cost(class) and is_cheapest(@pool, @symbol_costs(), class, result)
-  }
+  claim if succeeds { costs.prices().cost(class) < cost_limit() }
 
   proof right_prices_are_cheapest(@pool, costs.prices(), class)
-  Int.of(costs.of_class(class)) else fail CostOverflow {}
+  if costs.overflows(class) { fail CostOverflow {} }
 }
 
 // The rest of this file defines the words that the claims use.
@@ -668,10 +671,12 @@ spec fn Graph.is_moved_node(
     and @pool.operand_list(node) == renumbered(before.pool.operand_list(was), new_classes)
 }
 
-// Every formula of the class costs more than an Int can hold.
-spec fn Graph.overflows(self, class: Int) -> Bool {
-  costs_at_least(@pool, @symbol_costs(), class, Int.max_value() + 1)
+spec fn Graph.costs_at_least(self, class: Int, cost: Int) -> Bool {
+  costs_at_least(@pool, @symbol_costs(), class, cost)
 }
+
+// Every formula of the class costs 2^1024 or more.
+spec fn Graph.overflows(self, class: Int) -> Bool { @costs_at_least(class, cost_limit()) }
 
 spec fn Graph.is_priced_by(self, prices: Prices) -> Bool {
   prices.are_right(@pool) and prices.symbol_costs == @symbol_costs()

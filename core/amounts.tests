@@ -1,4 +1,4 @@
-fn power_of_two(bits: Size) -> Nat { Nat.from_u64(1).shl(bits) }
+import ./samples { power_of_two }
 
 // Zero, and the costs on either side of each boundary.
 fn edges() -> List<Nat> {

@@ -4,21 +4,33 @@
 // choice. So the chosen nodes can't form a loop, even one that costs nothing.
 part proofs/costs
 
+import big { Nat }
+import ./amounts { Ledger, at_ceiling, ceiling, cost_limit, first_large, is_too_large }
 import ./formulas { own_cost }
 import ./pool { Pool, nodes_are_sound, nothing }
-import ./prices { Prices, too_costly }
+import ./prices { Prices }
 
-// The cheapest formula that starts at `node`. Its size is how many nodes it has as a tree, which
-// only breaks ties, and stops at the largest u32.
+// The cheapest formula that starts at `node`. Its cost is an amount. Its size is how many nodes it
+// has as a tree, which only breaks ties, and stops at the largest u32.
 type Offer { cost: u64, size: u32, node: u32 }
 
-const no_offer = Offer { cost: too_costly, size: 0xffff_ffff, node: nothing }
+const no_offer = Offer { cost: at_ceiling, size: 0xffff_ffff, node: nothing }
 
-fn is_better(a: Offer, b: Offer) -> Bool { (a.cost, a.size, a.node) < (b.cost, b.size, b.node) }
+fn is_better(ledger: Ledger, a: Offer, b: Offer) -> Bool {
+  claim result == comes_before(ledger, a, b)
+
+  if a.cost < first_large { return (a.cost, a.size, a.node) < (b.cost, b.size, b.node) }
+  (ledger.compare(a.cost, b.cost), a.size, a.node) < (0, b.size, b.node)
+}
+
+fn are_tied(ledger: Ledger, a: Offer, b: Offer) -> Bool {
+  a.size == b.size and ledger.compare(a.cost, b.cost) == 0
+}
 
 pub type Costs {
   symbol_costs: List<u64>,
   best: List<Offer>,
+  ledger: Ledger = Ledger.new(),
   ranks: ProofOnly<Ranks> = proof_only(Ranks { list: [] }),
 }
 
@@ -27,7 +39,7 @@ spec data Ranks { list: List<Int> }
 pub spec fn Costs.prices(self) -> Prices {
   Prices {
     symbol_costs: @symbol_costs,
-    costs: @best.map(offer => offer.cost),
+    costs: @best.map(offer => @ledger.value(offer.cost)),
     nodes: @best.map(offer => offer.node),
     ranks: @ranks.list,
   }
@@ -36,17 +48,47 @@ pub spec fn Costs.prices(self) -> Prices {
 spec fn Costs.node_cost(self, pool: Pool, node: Int) -> Int {
   opaque
   own_cost(pool, @symbol_costs, node)
-    + pool.operand_list(node).sum(class => Int(cost_in(@best, class)))
+    + pool.operand_list(node).sum(class => cost_in(@ledger, @best, class))
 }
 
-// These two take a leader.
-pub fn Costs.of_class(self, class: u32) -> u64 { @best[class].cost }
+// These four take a leader.
 pub fn Costs.best_node(self, class: u32) -> u32 { @best[class].node }
+pub fn Costs.of_class(self, class: u32) -> Nat { @ledger.cost(@best[class].cost) }
+
+// Returns none if the cost doesn't fit in an Int.
+pub fn Costs.as_int(self, class: u32) -> Int? {
+  spec cost = @prices().cost(class)
+  claim if cost <= Int.max_value() { result is some(n) and n == cost } else { result is none }
+
+  Int.of(@best[class].cost)
+}
+
+pub fn Costs.overflows(self, class: u32) -> Bool {
+  claim result == (@prices().cost(class) >= cost_limit())
+
+  @best[class].cost >= first_large and is_too_large(@of_class(class))
+}
+
+// The cost of a live node's cheapest formula.
+pub fn Costs.of_node(self, pool: Pool, node: u32) -> Nat {
+  claim result.value() == @node_cost(pool, node)
+
+  var cost = Nat.from_u64(@symbol_costs[pool.nodes[node].symbol])
+  for at, class in pool.operands_of(node) {
+    invariant cost.value()
+      == own_cost(pool, @symbol_costs, node)
+        + pool.operand_list(node)[..at].sum(c => cost_in(@ledger, @best, c))
+
+    cost = cost.add(@of_class(class))
+  }
+
+  cost
+}
 
 // How much more a live node's cheapest formula costs than its class's.
 pub fn Costs.extra_cost(self, pool: Pool, node: u32) -> u64 {
-  cost = @offer(pool, node).cost
-  if cost == too_costly { too_costly } else { cost - @of_class(pool.nodes[node].class) }
+  cost = @quick_offer(pool, node).cost
+  if cost >= first_large { u64.max_value() } else { cost - @best[pool.nodes[node].class].cost }
 }
 
 pub fn Costs.of(pool: Pool, take symbol_costs: List<u64>) -> Costs {
@@ -70,17 +112,28 @@ pub fn Costs.of(pool: Pool, take symbol_costs: List<u64>) -> Costs {
   take search.costs
 }
 
-fn Costs.offer(self, pool: Pool, node: u32) -> Offer {
-  claim result.node == node and result.cost == min(@node_cost(pool, node), too_costly)
+fn Costs.offer(edit self, pool: Pool, node: u32) -> Offer {
+  claim result.node == node and @ledger.has(result.cost)
+  claim @ledger.value(result.cost) == min((old self).node_cost(pool, node), ceiling())
+  claim @ledger.extends(old @ledger) and @best == old @best and @symbol_costs == old @symbol_costs
+
+  offer = @quick_offer(pool, node)
+  if offer.cost < first_large { return offer }
+  Offer { ..offer, cost: @ledger.record(@of_node(pool, node)) }
+}
+
+// Adds up amounts as if they were all small. They were if the sum is, and otherwise it's no amount.
+fn Costs.quick_offer(self, pool: Pool, node: u32) -> Offer {
+  claim result.node == node
+  claim if result.cost < first_large { result.cost == @node_cost(pool, node) }
 
   var offer = Offer { cost: @symbol_costs[pool.nodes[node].symbol], size: 1, node }
   for at, class in pool.operands_of(node) {
     invariant offer.node == node
-    invariant offer.cost == min(
-      own_cost(pool, @symbol_costs, node)
-        + pool.operand_list(node)[..at].sum(c => Int(cost_in(@best, c))),
-      too_costly,
-    )
+    invariant offer.cost >= first_large
+      or offer.cost
+        == own_cost(pool, @symbol_costs, node)
+          + pool.operand_list(node)[..at].sum(c => cost_in(@ledger, @best, c))
 
     offer.cost = offer.cost.saturating_add(@best[class].cost)
     offer.size = offer.size.saturating_add(@best[class].size)
@@ -187,7 +240,7 @@ fn Search.price(edit self, pool: Pool, node: u32, ready: ProofOnly<List<u32>>) {
   }
 
   offer = @costs.offer(pool, node)
-  is_best = is_better(offer, @costs.best[class])
+  is_best = is_better(@costs.ledger, offer, @costs.best[class])
   if is_best { @costs.best[class] = offer }
   proof other_node_costs_stay(pool, old @costs, @costs, class)
   prove @costs.best[class].node != nothing
@@ -198,8 +251,8 @@ fn Search.price(edit self, pool: Pool, node: u32, ready: ProofOnly<List<u32>>) {
     prove not @progress.unpriced.has(class)
     @settle(pool, class)
   } else if is_best {
-    proof offers_are_ordered(@offers.items() + [offer])
-    @offers.push(offer, is_better)
+    proof offers_are_ordered(@costs.ledger, @offers.items() + [offer])
+    @offers.push(offer, (a, b) => is_better(@costs.ledger, a, b))
     prove @offers.items().has(offer)
       and every earlier in (old @offers).items() { @offers.items().has(earlier) }
   }
@@ -228,20 +281,20 @@ fn Search.settle_lowest(edit self, pool: Pool) {
   while @settled.is_empty() and @offers.peek() is some(first) {
     invariant @is_sound(pool, [])
 
-    lowest = (first.cost, first.size)
-    proof heap_root_is_minimum(@offers.items(), is_better)
-    @progress = proof_only(Progress { ..@progress, floor: first.cost })
+    lowest = first
+    proof heap_root_is_minimum(@offers.items(), (a, b) => comes_before(@costs.ledger, a, b))
+    @progress = proof_only(Progress { ..@progress, floor: @costs.ledger.value(first.cost) })
 
-    while @offers.peek() is some(offer) and (offer.cost, offer.size) == lowest {
-      invariant @is_sound(pool, []) and @progress.floor == lowest.0
+    while @offers.peek() is some(offer) and are_tied(@costs.ledger, offer, lowest) {
+      invariant @is_sound(pool, []) and @progress.floor == @costs.ledger.value(lowest.cost)
 
       class = pool.nodes[offer.node].class
       spec before = @offers.items()
       spec popped = offer
       prove class < @costs.best.size
         and @costs.best[class].node != nothing
-        and @costs.best[class].cost <= @progress.floor
-      _ = @offers.pop(is_better)
+        and cost_in(@costs.ledger, @costs.best, class) <= @progress.floor
+      _ = @offers.pop((a, b) => is_better(@costs.ledger, a, b))
       prove every other in before { other == popped or @offers.items().has(other) }
       if @unpriced_nodes[class] > 0 { @settle(pool, class) }
       prove @has_sound_heap(pool)

@@ -5,6 +5,9 @@ import ./pool { Pool }
 // A finite tree of nodes.
 pub spec data Formula { node: Int, operands: List<Formula> }
 
+// A cost of any size, for an `any` to range over. An `any cost: Int` would only cover 64 bits.
+pub spec data Total { value: Int }
+
 // The formula starts at a node of the class, and has a formula for each of that node's operands.
 pub spec fn produces(pool: Pool, class: Int, formula: Formula) -> Bool {
   classes = pool.operand_list(formula.node)

@@ -1,4 +1,5 @@
 // Random pools for the tests of the core.
+import big { Nat }
 import random { Rng }
 import ./pool { Pool }
 
@@ -30,11 +31,35 @@ pub fn random_pool(edit rng: Rng, max_steps: Int) -> Pool {
   pool
 }
 
+// Returns a pool whose formulas all rest on a leaf that has been doubled this many times. Its
+// merges leave that tower alone, so its costs stay huge, and often differ by very little.
+pub fn costly_pool(edit rng: Rng, doublings: Int, max_steps: Int) -> Pool {
+  var pool = Pool.new(), top = pool.add(0, []) else panic("there's room")
+  for _ in 0..doublings { top = pool.add(0, [top, top]) else panic("there's room") }
+
+  var classes: List<u32> = [top]
+  merge_chance = rng.float() * 0.4
+  for _ in 0..rng.between(1, max_steps) {
+    picks = List.filled_by(3, _ => pool.leader(classes[rng.below(classes.size)]))
+    if rng.chance(merge_chance) {
+      _ = pool.merge(picks[0], picks[1])
+    } else {
+      arity = if rng.chance(0.7) { 1 } else { rng.between(2, 3) }
+      class = pool.add(u32(rng.below(symbol_count)), picks[..arity]) else panic("there's room")
+      classes.push(class)
+    }
+  }
+
+  pool
+}
+
 // The costs are small and often zero, so that ties and free loops are common.
 pub fn random_costs(edit rng: Rng) -> List<u64> {
   limit = rng.between(1, 6)
   List.filled_by(symbol_count, _ => u64(rng.below(limit)))
 }
+
+pub fn power_of_two(bits: Size) -> Nat { Nat.from_u64(1).shl(bits) }
 
 pub fn live_nodes(pool: Pool) -> List<u32> {
   List.filled_by(pool.nodes.size, i => u32(i)).filter(node => pool.nodes[node].is_live())

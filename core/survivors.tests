@@ -10,10 +10,12 @@ fn Plain.add_formula(self, node: u32, edit kept: Set<u32>) {
   for class in @pool.operands_of(node) { @add_formula(@costs.best_node(class), edit kept) }
 }
 
+fn Plain.cost(self, class: u32) -> Int { @costs.as_int(class) else panic("it's small") }
+
 fn Plain.extra_cost(self, node: u32) -> Int {
-  operands = @pool.operands_of(node).sum(class => Int(@costs.of_class(class)))
+  operands = @pool.operands_of(node).sum(class => @cost(class))
   own = Int(@symbol_costs[@pool.nodes[node].symbol])
-  own + operands - Int(@costs.of_class(@pool.nodes[node].class))
+  own + operands - @cost(@pool.nodes[node].class)
 }
 
 // The least extra cost and depth of each class that the kept nodes reach.

@@ -1,7 +1,8 @@
 // Shows what a pool keeps when its survivors are compacted. Nothing here is compiled.
+import ./amounts { ceiling }
 import ./formulas { has_formula, is_cheapest, is_reachable, is_within, own_cost }
 import ./pool { Pool, nodes_are_sound, nothing, renumbered }
-import ./prices { Prices, right_prices_are_cheapest, too_costly }
+import ./prices { Prices, right_prices_are_cheapest }
 import ./survivors { is_thinning, is_trail }
 
 // A pool before and after a collection, and all that went into it.
@@ -69,7 +70,7 @@ pub proof fn costs_survive(outcome: Outcome, class: Int) {
   spec was = outcome.old_classes[class]
   spec cost = outcome.prices.cost(was)
   claim has_formula(outcome.after, class)
-  claim if cost < too_costly {
+  claim if cost < ceiling() {
     is_cheapest(outcome.before, outcome.prices.symbol_costs, was, cost)
       and is_cheapest(outcome.after, outcome.symbol_costs, class, cost)
   }
@@ -137,7 +138,7 @@ proof fn prices_stay_right(outcome: Outcome) {
     pool.has_node(node)
       and pool.nodes[node].class == class
       and prices.rank(class) > 0
-      and prices.cost(class) == min(prices.node_cost(pool, node), too_costly)
+      and prices.cost(class) == min(prices.node_cost(pool, node), ceiling())
       and every operand in pool.operand_list(node) {
         prices.node(operand) != nothing and prices.rank(operand) < prices.rank(class)
       }

@@ -10,7 +10,7 @@ proof fn collection_keeps_promises<Op: Key + Copy + Owned>(
   require outcome.is_right() and after.pool.has_only_leaders(outcome.old_classes.size)
   require before.is_priced_by(outcome.prices) and outcome.symbol_costs == after.symbol_costs()
   require outcome.roots == before.held_classes()
-  require every root in outcome.roots { outcome.prices.cost(root) <= Int.max_value() }
+  require every root in outcome.roots { outcome.prices.cost(root) < cost_limit() }
   require after.operators.size == outcome.old_symbols.size
     and every new, entry in after.operators.entry_list() {
       identical(some(entry), before.operators.entry_list().get(outcome.old_symbols[new]))

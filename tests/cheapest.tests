@@ -48,7 +48,19 @@ test "a cost is exact up to the largest Int, and refused above it" {
   cheapest = graph.cheapest()
   expect cheapest.cost(largest) == Int.max_value() and cheapest.formula(largest).size == 63
   expect cheapest.cost(each(one_more, far_more)) fails CostOverflow {}
-  expect cheapest.formula(one_more) fails CostOverflow {}
+  expect cheapest.formula(one_more).size == 64
+}
+
+test "a formula is given up to a cost of 2^1024 - 1, and refused above it" {
+  var graph = new_graph()
+  largest = doubled(edit graph, graph.add(op("x")), 1023)
+  one_more = graph.add(op("f"), [largest])
+  far_more = doubled(edit graph, largest, 20)
+
+  cheapest = graph.cheapest()
+  expect cheapest.formula(largest).size == 1024
+  expect cheapest.formula(each(one_more, far_more)) fails CostOverflow {}
+  expect "{CostOverflow {}}" == "the cheapest formula's cost is too large"
 }
 
 test "a formula that's too large to count doesn't win a tie as a small one" {

@@ -92,9 +92,9 @@ test "optimization goes on in a pool that was full" {
 
 test "a cost that overflows stops a collection only if it's a held result's cheapest" {
   var graph = new_graph()
-  huge = doubled(edit graph, graph.add(op("x")), 70)
+  huge = doubled(edit graph, graph.add(op("x")), 1030)
   handle = graph.hold(huge)
-  expect graph.collect(100) fails CostOverflow {}
+  expect graph.collect(2000) fails CostOverflow {}
   expect graph.min_budget() fails CostOverflow {}
 
   graph.merge(huge, graph.add(op("y", 7)))

@@ -7,7 +7,7 @@ spec data Progress {
   is_announced: List<Bool>,  // For each class.
   // For each node, its class if it's live and has no price yet, or else `nothing`.
   unpriced: List<u32>,
-  floor: u64,  // The cost that `settle_lowest` has got to.
+  floor: Int,  // The cost that `settle_lowest` has got to.
 }
 
 spec fn Progress.start(pool: Pool) -> Progress {
@@ -35,7 +35,13 @@ spec fn is_settled(ranks: [Int], class: Int) -> Bool {
   0 <= class < ranks.size and ranks[class] > 0
 }
 
-spec fn cost_in(best: [Offer], class: Int) -> u64 { (best.get(class) else no_offer).cost }
+spec fn cost_in(ledger: Ledger, best: [Offer], class: Int) -> Int {
+  ledger.value((best.get(class) else no_offer).cost)
+}
+
+spec fn comes_before(ledger: Ledger, a: Offer, b: Offer) -> Bool {
+  (ledger.value(a.cost), a.size, a.node) < (ledger.value(b.cost), b.size, b.node)
+}
 
 spec fn Search.is_sound(self, pool: Pool, ready: [u32]) -> Bool {
   @has_sizes(pool)
@@ -51,7 +57,9 @@ spec fn Search.has_sound_offers(self, pool: Pool) -> Bool {
   )
     and has_real_offers(pool, @costs, @progress.ranks)
     and has_lowest_offers(pool, @costs, @progress.unpriced, @progress.ranks)
-    and is_floor(pool, @progress.floor, @costs.best, @progress.ranks, @progress.unpriced)
+    and is_floor(
+      pool, @progress.floor, @costs.ledger, @costs.best, @progress.ranks, @progress.unpriced,
+    )
     and lists_settled(@settled, @progress.ranks, @progress.is_announced)
 }
 
@@ -59,6 +67,7 @@ spec fn Search.has_sound_heap(self, pool: Pool) -> Bool {
   queues_offers(
     pool,
     @offers.items(),
+    @costs.ledger,
     @costs.best,
     @unpriced_nodes,
     @progress.ranks,
@@ -71,7 +80,7 @@ spec fn Search.can_settle(self, class: u32) -> Bool {
   @progress.ranks.get(class) == 0
     and @costs.best.get(class) is some(offer)
     and offer.node != nothing
-    and (offer.cost <= @progress.floor or not @progress.unpriced.has(class))
+    and (@costs.ledger.value(offer.cost) <= @progress.floor or not @progress.unpriced.has(class))
 }
 
 spec fn Search.has_sizes(self, pool: Pool) -> Bool {
@@ -166,7 +175,8 @@ spec fn has_real_offers(pool: Pool, costs: Costs, ranks: [Int]) -> Bool {
     } else {
       pool.has_node(offer.node)
         and pool.nodes[offer.node].class == c
-        and offer.cost == min(costs.node_cost(pool, offer.node), too_costly)
+        and costs.ledger.has(offer.cost)
+        and costs.ledger.value(offer.cost) == min(costs.node_cost(pool, offer.node), ceiling())
         and every operand in pool.operand_list(offer.node) {
           is_settled(ranks, operand) and (ranks[c] == 0 or ranks[operand] < ranks[c])
         }
@@ -179,7 +189,7 @@ spec fn has_lowest_offers(pool: Pool, costs: Costs, unpriced: [u32], ranks: [Int
   opaque
   every n, class in unpriced {
     if class == nothing and pool.has_node(n) {
-      cost_in(costs.best, pool.nodes[n].class) <= costs.node_cost(pool, n)
+      cost_in(costs.ledger, costs.best, pool.nodes[n].class) <= costs.node_cost(pool, n)
         and every operand in pool.operand_list(n) { is_settled(ranks, operand) }
     }
   }
@@ -189,21 +199,23 @@ spec fn has_lowest_offers(pool: Pool, costs: Costs, unpriced: [u32], ranks: [Int
 spec fn queues_offers(
   pool: Pool,
   offers: [Offer],
+  ledger: Ledger,
   best: [Offer],
   counts: [u32],
   ranks: [Int],
-  floor: u64,
+  floor: Int,
 ) -> Bool {
   opaque
-  is_heap(offers, is_better)
+  is_heap(offers, (a, b) => comes_before(ledger, a, b))
     and ranks.size == best.size
     and counts.size == best.size
     and (every offer in offers {
       pool.has_node(offer.node)
-        and floor <= offer.cost
+        and ledger.has(offer.cost)
+        and floor <= ledger.value(offer.cost)
         and best.get(pool.nodes[offer.node].class) is some(lowest)
         and lowest.node != nothing
-        and lowest.cost <= offer.cost
+        and ledger.value(lowest.cost) <= ledger.value(offer.cost)
     })
     and every c, offer in best {
       if ranks[c] == 0 and offer.node != nothing { counts[c] > 0 and offers.has(offer) }
@@ -212,27 +224,38 @@ spec fn queues_offers(
 
 // This is why a class can be settled before all of its nodes are priced: they cost at least the
 // floor, and it costs no more.
-spec fn is_floor(pool: Pool, floor: u64, best: [Offer], ranks: [Int], unpriced: [u32]) -> Bool {
+spec fn is_floor(
+  pool: Pool,
+  floor: Int,
+  ledger: Ledger,
+  best: [Offer],
+  ranks: [Int],
+  unpriced: [u32],
+) -> Bool {
   opaque
   every n, class in unpriced {
     if class != nothing {
-      (floor == 0 or any operand in pool.operand_list(n) { cost_in(best, operand) >= floor })
-        and (not is_settled(ranks, class) or cost_in(best, class) <= floor)
+      (floor == 0
+          or any operand in pool.operand_list(n) { cost_in(ledger, best, operand) >= floor })
+        and (not is_settled(ranks, class) or cost_in(ledger, best, class) <= floor)
     }
   }
 }
 
-proof fn offers_are_ordered(offers: [Offer]) { claim is_strict_weak_order(offers, is_better) }
+proof fn offers_are_ordered(ledger: Ledger, offers: [Offer]) {
+  claim is_strict_weak_order(offers, (a, b) => comes_before(ledger, a, b))
+}
 
 proof fn node_cost_covers_operands(pool: Pool, costs: Costs, node: Int) {
   claim costs.node_cost(pool, node) >= 0
   claim every operand in pool.operand_list(node) {
-    cost_in(costs.best, operand) <= costs.node_cost(pool, node)
+    cost_in(costs.ledger, costs.best, operand) <= costs.node_cost(pool, node)
   }
 }
 
 proof fn other_node_costs_stay(pool: Pool, before: Costs, after: Costs, class: u32) {
   require before.symbol_costs == after.symbol_costs and before.best.size == after.best.size
+  require identical(before.ledger, after.ledger)
   require every c, offer in before.best { c == class or after.best[c] == offer }
   claim every n in 0..pool.nodes.size {
     pool.operand_list(n).has(class) or after.node_cost(pool, n) == before.node_cost(pool, n)
@@ -251,6 +274,7 @@ proof fn unpriced_nodes_wait(pool: Pool, search: Search) {
 proof fn finished_search_is_right(pool: Pool, search: Search, costs: Costs) {
   require search.is_sound(pool, []) and search.settled.size == 0 and search.offers.size == 0
   require costs.best == search.costs.best and costs.symbol_costs == search.costs.symbol_costs
+  require identical(costs.ledger, search.costs.ledger)
   require costs.ranks.list == search.progress.ranks
   claim costs.prices().are_right(pool)
 
