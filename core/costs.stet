@@ -85,10 +85,14 @@ pub fn Costs.of_node(self, pool: Pool, node: u32) -> Nat {
   cost
 }
 
-// How much more a live node's cheapest formula costs than its class's.
-pub fn Costs.extra_cost(self, pool: Pool, node: u32) -> u64 {
+// How much more a live node's cheapest formula costs than its class's. It's none if that takes
+// large amounts to work out.
+pub fn Costs.quick_extra_cost(self, pool: Pool, node: u32) -> u64? {
+  best = @best[pool.nodes[node].class]
+  if node == best.node { return 0 }
+
   cost = @quick_offer(pool, node).cost
-  if cost >= first_large { u64.max_value() } else { cost - @best[pool.nodes[node].class].cost }
+  if cost < first_large { cost - best.cost } else { none }
 }
 
 pub fn Costs.of(pool: Pool, take symbol_costs: List<u64>) -> Costs {

@@ -3,6 +3,7 @@
 part proofs/survivors
 
 import bitset { BitSet }
+import ./amounts { Ledger, first_large, is_too_large }
 import ./costs { Costs }
 import ./pool { Pool, nothing }
 import ./prices { Prices }
@@ -147,7 +148,7 @@ pub fn Survivors.spend(edit self, pool: Pool, costs: Costs, roots: [u32], budget
   var frontier = Frontier {}, allowance = spare_passes * pool.operand_count()
   for root in roots { frontier.reach(pool, costs, root, extra_cost: 0, depth: 0) }
 
-  while @node_count() < budget and frontier.candidates.pop(is_nearer) is some(candidate) {
+  while @node_count() < budget and frontier.pop_nearest() is some(candidate) {
     invariant @are_right(pool, prices, roots)
       and @classes.size >= old @classes.size
       and frontier.is_within(pool, @classes)
@@ -266,21 +267,43 @@ fn Survivors.keep_class(edit self, class: u32) {
   if @is_kept.add(class) { @classes.push(class) }
 }
 
-// `extra_cost` is how much more a root would cost if its formula had to use this node, and `depth`
-// is how far below the root the node would then be.
+// `extra_cost` is how much more a root would cost if its formula had to use this node, as an amount
+// in the frontier's ledger. `depth` is how far below the root the node would then be.
 type Candidate { extra_cost: u64, depth: u32, node: u32 }
 
-fn is_nearer(a: Candidate, b: Candidate) -> Bool {
-  (a.extra_cost, a.depth, a.node) < (b.extra_cost, b.depth, b.node)
+fn is_nearer(ledger: Ledger, a: Candidate, b: Candidate) -> Bool {
+  if a.extra_cost < first_large {
+    return (a.extra_cost, a.depth, a.node) < (b.extra_cost, b.depth, b.node)
+  }
+
+  (ledger.compare(a.extra_cost, b.extra_cost), a.depth, a.node) < (0, b.depth, b.node)
 }
 
-type Frontier { candidates: Heap<Candidate> = Heap(), reached: BitSet = BitSet.new() }
+fn is_shallower(a: Candidate, b: Candidate) -> Bool { (a.depth, a.node) < (b.depth, b.node) }
 
-// Makes candidates of a class's nodes. The first path to reach a class is its nearest.
+type Frontier {
+  candidates: Heap<Candidate> = Heap(),
+
+  // These come last, since they cost too much or would add too much. They still have their extra
+  // costs, which the nodes below them are ranked by.
+  too_costly: Heap<Candidate> = Heap(),
+
+  reached: BitSet = BitSet.new(),
+  ledger: Ledger = Ledger.new(),
+}
+
+fn Frontier.pop_nearest(edit self) -> Candidate? {
+  claim every candidate in @waiting() { (old self).waiting().has(candidate) }
+  claim if result is some(candidate) { (old self).waiting().has(candidate) }
+
+  @candidates.pop((a, b) => is_nearer(@ledger, a, b)) else @too_costly.pop(is_shallower)
+}
+
+// Makes candidates of a class's nodes. The first path to reach a class is taken as its nearest.
 fn Frontier.reach(edit self, pool: Pool, costs: Costs, class: u32, extra_cost: u64, depth: u32) {
   proved require pool.is_valid()
-  claim every candidate in @candidates.items() {
-    (old @candidates).items().has(candidate)
+  claim every candidate in @waiting() {
+    (old self).waiting().has(candidate)
       or (pool.has_node(candidate.node) and pool.nodes[candidate.node].class == class)
   }
 
@@ -290,8 +313,30 @@ fn Frontier.reach(edit self, pool: Pool, costs: Costs, class: u32, extra_cost: u
   while node != nothing {
     invariant node == nothing or (pool.has_node(node) and pool.nodes[node].class == class)
 
-    total = extra_cost.saturating_add(costs.extra_cost(pool, node))
-    @candidates.push(Candidate { extra_cost: total, depth, node }, is_nearer)
+    @push(pool, costs, node, extra_cost, depth)
     node = pool.nodes[node].next
   }
+}
+
+// Makes a candidate of a node. `above` is the extra cost of the path to its class.
+fn Frontier.push(edit self, pool: Pool, costs: Costs, node: u32, above: u64, depth: u32) {
+  claim every candidate in @waiting() {
+    (old self).waiting().has(candidate) or candidate.node == node
+  }
+
+  var extra_cost = above.saturating_add(costs.quick_extra_cost(pool, node) else first_large)
+  if extra_cost >= first_large {
+    class = pool.nodes[node].class
+    own = costs.of_node(pool, node)
+    total = @ledger.cost(above).add(own).checked_sub(costs.of_class(class))
+      else panic("no node is cheaper than its class")
+
+    is_last = is_too_large(total) or (node != costs.best_node(class) and is_too_large(own))
+    extra_cost = @ledger.record(total)
+    if is_last {
+      return @too_costly.push(Candidate { extra_cost, depth, node }, is_shallower)
+    }
+  }
+
+  @candidates.push(Candidate { extra_cost, depth, node }, (a, b) => is_nearer(@ledger, a, b))
 }

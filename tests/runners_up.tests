@@ -51,7 +51,7 @@ test "a runner-up that doesn't fit is passed over for one that does" {
   expect names_in(graph, graph.class_of(handle)).join(" ") == names
 }
 
-test "a runner-up whose cost overflows comes last" {
+test "a runner-up whose cost doesn't fit in an Int comes after one whose cost does" {
   var graph = new_graph()
   root = add_leaves(edit graph, [op("best", 1), op("far", Int.max_value())])
   graph.merge(root, graph.add(op("huge"), [doubled(edit graph, root, 70)]))
@@ -62,7 +62,7 @@ test "a runner-up whose cost overflows comes last" {
   expect names_in(graph, graph.class_of(handle)).join(" ") == names
 }
 
-test "an overflowed cost doesn't look nearer because its own class is costly" {
+test "a cost above 2^64 doesn't look nearer because its own class is costly" {
   var graph = new_graph()
   costly = graph.add(op("costly", Int.max_value()))
   cheap = graph.add(op("cheap", 0))
@@ -74,7 +74,7 @@ test "an overflowed cost doesn't look nearer because its own class is costly" {
   expect names_in(graph, graph.class_of(handles[1])) == ["cheap", "far"]
 }
 
-test "a runner-up comes last if the extra costs on the way to it pass 2^64 together" {
+test "the extra costs on the way to a runner-up can pass 2^64 together" {
   var graph = new_graph()
   costly = graph.add(op("costly", Int.max_value()))
   (root, inner) = (graph.add(op("best", 0)), graph.add(op("x", 0)))

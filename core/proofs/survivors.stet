@@ -39,8 +39,10 @@ spec fn Survivors.is_traced(self, pool: Pool, prices: Prices, count: Int) -> Boo
     }
 }
 
+spec fn Frontier.waiting(self) -> [Candidate] { @candidates.items() + @too_costly.items() }
+
 spec fn Frontier.is_within(self, pool: Pool, classes: [u32]) -> Bool {
-  every candidate in @candidates.items() {
+  every candidate in @waiting() {
     pool.has_node(candidate.node) and classes.has(pool.nodes[candidate.node].class)
   }
 }
