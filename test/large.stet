@@ -1,6 +1,7 @@
 // Builds and collects large graphs of awkward shapes, checks the answers and prints the times. Its
 // argument is about how many nodes each graph has.
-import egraph { Class, Cost, Graph }
+import big { Nat }
+import egraph { Class, Cost, CostOverflow, Graph, Step }
 import random
 
 const default_size = 200_000
@@ -12,8 +13,16 @@ fn cost_of(operator: Int) -> Cost { 1 + operator % 5 }
 // Each of these fills a graph and returns the classes to hold.
 
 // Formulas on earlier ones that are picked at random, which is the worst case for the cache.
-fn tangle(edit graph: Graph<Int>, size: Int) -> List<Class> {
-  var rng = random.new(1), classes = List.filled_by(size / 100, i => graph.add(i))
+fn tangle(edit graph: Graph<Int>, size: Int) -> List<Class> { tangle_on(edit graph, size, []) }
+
+// The same, but every formula costs more than 2^900, and many differ only in their last few bits.
+fn costly_tangle(edit graph: Graph<Int>, size: Int) -> List<Class> {
+  base = tower(edit graph, 900)
+  tangle_on(edit graph, size, [base])
+}
+
+fn tangle_on(edit graph: Graph<Int>, size: Int, base: [Class]) -> List<Class> {
+  var rng = random.new(1), classes = List.filled_by(size / 100, i => graph.add(i, base))
   while classes.size < size {
     operands = [classes[rng.below(classes.size)], classes[rng.below(classes.size)]]
     classes.push(graph.add(rng.below(16), operands))
@@ -50,15 +59,42 @@ fn crowd(edit graph: Graph<Int>, size: Int) -> List<Class> {
   [root]
 }
 
+// A chain in which every class costs more than 2^1000.
+fn costly_chain(edit graph: Graph<Int>, size: Int) -> List<Class> {
+  start = tower(edit graph, 1000)
+  [chain(edit graph, start, size)]
+}
+
+// Each level uses the one below it twice, and so doubles the cost.
+fn tower(edit graph: Graph<Int>, height: Int) -> Class {
+  var top = graph.add(0)
+  for _ in 0..height { top = graph.add(0, [top, top]) }
+  top
+}
+
 fn chain(edit graph: Graph<Int>, start: Class, length: Int) -> Class {
   var end = start
   for _ in 0..length { end = graph.add(0, [end]) }
   end
 }
 
-fn costs_of(graph: Graph<Int>, classes: [Class]) -> List<Cost> {
+fn costs_of(graph: Graph<Int>, classes: [Class]) -> List<Nat> {
   cheapest = graph.cheapest()
-  classes.map(class => cheapest.cost(class))
+  classes.map(class => {
+    cost = cheapest.cost(class) catch CostOverflow(_) { return added_up(cheapest.formula(class)) }
+    Nat.from_u64(u64(cost))
+  })
+}
+
+fn added_up(formula: [Step<Int>]) -> Nat {
+  var costs = List<Nat>()
+  for step in formula {
+    var cost = Nat.from_u64(u64(cost_of(step.operator)))
+    for position in step.operands { cost = cost.add(costs[position]) }
+    costs.push(cost)
+  }
+
+  costs[formula.size - 1]
 }
 
 fn measure<E>(name: Str, size: Int, fill: fn(edit Graph<Int>, Int) -> List<Class> fails E) {
@@ -99,4 +135,6 @@ fn main() {
   measure("zipper", size, zipper)
   measure("wide", size, wide)
   measure("crowd", size, crowd)
+  measure("costly tangle", size, costly_tangle)
+  measure("costly chain", size, costly_chain)
 }

@@ -158,3 +158,14 @@ test "a runner-up far above the limit is still kept if there's room, with a fini
   expect collection.nodes_kept == kept and graph.cheapest().cost(graph.class_of(handle)) == 7
   if collection.moved(huge) is some(class) { expect names_in(graph, class).has("+") }
 }
+
+test "a chain of 200,000 large costs is kept whole" {
+  var graph = new_graph()
+  var top = tower(edit graph, 1000)
+  for _ in 0..200_000 { top = graph.add(op("u"), [top]) }
+  _ = graph.hold(top)
+
+  expect graph.min_budget() == 201_001
+  collection = graph.collect(201_001)
+  expect (collection.nodes_kept, collection.nodes_removed) == (201_001, 0)
+}
