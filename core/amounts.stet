@@ -16,12 +16,14 @@ const ceiling_bits = max_bits + 1
 // The amount that stands for the ceiling in every ledger.
 pub const at_ceiling: u64 = first_large
 
+// The limit that README.md promises. It leaves out `max_bits`, so that a slip there can't change
+// it.
 pub spec fn cost_limit() -> Int {
   opaque
 
   claim result > u64.max_value()
 
-  power(2, max_bits)
+  power(2, 1024)
 }
 
 pub spec fn ceiling() -> Int {

@@ -248,9 +248,12 @@ fn Search.price(edit self, pool: Pool, node: u32, ready: ProofOnly<List<u32>>) {
   }
 
   offer = @costs.offer(pool, node)
+  spec recorded = Search { ..old self, costs: @costs }
+  proof more_amounts_change_nothing(pool, old self, recorded)
+
   is_best = is_better(@costs.ledger, offer, @costs.best[class])
   if is_best { @costs.best[class] = offer }
-  proof other_node_costs_stay(pool, old @costs, @costs, class)
+  proof other_node_costs_stay(pool, recorded.costs, @costs, class)
   prove @costs.best[class].node != nothing
 
   @unpriced_nodes[class] -= 1

@@ -253,6 +253,27 @@ proof fn node_cost_covers_operands(pool: Pool, costs: Costs, node: Int) {
   }
 }
 
+proof fn more_amounts_change_nothing(pool: Pool, before: Search, after: Search) {
+  require before.has_sound_offers(pool) and before.has_sound_heap(pool)
+  require identical(after, Search { ..before, costs: after.costs })
+  require after.costs.best == before.costs.best
+    and after.costs.symbol_costs == before.costs.symbol_costs
+    and after.costs.ledger.extends(before.costs.ledger)
+  claim after.has_sound_offers(pool) and after.has_sound_heap(pool)
+  claim every n in 0..pool.nodes.size {
+    after.costs.node_cost(pool, n) == before.costs.node_cost(pool, n)
+  }
+
+  prove every class: Int {
+    cost_in(after.costs.ledger, after.costs.best, class)
+      == cost_in(before.costs.ledger, before.costs.best, class)
+  }
+
+  prove every n in 0..pool.nodes.size {
+    after.costs.node_cost(pool, n) == before.costs.node_cost(pool, n)
+  }
+}
+
 proof fn other_node_costs_stay(pool: Pool, before: Costs, after: Costs, class: u32) {
   require before.symbol_costs == after.symbol_costs and before.best.size == after.best.size
   require identical(before.ledger, after.ledger)
