@@ -357,6 +357,10 @@ pub fn Graph.collect(edit self, budget: Int) -> Collection fails BudgetTooSmall 
     }
   }
 
+  claim if succeeds {
+    every class in @held_classes() { not @overflows(class) }
+  }
+
   // Handles that were equal stay equal, and those that weren't stay apart.
   claim if succeeds {
     every i, a in (old self).held_classes() {

@@ -10,6 +10,17 @@ pub fn held_cost_is_unchanged(edit graph: Graph<Int>, handle: Handle, budget: In
   graph.cheapest().cost(graph.class_of(handle)) == before
 }
 
+// A collection never leaves a held result without a formula, even if `cost` can't say what it
+// costs.
+pub fn held_formula_is_given(edit graph: Graph<Int>, handle: Handle, budget: Int) -> Bool {
+  claim succeeds and result
+
+  _ = graph.class_of(handle) catch _ { return true }
+  _ = graph.collect(budget) catch _ { return true }
+  _ = graph.cheapest().formula(graph.class_of(handle)) catch _ { return false }
+  true
+}
+
 pub fn handles_stay_equal_or_unequal(
   edit graph: Graph<Int>,
   a: Handle,

@@ -28,6 +28,7 @@ proof fn collection_keeps_promises<Op: Key + Copy + Owned>(
       and after.is_cheapest(roots[i], outcome.prices.cost(was))
   }
 
+  claim every root in roots { not after.overflows(root) }
   claim every class in 0..after.pool.class_count() {
     has_formula(after.pool, class) and is_reachable(after.pool, roots, class)
   }
