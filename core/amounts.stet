@@ -1,7 +1,7 @@
 // Sharing lets a small graph hold astronomically costly formulas, though most graphs have none. So
 // a cost is kept as an amount, which is a u64. A small amount is the cost itself, and takes no
 // other memory. A large one says where the cost is in a ledger.
-import big { Nat, power, power_of_two_is_monotonic }
+import big { Nat, power }
 
 // Amounts below this are small. So if either of two amounts is, they compare as their costs do.
 pub const first_large: u64 = 0xffff_ffff_0000_0000
@@ -44,14 +44,7 @@ fn has_more_bits(cost: Nat, bits: Size) -> Bool {
   claim result == (cost.value() >= power(2, bits))
 
   length = cost.bit_length()
-  prove if length > bits { power(2, bits) <= power(2, length - 1) } by {
-    power_of_two_is_monotonic(bits, length - 1)
-  }
-
-  prove if length <= bits { power(2, length) <= power(2, bits) } by {
-    power_of_two_is_monotonic(length, bits)
-  }
-
+  prove if length > bits { power(2, bits) <= power(2, length - 1) }
   length > bits
 }
 

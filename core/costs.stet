@@ -137,7 +137,6 @@ fn Costs.quick_offer(self, pool: Pool, node: u32) -> Offer {
 
   var offer = Offer { cost: @symbol_costs[pool.nodes[node].symbol], size: 1, node }
   for at, class in pool.operands_of(node) {
-    invariant offer.node == node
     invariant offer.cost >= first_large
       or offer.cost
         == own_cost(pool, @symbol_costs, node)

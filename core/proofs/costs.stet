@@ -264,11 +264,6 @@ proof fn more_amounts_change_nothing(pool: Pool, before: Search, after: Search) 
     after.costs.node_cost(pool, n) == before.costs.node_cost(pool, n)
   }
 
-  prove every class: Int {
-    cost_in(after.costs.ledger, after.costs.best, class)
-      == cost_in(before.costs.ledger, before.costs.best, class)
-  }
-
   prove every n in 0..pool.nodes.size {
     after.costs.node_cost(pool, n) == before.costs.node_cost(pool, n)
   }
