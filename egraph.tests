@@ -1,6 +1,6 @@
 // These look inside a graph, at memory that no public call measures.
 import sim
-import ./tests/terms { Op, new_graph, op }
+import ./tests/terms { Op, doubled, new_graph, op }
 
 test "an optimizer that keeps making new constants doesn't grow" {
   var graph = new_graph()
@@ -27,4 +27,18 @@ test "a collection frees the tables that a burst of work had grown" {
   var copies = List<Graph<Op>>()
   expect sim.bytes_allocated(() => copies.push(copy graph)) < 4000
   expect copies[0].pool_size() == 1 and copies[0].operand_buffer.is_empty()
+}
+
+// Counts what it takes to collect a formula with 62 levels and a runner-up, at this cost each.
+fn bytes_to_collect(cost: Cost) -> Int {
+  var graph = new_graph()
+  top = doubled(edit graph, graph.add(op("x", cost)), 61, cost)
+  graph.merge(graph.add(op("f", cost), [top]), graph.add(op("g", cost), [top, top]))
+  _ = graph.hold(graph.add(op("f", cost), [top]))
+  sim.bytes_allocated(() => { _ = graph.collect(100) })
+}
+
+test "costs take no more memory as they grow, until they don't fit in an Int" {
+  expect bytes_to_collect(1) == bytes_to_collect(0)  // The runner-up costs the largest Int.
+  expect bytes_to_collect(1000) > bytes_to_collect(0)
 }
