@@ -12,7 +12,7 @@ None.
 6. I can go on optimizing afterward: adding a surviving node finds its class, and a merge spreads to the formulas that use it.
 7. An old class or a released handle is refused, and never mistaken for something else.
 8. A collection forgets the operators that no survivor uses, so I can keep making new constants without the graph growing.
-9. A graph whose costs all fit in an Int spends no time or memory on larger ones, and collecting takes O(n log n) time with those too.
+9. A graph whose costs all fit in an Int pays nothing for the support of larger ones, in time or memory. Collecting takes O(n log n) time with larger costs too.
 
 ## Other rules
 The owner has settled these:
