@@ -5,7 +5,6 @@
 part proofs/costs
 
 import big { Nat }
-import hint
 import ./amounts { Ledger, at_ceiling, ceiling, cost_limit, first_large, is_too_large }
 import ./formulas { own_cost }
 import ./pool { Pool, nodes_are_sound, nothing }
@@ -22,7 +21,6 @@ fn is_better(ledger: Ledger, a: Offer, b: Offer) -> Bool {
 
   if a.cost == b.cost { return (a.size, a.node) < (b.size, b.node) }
   if a.cost < first_large { return a.cost < b.cost }
-  hint.cold_path()
   (ledger.compare(a.cost, b.cost), a.size, a.node) < (0, b.size, b.node)
 }
 
@@ -126,7 +124,6 @@ fn Costs.offer(edit self, pool: Pool, node: u32) -> Offer {
 
   offer = @quick_offer(pool, node)
   if offer.cost < first_large { return offer }
-  hint.cold_path()
   Offer { ..offer, cost: @ledger.record(@of_node(pool, node)) }
 }
 

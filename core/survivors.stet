@@ -3,7 +3,6 @@
 part proofs/survivors
 
 import bitset { BitSet }
-import hint
 import ./amounts { Ledger, first_large, is_too_large }
 import ./costs { Costs }
 import ./pool { Pool, nothing }
@@ -275,7 +274,6 @@ type Candidate { extra_cost: u64, depth: u32, node: u32 }
 fn is_nearer(ledger: Ledger, a: Candidate, b: Candidate) -> Bool {
   if a.extra_cost == b.extra_cost { return is_shallower(a, b) }
   if a.extra_cost < first_large { return a.extra_cost < b.extra_cost }
-  hint.cold_path()
   (ledger.compare(a.extra_cost, b.extra_cost), a.depth, a.node) < (0, b.depth, b.node)
 }
 
@@ -326,7 +324,6 @@ fn Frontier.push(edit self, pool: Pool, costs: Costs, node: u32, above: u64, dep
 
   var extra_cost = above.saturating_add(costs.quick_extra_cost(pool, node) else first_large)
   if extra_cost >= first_large {
-    hint.cold_path()
     class = pool.nodes[node].class
     own = costs.of_node(pool, node)
     total = @ledger.cost(above).add(own).checked_sub(costs.of_class(class))
