@@ -13,6 +13,10 @@ None.
 7. An old class or a released handle is refused, and never mistaken for something else.
 8. A collection forgets the operators that no survivor uses, so I can keep making new constants without the graph growing.
 9. A graph whose costs all fit in an Int pays nothing for the support of larger ones, in time or memory. Collecting takes O(n log n) time with larger costs too.
+10. A run makes classes equal only where that follows from my rules and from what was equal already.
+11. When a run says that it's saturated, every match of every rule already has its right side in its class.
+12. No held result ever costs more after a run than before, and each of its collections keeps every promise of an ordinary one.
+13. Handles last through a run, and classes go stale only if it collected. However it stops, its answer gives the present name of any class from just before it, or says that a collection removed it.
 
 ## Other rules
 The owner has settled these:
@@ -23,6 +27,11 @@ The owner has settled these:
 - A runner-up comes last only if its own cost, or what it would add to a held result's, is 2^1024 or more.
 - The search for large runners-up may give up. Searches for those that turn out not to fit share an allowance of eight passes over the graph's operands, so that a collection can't take quadratic time. Once it's used up, a large runner-up that would have fit may be passed over. One whose missing formulas have at most 32 operands never is.
 - A graph takes no seed. Using a Class or a Handle with another graph is the caller's mistake, and formulas that are chosen to collide may be slow.
+- A search lists no match twice, and changes nothing. A rule is refused if its left side is a bare variable, or if its right side has a variable that the left lacks.
+- A round finds all its matches, and asks my code about them, before it changes anything. The same calls always give the same result.
+- A run collects only when the pool is full, and then goes on from the interrupted match. It drops a match only if its class, or one that its right side uses, was removed.
+- A run stops at once if a collection is refused, if the interrupted match still doesn't fit, or if my code answers with a variable that the left side lacks. Otherwise it stops after a round if it's saturated, stalled or at its limit, and gives the first of those as the reason.
+- To tell whether a run has stalled, each held result's cost is compared exactly, and costs from 2^1024 up count as equal.
 
 These fill in the details:
 - `cost_of` is called once for each new operator, and again if a collection forgets it and it's added back.
@@ -30,3 +39,6 @@ These fill in the details:
 - A runner-up is only considered once its own class has survived, and the nodes that it brings with it count against the budget.
 - Among runners-up that tie in extra cost and depth, the older node comes first. Those that come last all tie in extra cost.
 - A runner-up's place is fixed when the search first reaches its class. So keeping one that came last doesn't move up those that are already waiting.
+- A class that one of a run's collections removed counts as removed, even if the run adds its formula again.
+- A refused collection isn't counted among a run's collections.
+- A run that has a patience and no held results stalls, since none gets cheaper.
