@@ -3,11 +3,12 @@
 
 pub module
 
-part proofs/collecting
+part patterns, proofs/collecting
 
 import ./core/amounts { cost_limit }
 import ./core/costs { Costs }
 import ./core/formulas { Total, costs_at_least, has_formula, is_cheapest, is_reachable }
+import ./core/matching { Application, Index, Part }
 import ./core/pool { Compacted, Pool, max_size, nodes_are_sound, nothing, renumbered }
 import ./core/prices { Prices, right_prices_are_cheapest }
 import ./core/survivors { Survivors, has_only_best, is_thinning, listed_nodes_are_right }

@@ -20,13 +20,14 @@ expect_output() {
 }
 
 every_call=$package/tests/every_call.stet
-for call in $(sed -n 's/^pub fn [A-Za-z]*\.\([a-z_]*\).*/\1/p' "$package/egraph.stet"); do
+for call in $(sed -n 's/^pub fn [A-Za-z]*\.\([a-z_]*\).*/\1/p' "$package"/*.stet); do
   grep -q "\.$call(" "$every_call" || { echo "every_call.stet doesn't call $call"; exit 1; }
 done
 
 expect_output "3 2 3
 true true
-same/1 loops, x/0: 1 1" < "$every_call"
+same/1 loops, x/0: 1 1
+1 true" < "$every_call"
 
 sed -n '/^```stet$/,/^```$/{/^```/!p;}' "$package/README.md" | expect_output "removed 2 nodes, cost 3"
 

@@ -1,6 +1,6 @@
 // Makes every public call, with an operator type of its own. test/importing.sh releases it from
 // another project, since a release only proves the calls that a program makes.
-import egraph { Class, Cost, Graph }
+import egraph { Class, Cost, Graph, Pattern }
 
 data Op { name: Text, arguments: List<Int> = [] }
 
@@ -32,4 +32,8 @@ fn main() {
 
   cheapest = graph.cheapest()
   Console.print("{describe(graph, root)}: {cheapest.cost(root)} {cheapest.formula(root).size}")
+
+  wrapped: Pattern<Op> = :apply(Op { name: "same" }, [:variable("X")])
+  matches = graph.search(wrapped)
+  Console.print("{matches.size} {matches[0].variables["X"] == root}")
 }

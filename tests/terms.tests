@@ -1,5 +1,5 @@
 // Operators for the tests. Each has a name, and carries its own cost.
-import egraph { Class, Cost, Graph }
+import egraph { Class, Cost, Full, Graph, Pattern, StaleClass }
 
 pub data Op { name: Text, cost: Cost }
 
@@ -19,4 +19,41 @@ pub fn doubled(edit graph: Graph<Op>, start: Class, times: Int, cost: Cost = 1) 
   var class = start
   for _ in 0..times { class = graph.add(op("+", cost), [class, class]) }
   class
+}
+
+// Reads a pattern such as "f(X, g(a))", whose variables start with capitals. An operator costs 1,
+// unless its cost follows it, as in "f:5(a)".
+pub fn pattern(text: Str) -> Pattern<Op> {
+  var rest = text
+  read_pattern(edit rest)
+}
+
+fn read_pattern(edit rest: Str) -> Pattern<Op> {
+  end = rest.find_in(punctuation) else rest.size
+  (name, cost) = rest[..end].trim().cut(':')
+  rest = rest[end..]
+  if name[0] is 'A'..='Z' { return :variable(name) }
+
+  var operands = List<Pattern<Op>>()
+  if rest.starts_with("(") {
+    while not rest.starts_with(")") {
+      rest = rest[1..]
+      operands.push(read_pattern(edit rest))
+    }
+
+    rest = rest[1..]
+  }
+
+  :apply(op(name, (cost else "1").to_int() else panic("a cost is a number")), operands)
+}
+
+const punctuation = ascii_set("(,)")
+
+// Adds a formula that's written as a pattern with no variables.
+pub fn term(edit graph: Graph<Op>, text: Str) -> Class { add_pattern(edit graph, pattern(text)) }
+
+fn add_pattern(edit graph: Graph<Op>, formula: Pattern<Op>) -> Class fails Full | StaleClass {
+  :apply(operator, operands) = formula else panic("a formula has no variables")
+  classes = operands.map(operand => add_pattern(edit graph, operand))
+  graph.add(operator, classes)
 }

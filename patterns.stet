@@ -1,0 +1,72 @@
+// Patterns, and searching a graph for them.
+part of egraph
+
+// A variable stands for any class, and for the same class wherever it's repeated. An operator fits
+// a node that has an equal operator and as many operands.
+pub type Pattern<Op: Key + Copy + Owned> = variable(Text) | apply(Op, List<Pattern<Op>>)
+
+// The class that a pattern fits, and the class that each of its variables then stands for.
+pub data Match { class: Class, variables: Map<Text, Class> }
+
+// Lists each match of a pattern once.
+pub fn Graph.search(self, pattern: Pattern<Op>) -> List<Match> {
+  template = Template.of(pattern)
+  var matches = List<Match>()
+  @each_match(Index.of(@pool), template, classes => matches.push(@match_of(template, classes)))
+  matches
+}
+
+// A pattern that's laid out flat, so that nothing has to recurse. It keeps operators and not their
+// symbols, which a collection changes.
+type Template<Op: Key + Copy + Owned> {
+  parts: List<Part> = [],
+  operators: List<Op> = [],
+
+  // The part where each variable first appears.
+  variables: Map<Text, Size> = Map(),
+}
+
+fn Template.of(pattern: Pattern<Op>) -> Template<Op> {
+  var template = Template<Op> {}, queue: List<read Pattern<Op>> = [pattern]
+  while template.parts.size < queue.size {
+    at = template.parts.size
+    match queue[at] {
+      :variable(name) => template.parts.push(:variable(template.variables.get_or_insert(name, at)))
+      :apply(operator, operands) => {
+        application = Application {
+          operator: template.operators.size,
+          first_operand: queue.size,
+          arity: operands.size,
+        }
+
+        template.parts.push(:operator(application))
+        template.operators.push(operator)
+        for operand in operands { queue.push(operand) }
+      }
+    }
+  }
+
+  template
+}
+
+// Calls `visit` for each match, with the class that each of the template's parts fits.
+fn Graph.each_match<Op: Key + Copy + Owned, E>(
+  self,
+  index: Index,
+  template: Template<Op>,
+  visit: fn([u32]) fails E,
+) {
+  var symbols = List<u32>()
+  for operator in template.operators {
+    symbol = @operators.position(operator) else return
+    symbols.push(u32(symbol))
+  }
+
+  index.each_match(template.parts, symbols, visit)
+}
+
+fn Graph.match_of(self, template: Template<Op>, classes: [u32]) -> Match {
+  var variables = Map<Text, Class>()
+  for name, at in template.variables { variables[name] = @name(classes[at]) }
+  Match { class: @name(classes[0]), variables }
+}
