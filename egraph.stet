@@ -3,7 +3,7 @@
 
 pub module
 
-part patterns, proofs/collecting
+part patterns, rules, proofs/collecting
 
 import ./core/amounts { cost_limit }
 import ./core/costs { Costs }

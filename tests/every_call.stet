@@ -1,6 +1,6 @@
 // Makes every public call, with an operator type of its own. test/importing.sh releases it from
 // another project, since a release only proves the calls that a program makes.
-import egraph { Class, Cost, Graph, Pattern }
+import egraph { Class, Cost, Graph, Pattern, Rule }
 
 data Op { name: Text, arguments: List<Int> = [] }
 
@@ -36,4 +36,6 @@ fn main() {
   wrapped: Pattern<Op> = :apply(Op { name: "same" }, [:variable("X")])
   matches = graph.search(wrapped)
   Console.print("{matches.size} {matches[0].variables["X"] == root}")
+
+  _ = Rule.new(wrapped, :variable("X"))
 }

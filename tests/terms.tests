@@ -1,5 +1,5 @@
 // Operators for the tests. Each has a name, and carries its own cost.
-import egraph { Class, Cost, Full, Graph, Pattern, StaleClass }
+import egraph { Class, Cost, Full, Graph, Pattern, Rule, StaleClass }
 
 pub data Op { name: Text, cost: Cost }
 
@@ -57,3 +57,5 @@ fn add_pattern(edit graph: Graph<Op>, formula: Pattern<Op>) -> Class fails Full 
   classes = operands.map(operand => add_pattern(edit graph, operand))
   graph.add(operator, classes)
 }
+
+pub fn rule(left: Str, right: Str) -> Rule<Op> { Rule.new(pattern(left), pattern(right)) }
