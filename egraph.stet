@@ -3,7 +3,7 @@
 
 pub module
 
-part patterns, rules, proofs/collecting
+part patterns, rules, runs, proofs/collecting
 
 import ./core/amounts { cost_limit }
 import ./core/costs { Costs }
@@ -107,7 +107,7 @@ pub type Graph<Op: Key + Copy + Owned> {
   }
 
   // Nothing else makes a class or a handle stale.
-  claim every pub method except [collect] {
+  claim every pub method except [collect, run] {
     @first_class == old @first_class and @pool.class_count() >= (old @pool).class_count()
   }
   claim every pub method except [release] {
@@ -115,7 +115,7 @@ pub type Graph<Op: Key + Copy + Owned> {
   }
 
   // Only a collection renumbers what a handle holds, and no call changes an operator's cost.
-  claim every pub method except [collect] {
+  claim every pub method except [collect, run] {
     every number, class in @held { ((old @held).get(number) else class) == class }
   }
   claim every pub method {
@@ -123,8 +123,8 @@ pub type Graph<Op: Key + Copy + Owned> {
   }
 
   // Only these calls change the formulas, and none changes the capacity.
-  claim every pub method except [add, merge, collect] { identical(@pool, old @pool) }
-  claim every pub method except [add, collect] { identical(@operators, old @operators) }
+  claim every pub method except [add, merge, collect, run] { identical(@pool, old @pool) }
+  claim every pub method except [add, collect, run] { identical(@operators, old @operators) }
   claim every pub method { @capacity == old @capacity }
 
 pub fn Graph.new(take cost_of: fn(Op) -> Cost, capacity: Capacity = max_size) -> Graph<Op> {

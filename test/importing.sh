@@ -27,7 +27,8 @@ done
 expect_output "3 2 3
 true true
 same/1 loops, x/0: 1 1
-1 true" < "$every_call"
+1 true
+saturated 1 true" < "$every_call"
 
 sed -n '/^```stet$/,/^```$/{/^```/!p;}' "$package/README.md" | expect_output "removed 2 nodes, cost 3"
 

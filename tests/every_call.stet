@@ -37,5 +37,6 @@ fn main() {
   matches = graph.search(wrapped)
   Console.print("{matches.size} {matches[0].variables["X"] == root}")
 
-  _ = Rule.new(wrapped, :variable("X"))
+  run = graph.run([Rule.new(wrapped, :variable("X"))], budget: 5, limit: 10)
+  Console.print("{run.stop} {run.rounds} {run.moved(root) == root}")
 }

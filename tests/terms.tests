@@ -1,5 +1,5 @@
 // Operators for the tests. Each has a name, and carries its own cost.
-import egraph { Class, Cost, Full, Graph, Pattern, Rule, StaleClass }
+import egraph { Class, Cost, Full, Graph, Handle, Pattern, Rule, StaleClass }
 
 pub data Op { name: Text, cost: Cost }
 
@@ -59,3 +59,7 @@ fn add_pattern(edit graph: Graph<Op>, formula: Pattern<Op>) -> Class fails Full 
 }
 
 pub fn rule(left: Str, right: Str) -> Rule<Op> { Rule.new(pattern(left), pattern(right)) }
+
+pub fn held_cost(graph: Graph<Op>, handle: Handle) -> Cost {
+  graph.cheapest().cost(graph.class_of(handle))
+}

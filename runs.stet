@@ -1,0 +1,165 @@
+// Applies rules in rounds, and collects whenever they fill the pool.
+part of egraph
+
+pub type RoundLimit = Int where it >= 0
+
+// Why a run stopped.
+pub type Stop =
+  | saturated         // A round added nothing, merged nothing and didn't collect.
+  | limit             // The rounds are used up.
+  | refused(Refusal)  // A collection was refused. What the run had added stays.
+  | no_room           // A right side didn't fit even after a collection. Part of it may stay.
+
+pub type Refusal = budget_too_small(BudgetTooSmall) | cost_overflow(CostOverflow)
+
+// What a run did. It takes four bytes for each old class, so drop it when you're done.
+pub type Run {
+  pub readonly rounds: Int = 0,  // This includes a round that was cut short.
+  pub readonly collections: Int = 0,
+  pub readonly stop: Stop = :limit,
+  old_first_class: Size,
+  new_first_class: Size,
+  new_classes: List<u32>,
+}
+
+// Returns the name that a class from just before the run had when it ended, or none if one of its
+// collections removed the class.
+pub fn Run.moved(self, class: Class) -> Class? fails StaleClass {
+  index = @new_classes.get(class.number - @old_first_class) else fail StaleClass {}
+  if index == nothing { return none }
+  Class { number: @new_first_class + index }
+}
+
+// Applies the rules for at most `limit` rounds. Whenever the pool is full, it collects to `budget`
+// and goes on with the round. Handles stay valid, and classes become stale only if it collects.
+pub fn Graph.run(edit self, rules: [Rule<Op>], budget: Int, limit: RoundLimit) -> Run {
+  var run = Run {
+    old_first_class: @first_class,
+    new_first_class: @first_class,
+    new_classes: @unmoved_classes(),
+  }
+
+  while run.rounds < limit {
+    run.rounds += 1
+    if @run_round(rules, budget, edit run) is some(stop) {
+      run.stop = stop
+      break
+    }
+  }
+
+  run.new_first_class = @first_class
+  for edit class in run.new_classes {
+    if class != nothing { class = @pool.leader(class) }
+  }
+
+  run
+}
+
+// The work of one round, which is all found before any of it is done.
+type Round<Op: Key + Copy + Owned> {
+  rewrites: List<Rewrite> = [],
+  templates: List<Template<Op>> = [],
+  arguments: List<u32> = [],
+
+  // The rewrites keep the classes' numbers from the start of the round, and this has the present
+  // ones. So a collection needn't visit the rewrites, which may far outnumber the classes.
+  new_classes: List<u32>,
+}
+
+// A class is equal to one of the round's templates. The classes of that template's variables are
+// the round's arguments from `first_argument` on.
+type Rewrite { class: u32, template: Size, first_argument: Size }
+
+// Returns a reason to stop, if the round gives one.
+fn Graph.run_round(edit self, rules: [Rule<Op>], budget: Int, edit run: Run) -> Stop? {
+  var round = @find_rewrites(rules), is_saturated = true
+  for at in 0..round.rewrites.size {
+    match @rewrite(round, at) {
+      :unchanged => continue
+      :merged => {}
+      :full => {
+        collection = @collect(budget) catch refusal {
+          return :refused(match refusal {
+            BudgetTooSmall(problem) => :budget_too_small(problem)
+            CostOverflow(problem) => :cost_overflow(problem)
+          })
+        }
+
+        run.collections += 1
+        follow(edit run.new_classes, collection)
+        follow(edit round.new_classes, collection)
+        if @rewrite(round, at) is :full { return :no_room }
+      }
+    }
+
+    is_saturated = false
+  }
+
+  if is_saturated { :saturated } else { none }
+}
+
+fn Graph.find_rewrites(self, rules: [Rule<Op>]) -> Round<Op> {
+  var round = Round<Op> { new_classes: @unmoved_classes() }
+  index = Index.of(@pool)
+  for rule in rules {
+    round.templates.push(rule.right.template)
+    @each_match(index, rule.left, classes => round.push_rewrite(classes, rule.right.sources))
+  }
+
+  round
+}
+
+// Plans to merge a match with the latest template. Only the classes that it uses are kept, so the
+// match still counts if a collection removes the others.
+fn Round.push_rewrite(edit self, classes: [u32], sources: [Size]) {
+  template = @templates.size - 1
+  @rewrites.push(Rewrite { class: classes[0], template, first_argument: @arguments.size })
+  for source in sources { @arguments.push(classes[source]) }
+}
+
+// A right side that adds a node gets a new class, so it's always merged too.
+type Effect = unchanged | merged | full
+
+// Adds a rewrite's right side and merges it with the matched class, unless a collection has removed
+// a class that it needs.
+fn Graph.rewrite(edit self, round: Round<Op>, at: Int) -> Effect {
+  rewrite = round.rewrites[at]
+  matched = round.new_classes[rewrite.class]
+  if matched == nothing { return :unchanged }
+
+  template = round.templates[rewrite.template]
+  var classes = List.filled(template.parts.size, @name(matched))
+  for i in 0..template.variables.size {
+    argument = round.new_classes[round.arguments[rewrite.first_argument + i]]
+    if argument == nothing { return :unchanged }
+    classes[template.variables.value_at(i)] = @name(argument)
+  }
+
+  {
+    for position, part in reverse template.parts {
+      classes[position] = match part {
+        :variable(first) => classes[first]
+        :operator(Application { operator, first_operand, arity }) =>
+          @add(template.operators[operator], classes[first_operand..first_operand + arity])
+      }
+    }
+
+    if @merge(@name(matched), classes[0]) { :merged } else { :unchanged }
+  } catch problem {
+    match problem {
+      Full(_) => :full
+      StaleClass(_) => panic("a round follows its classes through each collection")
+    }
+  }
+}
+
+// Starts a table of where each class has gone.
+fn Graph.unmoved_classes(self) -> List<u32> {
+  List.filled_by(@pool.class_count(), class => u32(class))
+}
+
+fn follow(edit classes: List<u32>, collection: Collection) {
+  for edit class in classes {
+    if class != nothing { class = collection.new_classes[class] }
+  }
+}
