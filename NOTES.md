@@ -42,3 +42,4 @@ These fill in the details:
 - A class that one of a run's collections removed counts as removed, even if the run adds its formula again.
 - A refused collection isn't counted among a run's collections.
 - A run that has a patience and no held results stalls, since none gets cheaper.
+- In a round, the rules with fewer matches are applied first, and those that tie go in my order. Among one rule's matches, those that overlap come after a set that don't. Two overlap if their operators fit a class in common.

@@ -5,6 +5,7 @@ pub module
 
 part patterns, rules, runs, proofs/collecting
 
+import bitset { BitSet }
 import ./core/amounts { cost_limit }
 import ./core/costs { Costs }
 import ./core/formulas { Total, costs_at_least, has_formula, is_cheapest, is_reachable }

@@ -98,23 +98,51 @@ fn Graph.run_round(edit self, rules: [Rule<Op>], budget: Int, edit run: Run) -> 
   if is_saturated { :saturated } else { none }
 }
 
+// The order decides what has been gained when the pool fills, and so whether the budget is enough.
+// Rules with fewer matches go first, so that one which fits everywhere can't crowd them out.
 fn Graph.find_rewrites(self, rules: [Rule<Op>]) -> Round<Op> {
   var round = Round<Op> { new_classes: @unmoved_classes() }
   index = Index.of(@pool)
-  for rule in rules {
-    round.templates.push(rule.right.template)
-    @each_match(index, rule.left, classes => round.push_rewrite(classes, rule.right.sources))
+  var batches = rules.map(rule => @rewrites_of(rule, index, edit round))
+  batches.sort_by_int(batch => batch.size)
+  for batch in take batches { round.rewrites.append(batch) }
+  round
+}
+
+// Matches that overlap are rivals, since a formula can seldom use both. So those that overlap none
+// of the earlier ones go first.
+fn Graph.rewrites_of(self, rule: Rule<Op>, index: Index, edit round: Round<Op>) -> List<Rewrite> {
+  var apart = List<Rewrite>(), overlapping = List<Rewrite>(), covered = BitSet.new()
+  round.templates.push(rule.right.template)
+  @each_match(index, rule.left, classes => {
+    rewrite = round.plan(classes, rule.right.sources)
+    is_apart = try_cover(edit covered, rule.left.parts, classes)
+    if is_apart { apart.push(rewrite) } else { overlapping.push(rewrite) }
+  })
+
+  apart.append(overlapping)
+  apart
+}
+
+// Covers the classes that a match's operators fit, unless one of them already is.
+fn try_cover(edit covered: BitSet, parts: [Part], classes: [u32]) -> Bool {
+  for at, part in parts {
+    if part is :operator(_) and covered.has(classes[at]) { return false }
   }
 
-  round
+  for at, part in parts {
+    if part is :operator(_) { covered.add(classes[at]) }
+  }
+
+  true
 }
 
 // Plans to merge a match with the latest template. Only the classes that it uses are kept, so the
 // match still counts if a collection removes the others.
-fn Round.push_rewrite(edit self, classes: [u32], sources: [Size]) {
-  template = @templates.size - 1
-  @rewrites.push(Rewrite { class: classes[0], template, first_argument: @arguments.size })
+fn Round.plan(edit self, classes: [u32], sources: [Size]) -> Rewrite {
+  first_argument = @arguments.size
   for source in sources { @arguments.push(classes[source]) }
+  Rewrite { class: classes[0], template: @templates.size - 1, first_argument }
 }
 
 // A right side that adds a node gets a new class, so it's always merged too.

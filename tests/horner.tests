@@ -1,0 +1,58 @@
+// Finds Horner's rule with the demo's costs and rules, in pools that are far too small to saturate.
+import egraph { BudgetTooSmall, Class, Graph, Handle, Rule }
+import ./terms { Op, cost_of, held_cost, op, rule }
+
+fn demo_rules() -> List<Rule<Op>> {
+  [
+    rule("+(X, Y)", "+(Y, X)"),
+    rule("+(+(X, Y), Z)", "+(X, +(Y, Z))"),
+    rule("*:4(X, Y)", "*:4(Y, X)"),
+    rule("*:4(*:4(X, Y), Z)", "*:4(X, *:4(Y, Z))"),
+    rule("+(*:4(X, Y), *:4(X, Z))", "*:4(X, +(Y, Z))"),
+  ]
+}
+
+// Holds ((a*x*x + b*x) + c), or the same with a higher degree.
+fn hold_polynomial(edit graph: Graph<Op>, degree: Int) -> Handle {
+  var terms = List<Class>()
+  for power in reverse 0..=degree {
+    var product = graph.add(op("c{power}", 0))
+    for _ in 0..power {
+      x = graph.add(op("x", 0))
+      product = graph.add(op("*", 4), [product, x])
+    }
+
+    terms.push(product)
+  }
+
+  var sum = terms[0]
+  for product in terms[1..] { sum = graph.add(op("+"), [sum, product]) }
+  graph.hold(sum)
+}
+
+test "a run finds Horner's rule, whichever rule is listed first" {
+  (degree, capacity, budget, before, after) = each(
+    (5, 300, 270, 65, 25),
+    (8, 300, 99, 152, 40),
+    (12, 1000, 660, 324, 60),
+    (12, 300, 99, 324, 60),
+  )
+
+  (rules, first) = (demo_rules(), each(0..5))
+  var graph = Graph<Op>.new(cost_of, capacity)
+  handle = hold_polynomial(edit graph, degree)
+  expect held_cost(graph, handle) == before
+
+  run = graph.run(rules[first..] + rules[..first], budget, 100)
+  expect held_cost(graph, handle) == after and run.collections > 0
+}
+
+// So that case rests on the order of the matches. Five products have to be factored out in the 17
+// nodes that the first round leaves free.
+test "degree 12 doesn't fit a budget of 99 as it's first written" {
+  var graph = Graph<Op>.new(cost_of, 300)
+  _ = hold_polynomial(edit graph, 12)
+  expect graph.collect(99) fails BudgetTooSmall { budget: 99, needed: 104 }
+  _ = graph.run(demo_rules(), 99, 1)
+  expect graph.pool_size() == 300 - 17
+}
