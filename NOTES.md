@@ -43,3 +43,4 @@ These fill in the details:
 - A refused collection isn't counted among a run's collections.
 - A run that has a patience and no held results stalls, since none gets cheaper.
 - In a round, the rules with fewer matches are applied first, and those that tie go in my order. Among one rule's matches, those that overlap come after a set that don't. Two overlap if their operators fit a class in common.
+- If a rule's code fails with `StaleClass`, because it kept a class from before a collection, the run stops for that bad rule too. Of several bad rules, the first in my list is reported.

@@ -2,7 +2,11 @@
 part of egraph
 
 // A rule holds no classes, so it outlasts collections.
-pub type Rule<Op: Key + Copy + Owned> { left: Template<Op>, right: RightSide<Op> }
+pub type Rule<Op: Key + Copy + Owned> { left: Template<Op>, right: Answer<Op> }
+
+type Answer<Op: Key + Copy + Owned> =
+  | fixed(RightSide<Op>)
+  | computed(fn(Graph<Op>, Match) -> Pattern<Op>? fails StaleClass)
 
 pub type BadRule = bare_variable | unknown_variable(Text)
 
@@ -17,7 +21,17 @@ BadRule is Shown {
 
 pub fn Rule.new(left: Pattern<Op>, right: Pattern<Op>) -> Rule<Op> fails BadRule {
   template = left_side(left)
-  Rule { right: RightSide.of(right, template), left: template }
+  Rule { right: :fixed(RightSide.of(right, template)), left: template }
+}
+
+// Makes a rule whose right side is a named function. For each match, that answers with a pattern,
+// or with none to pass the match over. It may fail so that it can use the graph's calls, which
+// never refuse the match's own classes.
+pub fn Rule.computed(
+  left: Pattern<Op>,
+  take right: fn(Graph<Op>, Match) -> Pattern<Op>? fails StaleClass,
+) -> Rule<Op> fails BadRule {
+  Rule { left: left_side(left), right: :computed(right) }
 }
 
 fn left_side<Op: Key + Copy + Owned>(pattern: Pattern<Op>) -> Template<Op> {

@@ -5,10 +5,11 @@ pub type RoundLimit = Int where it >= 0
 
 // Why a run stopped.
 pub type Stop =
-  | saturated         // A round added nothing, merged nothing and didn't collect.
-  | limit             // The rounds are used up.
+  | saturated  // A round added nothing, merged nothing and didn't collect.
+  | limit  // The rounds are used up.
   | refused(Refusal)  // A collection was refused. What the run had added stays.
-  | no_room           // A right side didn't fit even after a collection. Part of it may stay.
+  | no_room  // A right side didn't fit even after a collection. Part of it may stay.
+  | bad_rule(Int)  // The code of the rule at this position went wrong. Its round changed nothing.
 
 pub type Refusal = budget_too_small(BudgetTooSmall) | cost_overflow(CostOverflow)
 
@@ -72,7 +73,8 @@ type Rewrite { class: u32, template: Size, first_argument: Size }
 
 // Returns a reason to stop, if the round gives one.
 fn Graph.run_round(edit self, rules: [Rule<Op>], budget: Int, edit run: Run) -> Stop? {
-  var round = @find_rewrites(rules), is_saturated = true
+  var round = @find_rewrites(rules) catch BadAnswer { rule } { return :bad_rule(rule) }
+  var is_saturated = true
   for at in 0..round.rewrites.size {
     match @rewrite(round, at) {
       :unchanged => continue
@@ -98,12 +100,19 @@ fn Graph.run_round(edit self, rules: [Rule<Op>], budget: Int, edit run: Run) -> 
   if is_saturated { :saturated } else { none }
 }
 
+// A rule's code answered with a variable that its left side lacks, or used a stale class.
+data BadAnswer { rule: Int }
+
 // The order decides what has been gained when the pool fills, and so whether the budget is enough.
 // Rules with fewer matches go first, so that one which fits everywhere can't crowd them out.
 fn Graph.find_rewrites(self, rules: [Rule<Op>]) -> Round<Op> {
   var round = Round<Op> { new_classes: @unmoved_classes() }
   index = Index.of(@pool)
-  var batches = rules.map(rule => @rewrites_of(rule, index, edit round))
+  var batches = List<List<Rewrite>>()
+  for at, rule in rules {
+    batches.push(@rewrites_of(rule, index, edit round) catch _ { fail BadAnswer { rule: at } })
+  }
+
   batches.sort_by_int(batch => batch.size)
   for batch in take batches { round.rewrites.append(batch) }
   round
@@ -113,9 +122,18 @@ fn Graph.find_rewrites(self, rules: [Rule<Op>]) -> Round<Op> {
 // of the earlier ones go first.
 fn Graph.rewrites_of(self, rule: Rule<Op>, index: Index, edit round: Round<Op>) -> List<Rewrite> {
   var apart = List<Rewrite>(), overlapping = List<Rewrite>(), covered = BitSet.new()
-  round.templates.push(rule.right.template)
+  if rule.right is :fixed(right) { round.templates.push(right.template) }
   @each_match(index, rule.left, classes => {
-    rewrite = round.plan(classes, rule.right.sources)
+    rewrite = match rule.right {
+      :fixed(right) => round.plan(classes, right.sources)
+      :computed(ask) => {
+        answer = ask(self, @match_of(rule.left, classes)) else return
+        RightSide { template, sources } = RightSide.of(answer, rule.left)
+        round.templates.push(template)
+        round.plan(classes, sources)
+      }
+    }
+
     is_apart = try_cover(edit covered, rule.left.parts, classes)
     if is_apart { apart.push(rewrite) } else { overlapping.push(rewrite) }
   })

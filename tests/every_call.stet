@@ -1,6 +1,6 @@
 // Makes every public call, with an operator type of its own. test/importing.sh releases it from
 // another project, since a release only proves the calls that a program makes.
-import egraph { Class, Cost, Graph, Pattern, Rule }
+import egraph { Class, Cost, Graph, Match, Pattern, Rule }
 
 data Op { name: Text, arguments: List<Int> = [] }
 
@@ -13,6 +13,10 @@ fn describe(graph: Graph<Op>, class: Class) -> Text {
   })
 
   nodes.sorted().join(", ")
+}
+
+fn unwrap(graph: Graph<Op>, found: Match) -> Pattern<Op>? {
+  if graph.are_equal(found.class, found.variables["X"]) { none } else { :variable("X") }
 }
 
 fn main() {
@@ -37,6 +41,7 @@ fn main() {
   matches = graph.search(wrapped)
   Console.print("{matches.size} {matches[0].variables["X"] == root}")
 
-  run = graph.run([Rule.new(wrapped, :variable("X"))], budget: 5, limit: 10)
+  rules = [Rule.new(wrapped, :variable("X")), Rule.computed(wrapped, unwrap)]
+  run = graph.run(rules, budget: 5, limit: 10)
   Console.print("{run.stop} {run.rounds} {run.moved(root) == root}")
 }

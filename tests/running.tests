@@ -1,16 +1,10 @@
-import egraph { BudgetTooSmall, Class, CostOverflow, Graph, Handle, Rule, Run, StaleClass, Stop }
-import ./terms { Op, cost_of, doubled, held_cost, names_in, new_graph, op, pattern, rule, term }
+import egraph { BudgetTooSmall, CostOverflow, Graph, Rule, StaleClass, Stop }
+import ./terms {
+  Op, cost_of, doubled, held_cost, holding, names_in, new_graph, op, pattern, rule, summary, term,
+}
 
 fn swap_rule() -> Rule<Op> { rule("+(X, Y)", "+(Y, X)") }
 fn regroup_rule() -> Rule<Op> { rule("+(+(X, Y), Z)", "+(X, +(Y, Z))") }
-
-fn holding(edit graph: Graph<Op>, text: Str) -> Handle {
-  class = term(edit graph, text)
-  graph.hold(class)
-}
-
-// Returns why a run stopped, its rounds and its collections.
-fn summary(run: Run) -> (Stop, Int, Int) { (run.stop, run.rounds, run.collections) }
 
 test "a run stops at its limit, or once it's saturated" {
   (limit, stop, rounds, nodes, classes) = each(

@@ -1,5 +1,5 @@
 // Operators for the tests. Each has a name, and carries its own cost.
-import egraph { Class, Cost, Full, Graph, Handle, Pattern, Rule, StaleClass }
+import egraph { Class, Cost, Full, Graph, Handle, Pattern, Rule, Run, StaleClass, Stop }
 
 pub data Op { name: Text, cost: Cost }
 
@@ -63,3 +63,11 @@ pub fn rule(left: Str, right: Str) -> Rule<Op> { Rule.new(pattern(left), pattern
 pub fn held_cost(graph: Graph<Op>, handle: Handle) -> Cost {
   graph.cheapest().cost(graph.class_of(handle))
 }
+
+pub fn holding(edit graph: Graph<Op>, text: Str) -> Handle {
+  class = term(edit graph, text)
+  graph.hold(class)
+}
+
+// Returns why a run stopped, its rounds and its collections.
+pub fn summary(run: Run) -> (Stop, Int, Int) { (run.stop, run.rounds, run.collections) }
