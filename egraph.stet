@@ -12,6 +12,7 @@ import ./core/formulas { Total, costs_at_least, has_formula, is_cheapest, is_rea
 import ./core/matching { Application, Index, Part }
 import ./core/pool { Compacted, Pool, max_size, nodes_are_sound, nothing, renumbered }
 import ./core/prices { Prices, right_prices_are_cheapest }
+import ./core/snapshots { Snapshot }
 import ./core/survivors { Survivors, has_only_best, is_thinning, listed_nodes_are_right }
 import ./core/thinning { Outcome, costs_survive, roots_survive, survivors_are_reachable }
 

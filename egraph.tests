@@ -1,6 +1,6 @@
 // These look inside a graph, at memory that no public call measures.
 import sim
-import ./tests/terms { Op, doubled, new_graph, op }
+import ./tests/terms { Op, doubled, new_graph, op, rule }
 
 test "an optimizer that keeps making new constants doesn't grow" {
   var graph = new_graph()
@@ -41,4 +41,19 @@ fn bytes_to_collect(cost: Cost) -> Int {
 test "costs take no more memory as they grow, until they don't fit in an Int" {
   expect bytes_to_collect(1) == bytes_to_collect(0)  // The runner-up costs the largest Int.
   expect bytes_to_collect(1000) > bytes_to_collect(0)
+}
+
+// Counts what it takes to watch 62 held results through a round, with operators of this cost.
+fn bytes_to_watch(cost: Cost) -> Int {
+  var graph = new_graph()
+  _ = doubled(edit graph, graph.add(op("x", cost)), 61, cost)
+  for class in graph.classes() { _ = graph.hold(class) }
+  _ = graph.add(op("f"))
+  rules = [rule("f", "g")]
+  sim.bytes_allocated(() => { _ = graph.run(rules, 100, 5, patience: 1) })
+}
+
+test "a run's patience takes no more memory as costs grow, until they don't fit in an Int" {
+  expect bytes_to_watch(1) == bytes_to_watch(0)
+  expect bytes_to_watch(1000) > bytes_to_watch(0)
 }

@@ -3,9 +3,13 @@ part of egraph
 
 pub type RoundLimit = Int where it >= 0
 
+// How many rounds in a row may pass with no held result getting cheaper.
+pub type Patience = Int where it >= 1
+
 // Why a run stopped.
 pub type Stop =
   | saturated  // A round added nothing, merged nothing and didn't collect.
+  | stalled  // No held result got cheaper in as many rounds in a row as the patience.
   | limit  // The rounds are used up.
   | refused(Refusal)  // A collection was refused. What the run had added stays.
   | no_room  // A right side didn't fit even after a collection. Part of it may stay.
@@ -33,17 +37,29 @@ pub fn Run.moved(self, class: Class) -> Class? fails StaleClass {
 
 // Applies the rules for at most `limit` rounds. Whenever the pool is full, it collects to `budget`
 // and goes on with the round. Handles stay valid, and classes become stale only if it collects.
-pub fn Graph.run(edit self, rules: [Rule<Op>], budget: Int, limit: RoundLimit) -> Run {
+pub fn Graph.run(
+  edit self,
+  rules: [Rule<Op>],
+  budget: Int,
+  limit: RoundLimit,
+  patience: Patience? = none,
+) -> Run {
   var run = Run {
     old_first_class: @first_class,
     new_first_class: @first_class,
     new_classes: @unmoved_classes(),
   }
 
+  var watch = patience.map(rounds => Watch { patience: rounds, costs: @held_costs() })
   while run.rounds < limit {
     run.rounds += 1
     if @run_round(rules, budget, edit run) is some(stop) {
       run.stop = stop
+      break
+    }
+
+    if edit watch is some(watching) and watching.runs_out(@held_costs()) {
+      run.stop = :stalled
       break
     }
   }
@@ -54,6 +70,20 @@ pub fn Graph.run(edit self, rules: [Rule<Op>], budget: Int, limit: RoundLimit) -
   }
 
   run
+}
+
+// Counts the rounds since a held result got cheaper.
+type Watch { patience: Patience, costs: Snapshot, idle_rounds: Int = 0 }
+
+// Takes the costs after a round, and says whether the run has stalled.
+fn Watch.runs_out(edit self, take costs: Snapshot) -> Bool {
+  @idle_rounds = if costs.improves_on(@costs) { 0 } else { @idle_rounds + 1 }
+  @costs = costs
+  @idle_rounds >= @patience
+}
+
+fn Graph.held_costs(self) -> Snapshot {
+  Snapshot.of(@costs(), @held.map((_, class) => @pool.leader(class)))
 }
 
 // The work of one round, which is all found before any of it is done.

@@ -42,6 +42,6 @@ fn main() {
   Console.print("{matches.size} {matches[0].variables["X"] == root}")
 
   rules = [Rule.new(wrapped, :variable("X")), Rule.computed(wrapped, unwrap)]
-  run = graph.run(rules, budget: 5, limit: 10)
+  run = graph.run(rules, budget: 5, limit: 10, patience: 2)
   Console.print("{run.stop} {run.rounds} {run.moved(root) == root}")
 }
