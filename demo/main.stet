@@ -1,10 +1,11 @@
-// A small optimizer for sums and products. Whenever its rules fill the pool, it collects the graph
-// and carries on. It ends up finding Horner's rule for a polynomial.
-import egraph { Class, Cost, Full, Graph }
+// A small optimizer for sums and products. Whenever its rules fill the pool, the run collects the
+// graph and carries on. It ends up finding Horner's rule for a polynomial.
+import egraph { Class, Cost, Graph, Pattern, Rule }
 
 const capacity = 300
 const budget = 100
-const rounds = 12
+const limit = 100
+const patience = 5
 
 type Op = plus | times | variable(Char)
 
@@ -14,67 +15,26 @@ table cost_of(operator: Op) -> Cost {
   :variable(_) => 0
 }
 
-// The right side of a rule, built on classes that the graph already has.
-type Formula = known(Class) | apply(Op, Formula, Formula)
+fn sum(a: Pattern<Op>, b: Pattern<Op>) -> Pattern<Op> { :apply(:plus, [a, b]) }
+fn product(a: Pattern<Op>, b: Pattern<Op>) -> Pattern<Op> { :apply(:times, [a, b]) }
 
-// Returns the operands of each node in a class that has this operator.
-fn pairs(graph: Graph<Op>, class: Class, operator: Op) -> List<(Class, Class)> {
-  nodes = graph.nodes(class).filter(node => node.operator() == operator)
-  nodes.map(node => (node.operand(0), node.operand(1)))
-}
-
-// Returns the formulas that the rules say are equal to a class.
-fn rewrites(graph: Graph<Op>, class: Class) -> List<Formula> {
-  var found = List<Formula>()
-
-  // a * b + a * c = a * (b + c)
-  for (left, right) in pairs(graph, class, :plus) {
-    for (a, b) in pairs(graph, left, :times) {
-      for (other, c) in pairs(graph, right, :times) {
-        if graph.are_equal(a, other) {
-          found.push(:apply(:times, :known(a), :apply(:plus, :known(b), :known(c))))
-        }
-      }
-    }
-  }
-
-  // a + b = b + a, and (a + b) + c = a + (b + c), and the same for products.
-  for operator in [Op.plus, :times] {
-    for (left, c) in pairs(graph, class, operator) {
-      found.push(:apply(operator, :known(c), :known(left)))
-      for (a, b) in pairs(graph, left, operator) {
-        found.push(:apply(operator, :known(a), :apply(operator, :known(b), :known(c))))
-      }
-    }
-  }
-
-  found
-}
-
-fn add(edit graph: Graph<Op>, formula: Formula) -> Class {
-  match formula {
-    :known(class) => class
-    :apply(operator, left, right) => {
-      operands = [add(edit graph, left), add(edit graph, right)]
-      graph.add(operator, operands)
-    }
-  }
-}
-
-fn apply_rules(edit graph: Graph<Op>) {
-  matches = graph.classes().map(class => (class, rewrites(graph, class)))
-  for (class, formulas) in matches {
-    for formula in formulas {
-      equal = add(edit graph, formula)
-      graph.merge(class, equal)
-    }
-  }
+fn rules() -> List<Rule<Op>> {
+  x: Pattern<Op> = :variable("X")
+  y: Pattern<Op> = :variable("Y")
+  z: Pattern<Op> = :variable("Z")
+  [
+    Rule.new(sum(x, y), sum(y, x)),
+    Rule.new(sum(sum(x, y), z), sum(x, sum(y, z))),
+    Rule.new(product(x, y), product(y, x)),
+    Rule.new(product(product(x, y), z), product(x, product(y, z))),
+    Rule.new(sum(product(x, y), product(x, z)), product(x, sum(y, z))),
+  ]
 }
 
 // Adds a sum of products, each of which is written as its variables' letters.
 fn add_polynomial(edit graph: Graph<Op>, products: [Str]) -> Class {
-  terms = products.map(product => {
-    variables = product.chars.map(letter => graph.add(:variable(letter)))
+  terms = products.map(letters => {
+    variables = letters.chars.map(letter => graph.add(:variable(letter)))
     add_chain(edit graph, :times, variables)
   })
 
@@ -108,14 +68,10 @@ fn main() {
   wanted = graph.hold(polynomial)
   Console.print(describe(graph, polynomial))
 
-  for round in 1..=rounds {
-    apply_rules(edit graph) catch Full(_) {
-      // This makes every Class stale, including `polynomial`. Only the handle lasts.
-      collection = graph.collect(budget)
-      cost = graph.cheapest().cost(graph.class_of(wanted))
-      Console.print("round {round}: removed {collection.nodes_removed} nodes, cost {cost}")
-    }
-  }
-
+  // A run that collects makes every Class stale, including `polynomial`. The handle lasts.
+  run = graph.run(rules(), budget, limit, patience)
+  Console.print(
+    "{run.stop} in round {run.rounds}, after {run.collections.with_noun("collection", "collections")}"
+  )
   Console.print(describe(graph, graph.class_of(wanted)))
 }
