@@ -1,7 +1,9 @@
-// Builds and collects large graphs of awkward shapes, checks the answers and prints the times. Its
-// argument is about how many nodes each graph has.
+// Builds and collects large graphs of awkward shapes, runs rules on others, checks the answers and
+// prints the times. Its argument is about how many nodes each graph starts with.
 import big { Nat }
-import egraph { Class, Cost, CostOverflow, Graph, Step }
+import egraph {
+  Capacity, Class, Cost, CostOverflow, Graph, Match, Patience, Pattern, Rule, Run, Step,
+}
 import random
 
 const default_size = 200_000
@@ -124,6 +126,91 @@ fn measure<E>(name: Str, size: Int, fill: fn(edit Graph<Int>, Int) -> List<Class
   )
 }
 
+// The rules use these operators, which cost 1, 5 and 1. Every larger number is a leaf.
+const plus = 0
+const times = 4
+const zero = 5
+const first_leaf = 10
+
+fn variable(name: Str) -> Pattern<Int> { :variable(name) }
+
+fn apply(operator: Int, a: Pattern<Int>, b: Pattern<Int>) -> Pattern<Int> {
+  :apply(operator, [a, b])
+}
+
+// Holds a sum of different leaves, nested to the left.
+fn long_sum(capacity: Capacity, leaf_count: Int) -> Graph<Int> {
+  var graph = Graph<Int>.new(cost_of, capacity), sum = graph.add(first_leaf)
+  for i in 1..leaf_count {
+    leaf = graph.add(first_leaf + i)
+    sum = graph.add(plus, [sum, leaf])
+  }
+
+  _ = graph.hold(sum)
+  graph
+}
+
+fn swapped(_graph: Graph<Int>, _found: Match) -> Pattern<Int>? {
+  apply(plus, variable("Y"), variable("X"))
+}
+
+// A run may take this long for each node that it starts with, which is 4 s for 100,000 leaves.
+const time_per_node = 20us
+
+fn timed_run(
+  name: Str,
+  edit graph: Graph<Int>,
+  rules: [Rule<Int>],
+  budget: Int,
+  patience: Patience? = none,
+) -> Run {
+  (node_count, started) = (graph.node_count(), Clock.monotonic())
+  run = graph.run(rules, budget, 100, patience)
+  took = Clock.monotonic() - started
+  Console.print(
+    "{name}: {node_count} nodes became {graph.node_count()} in {took.ms()} ms, "
+      + "{run.stop} in round {run.rounds}, collections: {run.collections}"
+  )
+
+  if took > time_per_node * node_count { panic("the run took too long") }
+  run
+}
+
+fn measure_swaps(name: Str, leaf_count: Int, rule: Rule<Int>) {
+  var graph = long_sum(3 * leaf_count, leaf_count)
+  run = timed_run(name, edit graph, [rule], budget: 1000)
+  if (run.stop, run.rounds, run.collections) != (:saturated, 2, 0) { panic("it didn't saturate") }
+  if graph.node_count() != 3 * leaf_count - 2 { panic("a sum wasn't swapped") }
+}
+
+// Only a quarter of the swaps fit at a time, so one round has to collect three times.
+fn measure_cramped_swaps(leaf_count: Int, rule: Rule<Int>) {
+  var graph = long_sum(2 * leaf_count + leaf_count / 4, leaf_count)
+  run = timed_run("cramped swaps", edit graph, [rule], budget: 2 * leaf_count, patience: 1)
+  if (run.stop, run.rounds, run.collections) != (:stalled, 1, 3) { panic("it didn't stall") }
+}
+
+// X * 0 = 0 makes one huge class, in which each of many sums then looks for a sum, and for the 0.
+fn measure_huge_class(count: Int) {
+  var graph = Graph<Int>.new(cost_of)
+  nought = graph.add(zero)
+  for i in 0..count {
+    leaf = graph.add(first_leaf + i)
+    product = graph.add(times, [leaf, nought])
+    _ = graph.add(plus, [product, leaf])
+  }
+
+  (x, y, z, just_zero) = (variable("X"), variable("Y"), variable("Z"), Pattern<Int>.apply(zero, []))
+  rules = [
+    Rule.new(apply(times, x, just_zero), just_zero),
+    Rule.new(apply(plus, just_zero, x), x),
+    Rule.new(apply(plus, apply(plus, x, y), z), apply(plus, x, apply(plus, y, z))),
+  ]
+
+  run = timed_run("huge class", edit graph, rules, budget: 1000)
+  if run.stop != :saturated or graph.class_count() != count + 1 { panic("a match was missed") }
+}
+
 fn main() {
   size = match Env.args() {
     [] => default_size
@@ -137,4 +224,11 @@ fn main() {
   measure("crowd", size, crowd)
   measure("costly tangle", size, costly_tangle)
   measure("costly chain", size, costly_chain)
+
+  sum = apply(plus, variable("X"), variable("Y"))
+  swap_rule = Rule.new(sum, apply(plus, variable("Y"), variable("X")))
+  measure_swaps("swaps", size / 2, swap_rule)
+  measure_swaps("swaps by code", size / 2, Rule.computed(sum, swapped))
+  measure_cramped_swaps(size / 2, swap_rule)
+  measure_huge_class(size / 3)
 }
