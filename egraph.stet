@@ -3,12 +3,13 @@
 
 pub module
 
-part patterns, rules, runs, proofs/collecting
+part patterns, rules, runs, proofs/collecting, proofs/running
 
 import bitset { BitSet }
 import ./core/amounts { cost_limit }
 import ./core/costs { Costs }
 import ./core/formulas { Total, costs_at_least, has_formula, is_cheapest, is_reachable }
+import ./core/growth { Growth, adding_raises_no_cost, merging_raises_no_cost }
 import ./core/matching { Application, Index, Part }
 import ./core/pool { Compacted, Pool, max_size, nodes_are_sound, nothing, renumbered }
 import ./core/prices { Prices, right_prices_are_cheapest }
@@ -108,7 +109,7 @@ pub type Graph<Op: Key + Copy + Owned> {
     every number, _ in @held { (old @held).has(number) or number >= old @next_handle }
   }
 
-  // Nothing else makes a class or a handle stale.
+  // Nothing else makes a class or a handle stale. `run` says when it does so to a class.
   claim every pub method except [collect, run] {
     @first_class == old @first_class and @pool.class_count() >= (old @pool).class_count()
   }
@@ -116,11 +117,12 @@ pub type Graph<Op: Key + Copy + Owned> {
     every number, _ in old @held { @held.has(number) }
   }
 
-  // Only a collection renumbers what a handle holds, and no call changes an operator's cost.
+  // Only a collection renumbers what a handle holds, and no call changes an operator's cost. A run
+  // may forget an operator and add it back, and then it asks `cost_of` again.
   claim every pub method except [collect, run] {
     every number, class in @held { ((old @held).get(number) else class) == class }
   }
-  claim every pub method {
+  claim every pub method except [run] {
     every operator, cost in @operators { ((old @operators).get(operator) else cost) == cost }
   }
 

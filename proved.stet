@@ -1,6 +1,8 @@
 // The package's promises as a user would check them, by public calls alone. Each function is proved
 // to return true for every graph. Users can't import this file.
-import ./egraph { BudgetTooSmall, Class, Graph, Handle, StaleClass, StaleHandle }
+import ./egraph {
+  BudgetTooSmall, Class, Graph, Handle, Patience, RoundLimit, Rule, StaleClass, StaleHandle,
+}
 
 pub fn held_cost_is_unchanged(edit graph: Graph<Int>, handle: Handle, budget: Int) -> Bool {
   claim succeeds and result
@@ -83,4 +85,48 @@ pub fn merge_spreads_upward(edit graph: Graph<Int>, operator: Int, a: Class, b: 
   (some(above_a), some(above_b)) = (left, right) else return true
   graph.merge(a, b)
   graph.are_equal(above_a, above_b)
+}
+
+pub fn run_raises_no_held_cost(
+  edit graph: Graph<Int>,
+  handle: Handle,
+  rules: [Rule<Int>],
+  budget: Int,
+  limit: RoundLimit,
+  patience: Patience?,
+) -> Bool {
+  claim succeeds and result
+
+  before = graph.cheapest().cost(graph.class_of(handle)) catch _ { return true }
+  _ = graph.run(rules, budget, limit, patience)
+  graph.cheapest().cost(graph.class_of(handle)) <= before
+}
+
+pub fn run_follows_the_handle(
+  edit graph: Graph<Int>,
+  handle: Handle,
+  rules: [Rule<Int>],
+  budget: Int,
+  limit: RoundLimit,
+) -> Bool {
+  claim succeeds and result
+
+  before = graph.class_of(handle) catch _ { return true }
+  run = graph.run(rules, budget, limit)
+  run.moved(before) == graph.class_of(handle)
+}
+
+pub fn class_is_stale_if_the_run_collected(
+  edit graph: Graph<Int>,
+  class: Class,
+  rules: [Rule<Int>],
+  budget: Int,
+  limit: RoundLimit,
+) -> Bool {
+  claim succeeds and result
+
+  _ = graph.find(class) catch _ { return true }
+  run = graph.run(rules, budget, limit)
+  name = graph.find(class) catch StaleClass(_) { return run.collections > 0 }
+  run.collections == 0 and run.moved(class) == name
 }

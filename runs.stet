@@ -30,6 +30,8 @@ pub type Run {
 // Returns the name that a class from just before the run had when it ended, or none if one of its
 // collections removed the class.
 pub fn Run.moved(self, class: Class) -> Class? fails StaleClass {
+  claim succeeds == (@old_first_class <= class.number < @old_first_class + @new_classes.size)
+
   index = @new_classes.get(class.number - @old_first_class) else fail StaleClass {}
   if index == nothing { return none }
   Class { number: @new_first_class + index }
@@ -44,6 +46,27 @@ pub fn Graph.run(
   limit: RoundLimit,
   patience: Patience? = none,
 ) -> Run {
+  // Every handle lasts, and no held result costs more than it did.
+  claim @is_no_worse_than(old self)
+
+  // Classes go stale if it collected, and only then.
+  claim if result.collections == 0 {
+    @has_grown_from(old self)
+      and every was, class in result.new_classes { class == @pool.leader_of(was) }
+  } else {
+    result.collections > 0 and @first_class >= old @first_class + (old @pool).class_count()
+  }
+
+  // The answer covers each old class, gives only present names, and follows the held results.
+  claim result.old_first_class == old @first_class and result.new_first_class == @first_class
+  claim result.new_classes.size == (old @pool).class_count()
+  claim every class in result.new_classes { class == nothing or @pool.is_leader(class) }
+  claim @held_classes() == renumbered((old self).held_classes(), result.new_classes)
+
+  claim result.rounds <= limit and (result.stop is not :limit or result.rounds == limit)
+
+  proof nothing_is_growth(self)
+  proof nodes_are_sound(@pool)
   var run = Run {
     old_first_class: @first_class,
     new_first_class: @first_class,
@@ -52,8 +75,10 @@ pub fn Graph.run(
 
   var watch = patience.map(rounds => Watch { patience: rounds, costs: @held_costs() })
   while run.rounds < limit {
+    invariant @is_reached_by(run, old self) and run.rounds <= limit
+
     run.rounds += 1
-    if @run_round(rules, budget, edit run) is some(stop) {
+    if @run_round(rules, budget, edit run, proof_only(old self)) is some(stop) {
       run.stop = stop
       break
     }
@@ -102,32 +127,65 @@ type Round<Op: Key + Copy + Owned> {
 type Rewrite { class: u32, template: Size, first_argument: Size }
 
 // Returns a reason to stop, if the round gives one.
-fn Graph.run_round(edit self, rules: [Rule<Op>], budget: Int, edit run: Run) -> Stop? {
+fn Graph.run_round(
+  edit self,
+  rules: [Rule<Op>],
+  budget: Int,
+  edit run: Run,
+  start: ProofOnly<Graph<Op>>,
+) -> Stop? {
+  proved require @is_reached_by(run, start)
+  claim @is_reached_by(run, start) and run.rounds == old run.rounds and result is not some(:limit)
+
   var round = @find_rewrites(rules) catch BadAnswer { rule } { return :bad_rule(rule) }
   var is_saturated = true
   for at in 0..round.rewrites.size {
-    match @rewrite(round, at) {
-      :unchanged => continue
-      :merged => {}
-      :full => {
-        collection = @collect(budget) catch refusal {
-          return :refused(match refusal {
-            BudgetTooSmall(problem) => :budget_too_small(problem)
-            CostOverflow(problem) => :cost_overflow(problem)
-          })
-        }
+    invariant @is_reached_by(run, start) and run.rounds == old run.rounds
 
-        run.collections += 1
-        follow(edit run.new_classes, collection)
-        follow(edit round.new_classes, collection)
-        if @rewrite(round, at) is :full { return :no_room }
-      }
+    spec before = self
+    effect = @rewrite(round, at)
+    proof run_survives_growth(run, start, before, self)
+    if effect is not :unchanged { is_saturated = false }
+    if effect is not :full { continue }
+
+    collection = @collect_for(edit run, budget, start) catch refusal {
+      return :refused(match refusal {
+        BudgetTooSmall(problem) => :budget_too_small(problem)
+        CostOverflow(problem) => :cost_overflow(problem)
+      })
     }
 
-    is_saturated = false
+    follow(edit round.new_classes, collection)
+    spec collected = self
+    retried = @rewrite(round, at)
+    proof run_survives_growth(run, start, collected, self)
+    if retried is :full { return :no_room }
   }
 
   if is_saturated { :saturated } else { none }
+}
+
+fn Graph.collect_for(
+  edit self,
+  edit run: Run,
+  budget: Int,
+  start: ProofOnly<Graph<Op>>,
+) -> Collection {
+  proved require @is_reached_by(run, start)
+  claim @is_reached_by(run, start) and run.rounds == old run.rounds
+
+  collection = @collect(budget)
+  run.collections += 1
+  follow(edit run.new_classes, collection)
+  proof nodes_are_sound(old @pool)
+  proof nodes_are_sound(@pool)
+  prove every i, was in (old self).held_classes() {
+    @costs_no_more(@held_classes()[i], old self, was)
+  } by {
+    equal_costs_are_no_more(old self, was, self, @held_classes()[i])
+  }
+
+  collection
 }
 
 // A rule's code answered with a variable that its left side lacks, or used a stale class.
@@ -199,6 +257,9 @@ type Effect = unchanged | merged | full
 // Adds a rewrite's right side and merges it with the matched class, unless a collection has removed
 // a class that it needs.
 fn Graph.rewrite(edit self, round: Round<Op>, at: Int) -> Effect {
+  claim @has_grown_from(old self)
+
+  proof nothing_is_growth(self)
   rewrite = round.rewrites[at]
   matched = round.new_classes[rewrite.class]
   if matched == nothing { return :unchanged }
@@ -211,22 +272,47 @@ fn Graph.rewrite(edit self, round: Round<Op>, at: Int) -> Effect {
     classes[template.variables.value_at(i)] = @name(argument)
   }
 
-  {
-    for position, part in reverse template.parts {
-      classes[position] = match part {
-        :variable(first) => classes[first]
-        :operator(Application { operator, first_operand, arity }) =>
-          @add(template.operators[operator], classes[first_operand..first_operand + arity])
-      }
-    }
-
-    if @merge(@name(matched), classes[0]) { :merged } else { :unchanged }
-  } catch problem {
+  is_new = @equate(@name(matched), template, edit classes) catch problem {
     match problem {
-      Full(_) => :full
+      Full(_) => return :full
       StaleClass(_) => panic("a round follows its classes through each collection")
     }
   }
+
+  if is_new { :merged } else { :unchanged }
+}
+
+// Adds a template and merges it with a class. `classes` has a place for each of its parts, which is
+// already filled in where a variable first appears. Returns false if the two were already equal.
+fn Graph.equate(
+  edit self,
+  class: Class,
+  template: Template<Op>,
+  edit classes: List<Class>,
+) -> Bool {
+  claim @has_grown_from(old self)
+
+  proof nothing_is_growth(self)
+  for at, part in reverse template.parts {
+    invariant @has_grown_from(old self)
+
+    match part {
+      :variable(first) => classes[at] = classes[first]
+      :operator(Application { operator, first_operand, arity }) => {
+        spec before = self
+        classes[at] =
+          @add(template.operators[operator], classes[first_operand..first_operand + arity])
+        proof adding_is_growth(before, self)
+        proof growth_adds_up(old self, before, self)
+      }
+    }
+  }
+
+  spec added = self
+  is_new = @merge(class, classes[0])
+  proof merging_is_growth(added, self)
+  proof growth_adds_up(old self, added, self)
+  is_new
 }
 
 // Starts a table of where each class has gone.
@@ -235,6 +321,11 @@ fn Graph.unmoved_classes(self) -> List<u32> {
 }
 
 fn follow(edit classes: List<u32>, collection: Collection) {
+  claim classes.size == old classes.size and every at, was in old classes {
+    classes[at]
+      == if was == nothing { nothing } else { collection.new_classes.get(was) else nothing }
+  }
+
   for edit class in classes {
     if class != nothing { class = collection.new_classes[class] }
   }
