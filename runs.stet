@@ -65,8 +65,6 @@ pub fn Graph.run(
 
   claim result.rounds <= limit and (result.stop is not :limit or result.rounds == limit)
 
-  proof nothing_is_growth(self)
-  proof nodes_are_sound(@pool)
   var run = Run {
     old_first_class: @first_class,
     new_first_class: @first_class,
@@ -140,7 +138,8 @@ fn Graph.run_round(
   var round = @find_rewrites(rules) catch BadAnswer { rule } { return :bad_rule(rule) }
   var is_saturated = true
   for at in 0..round.rewrites.size {
-    invariant @is_reached_by(run, start) and run.rounds == old run.rounds
+    // The promises hold between any two rewrites, which is why the run may stop at once.
+    invariant @is_reached_by(run, start)
 
     spec before = self
     effect = @rewrite(round, at)
@@ -156,9 +155,7 @@ fn Graph.run_round(
     }
 
     follow(edit round.new_classes, collection)
-    spec collected = self
     retried = @rewrite(round, at)
-    proof run_survives_growth(run, start, collected, self)
     if retried is :full { return :no_room }
   }
 
@@ -259,7 +256,6 @@ type Effect = unchanged | merged | full
 fn Graph.rewrite(edit self, round: Round<Op>, at: Int) -> Effect {
   claim @has_grown_from(old self)
 
-  proof nothing_is_growth(self)
   rewrite = round.rewrites[at]
   matched = round.new_classes[rewrite.class]
   if matched == nothing { return :unchanged }
@@ -292,7 +288,6 @@ fn Graph.equate(
 ) -> Bool {
   claim @has_grown_from(old self)
 
-  proof nothing_is_growth(self)
   for at, part in reverse template.parts {
     invariant @has_grown_from(old self)
 
@@ -311,7 +306,6 @@ fn Graph.equate(
   spec added = self
   is_new = @merge(class, classes[0])
   proof merging_is_growth(added, self)
-  proof growth_adds_up(old self, added, self)
   is_new
 }
 

@@ -1,7 +1,7 @@
 // Shows that adding and merging never make a class dearer, since each of its formulas carries over
 // at the same cost. Nothing here is compiled.
 import ./formulas { Formula, Total, costs_at_least, formula_cost, own_cost, produces }
-import ./pool { Pool, nodes_are_sound }
+import ./pool { Pool }
 
 // A pool and its symbols' costs, before and after some change.
 pub spec data Growth { before: Pool, old_costs: List<u64>, after: Pool, new_costs: List<u64> }
@@ -42,23 +42,12 @@ pub proof fn adding_raises_no_cost(growth: Growth) {
 
   claim growth.raises_no_cost()
 
-  nodes_are_sound(growth.before)
-  prove every was in 0..growth.before.nodes.size {
-    if growth.before.has_node(was) { growth.is_image(was, was) }
-  }
-
   kept_nodes_raise_no_cost(growth)
 }
 
 pub proof fn merging_raises_no_cost(growth: Growth) {
   require growth.after.has_merged_nodes_of(growth.before) and growth.new_costs == growth.old_costs
   claim growth.raises_no_cost()
-
-  prove every was in 0..growth.before.nodes.size {
-    every node in 0..growth.after.nodes.size {
-      if growth.after.is_merged_node(node, growth.before, was) { growth.is_image(node, was) }
-    }
-  }
 
   kept_nodes_raise_no_cost(growth)
 }
@@ -110,7 +99,6 @@ proof fn formula_carries_over(growth: Growth, class: Int, formula: Formula) {
     == formula_cost(growth.before, growth.old_costs, formula)
 
   classes = growth.before.operand_list(formula.node)
-  prove growth.is_image(growth.image_of(formula.node), formula.node)
   prove every i, operand in formula.operands {
     produces(growth.after, growth.after.leader_of(classes[i]), carried(growth, operand))
       and formula_cost(growth.after, growth.new_costs, carried(growth, operand))

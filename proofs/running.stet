@@ -55,12 +55,6 @@ spec fn Graph.growth_since(self, earlier: Graph<Op>) -> Growth {
   }
 }
 
-proof fn nothing_is_growth<Op: Key + Copy + Owned>(graph: Graph<Op>) {
-  claim graph.has_grown_from(graph)
-
-  nodes_are_sound(graph.pool)
-}
-
 proof fn adding_is_growth<Op: Key + Copy + Owned>(before: Graph<Op>, after: Graph<Op>) {
   require after.has_settings_of(before) and after.pool.extends(before.pool)
   require every operator, cost in before.operators {
@@ -72,10 +66,6 @@ proof fn adding_is_growth<Op: Key + Copy + Owned>(before: Graph<Op>, after: Grap
 
   nodes_are_sound(before.pool)
   nodes_are_sound(after.pool)
-  prove every symbol, entry in before.operators.entry_list() {
-    after.operators.position(entry.key) == symbol
-      and after.symbol_costs().get(symbol) == before.symbol_costs().get(symbol)
-  }
 
   adding_raises_no_cost(after.growth_since(before))
 }
@@ -103,8 +93,6 @@ proof fn growth_adds_up<Op: Key + Copy + Owned>(
 ) {
   require before.has_grown_from(start) and after.has_grown_from(before)
   claim after.has_grown_from(start)
-
-  nodes_are_sound(start.pool)
 }
 
 proof fn run_survives_growth<Op: Key + Copy + Owned>(
@@ -115,8 +103,6 @@ proof fn run_survives_growth<Op: Key + Copy + Owned>(
 ) {
   require before.is_reached_by(run, start) and after.has_grown_from(before)
   claim after.is_reached_by(run, start)
-
-  if run.collections == 0 { growth_adds_up(start, before, after) }
 }
 
 proof fn equal_costs_are_no_more<Op: Key + Copy + Owned>(
