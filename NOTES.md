@@ -1,7 +1,7 @@
 # Notes
 
 ## Open questions
-None.
+- **Should a run go on when its budget is below `min_budget()`?** It stops as refused, as rule 4 and the ticket say. But the ticket's polynomial of degree 12 needs 104 nodes as it's written, and one case gives it a budget of 99. That case passes with no node to spare, because the order of matches (below) factors out five products before the first collection. In the rules' own order it's refused, and so is a budget of 98. The demo's old loop is refused there too, so your trials may have raised the budget to `min_budget()`.
 
 ## Rules that must always hold
 1. The cheapest cost of every result that I hold is exactly the same after a collection, also when it's more than an Int holds.

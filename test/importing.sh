@@ -30,7 +30,14 @@ same/1 loops, x/0: 1 1
 1 true
 saturated 1 true" < "$every_call"
 
-sed -n '/^```stet$/,/^```$/{/^```/!p;}' "$package/README.md" | expect_output "removed 2 nodes, cost 3"
+# Prints README.md's first or second example.
+example() {
+  awk -v wanted="$1" '/^```/ { inside = $0 == "```stet" && ++seen == wanted; next } inside' \
+    "$package/README.md"
+}
+
+example 1 | expect_output "removed 2 nodes, cost 3"
+example 2 | expect_output "saturated in round 3, cost 3"
 
 # A user's own claims can rest on the package's.
 { cat "$package/proved.stet"; printf '\nfn main() {}\n'; } | expect_output ""
