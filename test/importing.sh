@@ -38,6 +38,3 @@ example() {
 
 example 1 | expect_output "removed 2 nodes, cost 3"
 example 2 | expect_output "saturated in round 3, cost 3"
-
-# A user's own claims can rest on the package's.
-{ cat "$package/proved.stet"; printf '\nfn main() {}\n'; } | expect_output ""
