@@ -1,7 +1,7 @@
 # Notes
 
 ## Open questions
-- **Should a run go on when its budget is below `min_budget()`?** It stops as refused, as rule 4 and the ticket say. But the ticket's polynomial of degree 12 needs 104 nodes as it's written, and one case gives it a budget of 99. That case passes with no node to spare, because the order of matches (below) factors out five products before the first collection. In the rules' own order it's refused, and so is a budget of 98. The demo's old loop is refused there too, so your trials may have raised the budget to `min_budget()`.
+None.
 
 ## Rules that must always hold
 1. The cheapest cost of every result that I hold is exactly the same after a collection, also when it's more than an Int holds.
@@ -17,6 +17,8 @@
 11. When a run says that it's saturated, every match of every rule already has its right side in its class.
 12. No held result ever costs more after a run than before, and each of its collections keeps every promise of an ordinary one.
 13. Handles last through a run, and classes go stale only if it collected. However it stops, its answer gives the present name of any class from just before it, or says that a collection removed it.
+14. No rule applies more matches in a round than its cap, even if the round collects.
+15. A run in which no rule has a cap pays nothing for the support of caps, and they don't affect its result.
 
 ## Other rules
 The owner has settled these:
@@ -30,8 +32,13 @@ The owner has settled these:
 - A search lists no match twice, and changes nothing. A rule is refused if its left side is a bare variable, or if its right side has a variable that the left lacks.
 - A round finds all its matches, and asks my code about them, before it changes anything. The same calls always give the same result.
 - A run collects only when the pool is full, and then goes on from the interrupted match. It drops a match only if its class, or one that its right side uses, was removed.
+- A run never raises my budget. If it's below the smallest that would be accepted, the run stops as refused.
 - A run stops at once if a collection is refused, if the interrupted match still doesn't fit, or if my code answers with a variable that the left side lacks. Otherwise it stops after a round if it's saturated, stalled or at its limit, and gives the first of those as the reason.
 - To tell whether a run has stalled, each held result's cost is compared exactly, and costs from 2^1024 up count as equal.
+- In a round, the rules with fewer matches are applied first, and those that tie go in my order. Among one rule's matches, those that overlap come after a set that don't. Two overlap if their operators fit a class in common.
+- Any rule may have a cap of its own, which is 1 or more. If the rule has more matches, a round takes as many as the cap allows, and the rest wait for a later round.
+- A match that my code passes over doesn't use up the cap, and my code needn't be asked about those that wait.
+- The memory that a round takes for a capped rule's matches goes by the cap, and not by how many there are.
 
 These fill in the details:
 - `cost_of` is called once for each new operator, and again if a collection forgets it and it's added back.
@@ -42,5 +49,7 @@ These fill in the details:
 - A class that one of a run's collections removed counts as removed, even if the run adds its formula again.
 - A refused collection isn't counted among a run's collections.
 - A run that has a patience and no held results stalls, since none gets cheaper.
-- In a round, the rules with fewer matches are applied first, and those that tie go in my order. Among one rule's matches, those that overlap come after a set that don't. Two overlap if their operators fit a class in common.
 - If a rule's code fails with `StaleClass`, because it kept a class from before a collection, the run stops for that bad rule too. Of several bad rules, the first in my list is reported.
+- A rule with no more matches than its cap is treated just as if it had none.
+- A rule with more takes only matches whose class lacks their right side as the round begins. So those that are done don't use up the cap, and a run is never saturated while one waits (rule 11).
+- In the order of rules, only the matches that the round takes are counted.
