@@ -2,7 +2,10 @@
 part of egraph
 
 // A rule holds no classes, so it outlasts collections.
-pub type Rule<Op: Key + Copy + Owned> { left: Template<Op>, right: Answer<Op> }
+pub type Rule<Op: Key + Copy + Owned> { left: Template<Op>, right: Answer<Op>, cap: Cap? }
+
+// The most matches that a rule may apply in one round. The rest wait for a later one.
+pub type Cap = Int where it >= 1
 
 type Answer<Op: Key + Copy + Owned> =
   | fixed(RightSide<Op>)
@@ -19,9 +22,9 @@ BadRule is Shown {
   }
 }
 
-pub fn Rule.new(left: Pattern<Op>, right: Pattern<Op>) -> Rule<Op> fails BadRule {
+pub fn Rule.new(left: Pattern<Op>, right: Pattern<Op>, cap: Cap? = none) -> Rule<Op> fails BadRule {
   template = left_side(left)
-  Rule { right: :fixed(RightSide.of(right, template)), left: template }
+  Rule { right: :fixed(RightSide.of(right, template)), left: template, cap }
 }
 
 // Makes a rule whose right side is a named function. For each match, that answers with a pattern,
@@ -30,8 +33,9 @@ pub fn Rule.new(left: Pattern<Op>, right: Pattern<Op>) -> Rule<Op> fails BadRule
 pub fn Rule.computed(
   left: Pattern<Op>,
   take right: fn(Graph<Op>, Match) -> Pattern<Op>? fails StaleClass,
+  cap: Cap? = none,
 ) -> Rule<Op> fails BadRule {
-  Rule { left: left_side(left), right: :computed(right) }
+  Rule { left: left_side(left), right: :computed(right), cap }
 }
 
 fn left_side<Op: Key + Copy + Owned>(pattern: Pattern<Op>) -> Template<Op> {

@@ -203,28 +203,80 @@ fn Graph.find_rewrites(self, rules: [Rule<Op>]) -> Round<Op> {
   round
 }
 
+// A rule whose matches all fit its cap is treated like one that has none. Otherwise the cap is
+// spent only on those that would change something, or the same ones would use it up in every round.
+fn Graph.rewrites_of(self, rule: Rule<Op>, index: Index, edit round: Round<Op>) -> List<Rewrite> {
+  (template_count, argument_count) = (round.templates.size, round.arguments.size)
+  whole = @gather(rule, index, edit round, skips_done: false)
+  if not whole.has_more { return whole.rewrites }
+
+  round.templates.truncate(template_count)
+  round.arguments.truncate(argument_count)
+  @gather(rule, index, edit round, skips_done: true).rewrites
+}
+
+// What a round takes of one rule's matches, and whether the cap left any out.
+type Batch { rewrites: List<Rewrite>, has_more: Bool }
+
+// Ends a search at the first match that the cap has no room for.
+data OverCap {}
+
 // Matches that overlap are rivals, since a formula can seldom use both. So those that overlap none
 // of the earlier ones go first.
-fn Graph.rewrites_of(self, rule: Rule<Op>, index: Index, edit round: Round<Op>) -> List<Rewrite> {
+fn Graph.gather(
+  self,
+  rule: Rule<Op>,
+  index: Index,
+  edit round: Round<Op>,
+  skips_done: Bool,
+) -> Batch {
   var apart = List<Rewrite>(), overlapping = List<Rewrite>(), covered = BitSet.new()
+  var has_more = false
   if rule.right is :fixed(right) { round.templates.push(right.template) }
   @each_match(index, rule.left, classes => {
     rewrite = match rule.right {
-      :fixed(right) => round.plan(classes, right.sources)
+      :fixed(right) => {
+        if skips_done and @has_right_side(classes, right) { return }
+        round.plan(classes, right.sources)
+      }
       :computed(ask) => {
         answer = ask(self, @match_of(rule.left, classes)) else return
-        RightSide { template, sources } = RightSide.of(answer, rule.left)
-        round.templates.push(template)
-        round.plan(classes, sources)
+        right = RightSide.of(answer, rule.left)
+        if skips_done and @has_right_side(classes, right) { return }
+        round.templates.push(take right.template)
+        round.plan(classes, right.sources)
       }
     }
 
+    if rule.cap == apart.size + overlapping.size { fail OverCap {} }
     is_apart = try_cover(edit covered, rule.left.parts, classes)
     if is_apart { apart.push(rewrite) } else { overlapping.push(rewrite) }
-  })
+  }) catch OverCap(_) {
+    has_more = true
+  }
 
   apart.append(overlapping)
-  apart
+  Batch { rewrites: apart, has_more }
+}
+
+// Says whether a match's class already has this right side, so that applying it would do nothing.
+fn Graph.has_right_side(self, matched: [u32], right: RightSide<Op>) -> Bool {
+  template = right.template
+  var classes = List.filled(template.parts.size, nothing)
+  for i, source in right.sources { classes[template.variables.value_at(i)] = matched[source] }
+  for at, part in reverse template.parts {
+    match part {
+      :variable(first) => classes[at] = classes[first]
+      :operator(Application { operator, first_operand, arity }) => {
+        symbol = @operators.position(template.operators[operator]) else return false
+        operands = classes[first_operand..first_operand + arity]
+        node = @pool.find(u32(symbol), operands) else return false
+        classes[at] = @pool.nodes[node].class
+      }
+    }
+  }
+
+  classes[0] == matched[0]
 }
 
 // Covers the classes that a match's operators fit, unless one of them already is.

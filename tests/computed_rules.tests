@@ -1,20 +1,9 @@
 // Rules whose right side is code.
 import egraph { BadRule, Class, Graph, Match, Pattern, Rule }
 import ./terms {
-  Op, cost_of, held_cost, holding, names_in, new_graph, op, pattern, rule, summary, term,
+  Op, always_answer, cost_of, folded, held_cost, holding, names_in, new_graph, op, pattern, rule,
+  summary, term,
 }
-
-fn number_in(graph: Graph<Op>, class: Class) -> Int? {
-  graph.nodes(class).filter_map(node => node.operator().name.to_int()).min()
-}
-
-fn folded(graph: Graph<Op>, found: Match) -> Pattern<Op>? {
-  x = try number_in(graph, found.variables["X"])
-  y = try number_in(graph, found.variables["Y"])
-  :apply(op("{x + y}"), [])
-}
-
-fn always_answer(_graph: Graph<Op>, _found: Match, text: Str) -> Pattern<Op>? { pattern(text) }
 
 // Passes over a match unless its X is this class.
 fn only_for(graph: Graph<Op>, found: Match, class: Class) -> Pattern<Op>? {

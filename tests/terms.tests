@@ -1,5 +1,5 @@
 // Operators for the tests. Each has a name, and carries its own cost.
-import egraph { Class, Cost, Full, Graph, Handle, Pattern, Rule, Run, StaleClass, Stop }
+import egraph { Cap, Class, Cost, Full, Graph, Handle, Match, Pattern, Rule, Run, StaleClass, Stop }
 
 pub data Op { name: Text, cost: Cost }
 
@@ -58,7 +58,9 @@ fn add_pattern(edit graph: Graph<Op>, formula: Pattern<Op>) -> Class fails Full 
   graph.add(operator, classes)
 }
 
-pub fn rule(left: Str, right: Str) -> Rule<Op> { Rule.new(pattern(left), pattern(right)) }
+pub fn rule(left: Str, right: Str, cap: Cap? = none) -> Rule<Op> {
+  Rule.new(pattern(left), pattern(right), cap)
+}
 
 pub fn held_cost(graph: Graph<Op>, handle: Handle) -> Cost {
   graph.cheapest().cost(graph.class_of(handle))
@@ -71,3 +73,18 @@ pub fn holding(edit graph: Graph<Op>, text: Str) -> Handle {
 
 // Returns why a run stopped, its rounds and its collections.
 pub fn summary(run: Run) -> (Stop, Int, Int) { (run.stop, run.rounds, run.collections) }
+
+// The rest is code for right sides.
+
+fn number_in(graph: Graph<Op>, class: Class) -> Int? {
+  graph.nodes(class).filter_map(node => node.operator().name.to_int()).min()
+}
+
+// Answers with X + Y, if both classes have a number.
+pub fn folded(graph: Graph<Op>, found: Match) -> Pattern<Op>? {
+  x = try number_in(graph, found.variables["X"])
+  y = try number_in(graph, found.variables["Y"])
+  :apply(op("{x + y}"), [])
+}
+
+pub fn always_answer(_graph: Graph<Op>, _found: Match, text: Str) -> Pattern<Op>? { pattern(text) }
