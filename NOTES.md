@@ -52,4 +52,5 @@ These fill in the details:
 - If a rule's code fails with `StaleClass`, because it kept a class from before a collection, the run stops for that bad rule too. Of several bad rules, the first in my list is reported.
 - A rule with no more matches than its cap is treated just as if it had none.
 - A rule with more takes only matches whose class lacks their right side as the round begins. So those that are done don't use up the cap, and a run is never saturated while one waits (rule 11).
+- The classes take turns at a rule's cap. A round goes from newer classes to older ones, starting after the one where the cap last ran out in this run. Within a class it always starts from the first match, so if one class has more than the cap to do at every turn, some of its own matches can go on waiting.
 - In the order of rules, only the matches that the round takes are counted.

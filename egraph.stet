@@ -10,7 +10,7 @@ import ./core/amounts { cost_limit }
 import ./core/costs { Costs }
 import ./core/formulas { Total, costs_at_least, has_formula, is_cheapest, is_reachable }
 import ./core/growth { Growth, adding_raises_no_cost, merging_raises_no_cost }
-import ./core/matching { Application, Index, Part }
+import ./core/matching { Application, Index, Order, Part }
 import ./core/pool { Compacted, Pool, max_size, nodes_are_sound, nothing, renumbered }
 import ./core/prices { Prices, right_prices_are_cheapest }
 import ./core/snapshots { Snapshot }

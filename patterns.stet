@@ -12,7 +12,12 @@ pub data Match { class: Class, variables: Map<Text, Class> }
 pub fn Graph.search(self, pattern: Pattern<Op>) -> List<Match> {
   template = Template.of(pattern)
   var matches = List<Match>()
-  @each_match(Index.of(@pool), template, classes => matches.push(@match_of(template, classes)))
+  @each_match(
+    Index.of(@pool),
+    template,
+    :upward,
+    classes => matches.push(@match_of(template, classes)),
+  )
   matches
 }
 
@@ -54,6 +59,7 @@ fn Graph.each_match<Op: Key + Copy + Owned, E>(
   self,
   index: Index,
   template: Template<Op>,
+  order: Order,
   visit: fn([u32]) fails E,
 ) {
   var symbols = List<u32>()
@@ -62,7 +68,7 @@ fn Graph.each_match<Op: Key + Copy + Owned, E>(
     symbols.push(u32(symbol))
   }
 
-  index.each_match(template.parts, symbols, visit)
+  index.each_match(template.parts, symbols, order, visit)
 }
 
 fn Graph.match_of(self, template: Template<Op>, classes: [u32]) -> Match {

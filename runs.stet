@@ -72,11 +72,12 @@ pub fn Graph.run(
   }
 
   var watch = patience.map(rounds => Watch { patience: rounds, costs: @held_costs() })
+  var bookmarks = List.filled(rules.size, Bookmark {})
   while run.rounds < limit {
     invariant @is_reached_by(run, old self) and run.rounds <= limit
 
     run.rounds += 1
-    if @run_round(rules, budget, edit run, proof_only(old self)) is some(stop) {
+    if @run_round(rules, edit bookmarks, budget, edit run, proof_only(old self)) is some(stop) {
       run.stop = stop
       break
     }
@@ -128,6 +129,7 @@ type Rewrite { class: u32, template: Size, first_argument: Size }
 fn Graph.run_round(
   edit self,
   rules: [Rule<Op>],
+  edit bookmarks: List<Bookmark>,
   budget: Int,
   edit run: Run,
   start: ProofOnly<Graph<Op>>,
@@ -135,7 +137,10 @@ fn Graph.run_round(
   proved require @is_reached_by(run, start)
   claim @is_reached_by(run, start) and run.rounds == old run.rounds and result is not some(:limit)
 
-  var round = @find_rewrites(rules) catch BadAnswer { rule } { return :bad_rule(rule) }
+  var round = @find_rewrites(rules, edit bookmarks) catch BadAnswer { rule } {
+    return :bad_rule(rule)
+  }
+
   var is_saturated = true
   for at in 0..round.rewrites.size {
     // The promises hold between any two rewrites, which is why the run may stop at once.
@@ -190,12 +195,16 @@ data BadAnswer { rule: Int }
 
 // The order decides what has been gained when the pool fills, and so whether the budget is enough.
 // Rules with fewer matches go first, so that one which fits everywhere can't crowd them out.
-fn Graph.find_rewrites(self, rules: [Rule<Op>]) -> Round<Op> {
+fn Graph.find_rewrites(self, rules: [Rule<Op>], edit bookmarks: List<Bookmark>) -> Round<Op> {
   var round = Round<Op> { new_classes: @unmoved_classes() }
   index = Index.of(@pool)
   var batches = List<List<Rewrite>>()
   for at, rule in rules {
-    batches.push(@rewrites_of(rule, index, edit round) catch _ { fail BadAnswer { rule: at } })
+    batch = @rewrites_of(rule, index, edit round, edit bookmarks[at]) catch _ {
+      fail BadAnswer { rule: at }
+    }
+
+    batches.push(batch)
   }
 
   batches.sort_by_int(batch => batch.size)
@@ -203,20 +212,34 @@ fn Graph.find_rewrites(self, rules: [Rule<Op>]) -> Round<Op> {
   round
 }
 
+// The class at which a rule's cap last ran out. Its next search starts below that, so the classes
+// take turns. New classes are numbered above the old ones, so going down, they can't hold it up. It
+// isn't renumbered by a collection, since any number will do as a place to start.
+type Bookmark { class: Size = 0 }
+
 // A rule whose matches all fit its cap is treated like one that has none. Otherwise the cap is
 // spent only on those that would change something, or the same ones would use it up in every round.
-fn Graph.rewrites_of(self, rule: Rule<Op>, index: Index, edit round: Round<Op>) -> List<Rewrite> {
+fn Graph.rewrites_of(
+  self,
+  rule: Rule<Op>,
+  index: Index,
+  edit round: Round<Op>,
+  edit bookmark: Bookmark,
+) -> List<Rewrite> {
   (template_count, argument_count) = (round.templates.size, round.arguments.size)
-  whole = @gather(rule, index, edit round, skips_done: false)
-  if not whole.has_more { return whole.rewrites }
+  whole = @gather(rule, index, edit round, :upward, skips_done: false)
+  if whole.cut_at is none { return whole.rewrites }
 
   round.templates.truncate(template_count)
   round.arguments.truncate(argument_count)
-  @gather(rule, index, edit round, skips_done: true).rewrites
+  share = @gather(rule, index, edit round, :down_from(bookmark.class), skips_done: true)
+  if share.cut_at is some(class) { bookmark.class = class }
+  share.rewrites
 }
 
-// What a round takes of one rule's matches, and whether the cap left any out.
-type Batch { rewrites: List<Rewrite>, has_more: Bool }
+// What a round takes of one rule's matches, and if the cap left any out, the class of the last that
+// it took.
+type Batch { rewrites: List<Rewrite>, cut_at: u32? }
 
 // Ends a search at the first match that the cap has no room for.
 data OverCap {}
@@ -228,12 +251,13 @@ fn Graph.gather(
   rule: Rule<Op>,
   index: Index,
   edit round: Round<Op>,
+  order: Order,
   skips_done: Bool,
 ) -> Batch {
   var apart = List<Rewrite>(), overlapping = List<Rewrite>(), covered = BitSet.new()
-  var has_more = false
+  var latest = nothing, cut_at: u32? = none
   if rule.right is :fixed(right) { round.templates.push(right.template) }
-  @each_match(index, rule.left, classes => {
+  @each_match(index, rule.left, order, classes => {
     rewrite = match rule.right {
       :fixed(right) => {
         if skips_done and @has_right_side(classes, right) { return }
@@ -249,14 +273,15 @@ fn Graph.gather(
     }
 
     if rule.cap == apart.size + overlapping.size { fail OverCap {} }
+    latest = classes[0]
     is_apart = try_cover(edit covered, rule.left.parts, classes)
     if is_apart { apart.push(rewrite) } else { overlapping.push(rewrite) }
   }) catch OverCap(_) {
-    has_more = true
+    cut_at = latest
   }
 
   apart.append(overlapping)
-  Batch { rewrites: apart, has_more }
+  Batch { rewrites: apart, cut_at }
 }
 
 // Says whether a match's class already has this right side, so that applying it would do nothing.

@@ -25,6 +25,17 @@ pub type Index {
 // The nodes that are still to be tried for a part, as a range of the index.
 type Choice { part: Size, application: Application, next: Size, end: Size }
 
+// The order in which a search tries the classes for a pattern's root. `down_from` starts just below
+// its number, and after class 0 goes on from the last, so it still tries each class once.
+pub type Order = upward | down_from(Size)
+
+fn Order.class_at(self, step: Size, class_count: Size) -> Size {
+  match self {
+    :upward => step
+    :down_from(start) => (min(start, class_count) - 1 - step).floor_mod(class_count)
+  }
+}
+
 pub fn Index.of(pool: Pool) -> Index {
   var nodes = List<u32>(), starts = List.filled(pool.class_count() + 1, u32(0))
   for at, node in pool.nodes {
@@ -40,9 +51,16 @@ pub fn Index.of(pool: Pool) -> Index {
 
 // Calls `visit` for each match, with the class that each part fits. `symbols` has the pool's symbol
 // for each of the pattern's operators.
-pub fn Index.each_match<E>(self, parts: [Part], symbols: [u32], visit: fn([u32]) fails E) {
+pub fn Index.each_match<E>(
+  self,
+  parts: [Part],
+  symbols: [u32],
+  order: Order,
+  visit: fn([u32]) fails E,
+) {
   var classes = List.filled(parts.size, u32(0)), choices = List<Choice>()
-  for root in 0..@pool.class_count() {
+  for step in 0..@pool.class_count() {
+    root = order.class_at(step, @pool.class_count())
     if @starts[root] == @starts[root + 1] { continue }  // It was merged into another class.
 
     classes[0] = u32(root)

@@ -96,3 +96,21 @@ test "capped code that answers with an unknown variable is still a bad rule" {
     == (:bad_rule(1), 1, 0)
   expect graph.node_count() == 6
 }
+
+test "a class that keeps gaining matches doesn't keep the others waiting" {
+  // Each use of the rule makes a new match, in the same class or in a new one.
+  right = each("f:5(s(X))", "g(f:5(s(X)))")
+  var graph = new_graph()
+  handles = hold_three(edit graph)
+  expect summary(graph.run([either_rule("f:5(X)", right, cap: 1)], 1000, 3)) == (:limit, 3, 0)
+  for handle in handles { expect graph.nodes(graph.class_of(handle)).count() == 2 }
+}
+
+test "matches whose work is collected again and again don't keep the others waiting" {
+  // Only 5 + 6 gets cheaper by being folded, and the pool has room for one new node at a time.
+  (sums, first) = (["+:0(1:0, 2:0)", "+:0(3:0, 4:0)", "+:0(5, 6)"], each(0..3))
+  var graph = Graph<Op>.new(cost_of, 10)
+  handles = (sums[first..] + sums[..first]).map(text => holding(edit graph, text))
+  run = graph.run([Rule.computed(pattern("+:0(X, Y)"), folded, cap: 1)], 9, 3)
+  expect run.stop == :limit and sorted_costs(graph, handles) == [0, 0, 1]
+}

@@ -1,14 +1,14 @@
 // Finds Horner's rule with the demo's costs and rules, in pools that are far too small to saturate.
-import egraph { BudgetTooSmall, Class, Graph, Handle, Rule }
-import ./terms { Op, cost_of, held_cost, op, rule }
+import egraph { BudgetTooSmall, Cap, Class, Graph, Handle, Rule }
+import ./terms { Op, contents, cost_of, held_cost, op, rule, summary }
 
-fn demo_rules() -> List<Rule<Op>> {
+fn demo_rules(cap: Cap? = none) -> List<Rule<Op>> {
   [
-    rule("+(X, Y)", "+(Y, X)"),
-    rule("+(+(X, Y), Z)", "+(X, +(Y, Z))"),
-    rule("*:4(X, Y)", "*:4(Y, X)"),
-    rule("*:4(*:4(X, Y), Z)", "*:4(X, *:4(Y, Z))"),
-    rule("+(*:4(X, Y), *:4(X, Z))", "*:4(X, +(Y, Z))"),
+    rule("+(X, Y)", "+(Y, X)", cap),
+    rule("+(+(X, Y), Z)", "+(X, +(Y, Z))", cap),
+    rule("*:4(X, Y)", "*:4(Y, X)", cap),
+    rule("*:4(*:4(X, Y), Z)", "*:4(X, *:4(Y, Z))", cap),
+    rule("+(*:4(X, Y), *:4(X, Z))", "*:4(X, +(Y, Z))", cap),
   ]
 }
 
@@ -55,4 +55,21 @@ test "degree 12 doesn't fit a budget of 99 as it's first written" {
   expect graph.collect(99) fails BudgetTooSmall { budget: 99, needed: 104 }
   _ = graph.run(demo_rules(), 99, 1)
   expect graph.pool_size() == 300 - 17
+}
+
+test "a run still finds Horner's rule if each rule has a small cap" {
+  var graph = Graph<Op>.new(cost_of, 300)
+  handle = hold_polynomial(edit graph, 8)
+  run = graph.run(demo_rules(each(1, 5, 50)), 99, 100)
+  expect held_cost(graph, handle) == 40 and run.collections > 0
+}
+
+// That case is the most sensitive to the order of the matches.
+test "caps that are never reached change nothing" {
+  var graph = Graph<Op>.new(cost_of, 300)
+  _ = hold_polynomial(edit graph, 12)
+  var capped = copy graph
+  expect summary(capped.run(demo_rules(1_000_000_000_000), 99, 20))
+    == summary(graph.run(demo_rules(), 99, 20))
+  expect contents(capped) == contents(graph)
 }

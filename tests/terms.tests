@@ -14,6 +14,13 @@ pub fn names_in(graph: Graph<Op>, class: Class) -> List<Text> {
   graph.nodes(class).map(node => copy node.operator().name).sorted()
 }
 
+// Lists every node with its class, so that two graphs can be compared exactly.
+pub fn contents(graph: Graph<Op>) -> List<(Class, Op, List<Class>)> {
+  graph.classes().flat_map(
+    class => graph.nodes(class).map(node => (class, copy node.operator(), node.operands()))
+  )
+}
+
 // Adds x + x, and the same of that, and so on. Each node doubles the size of the formula.
 pub fn doubled(edit graph: Graph<Op>, start: Class, times: Int, cost: Cost = 1) -> Class {
   var class = start
