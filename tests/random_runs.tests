@@ -2,10 +2,11 @@
 // That is written from the spec with recursion, and never searches, runs or collects by the
 // package.
 import egraph {
-  Class, CostOverflow, Full, Graph, Handle, Match, Pattern, Rule, StaleClass, StaleHandle, Stop,
+  Cap, Class, CostOverflow, Full, Graph, Handle, Match, Pattern, Rule, StaleClass, StaleHandle,
+  Stop,
 }
 import random { Rng }
-import ./terms { Op, cost_of, held_cost, op }
+import ./terms { Op, contents, cost_of, held_cost, op, summary }
 
 type Bindings = Map<Text, Class>
 
@@ -103,6 +104,14 @@ fn expect_within(graph: Graph<Op>, other: Graph<Op>) {
   }
 }
 
+// Every match already has its right side in its class.
+fn expect_applied(graph: Graph<Op>, rewrite: Rewrite) {
+  var tried = copy graph
+  for found in plain_search(graph, rewrite.left) {
+    expect added(edit tried, rewrite.right, found.variables) == found.class
+  }
+}
+
 // A graph, with the same formulas in another that has room for everything.
 type Trial {
   graph: Graph<Op>,
@@ -172,11 +181,13 @@ fn Trial.random(edit rng: Rng, spare: Int) -> Trial {
 fn answer_with(_graph: Graph<Op>, _found: Match, right: Pattern<Op>) -> Pattern<Op>? { right }
 
 // Some of the rules get their right sides from code.
+fn Rewrite.rule(self, edit rng: Rng, cap: Cap? = none) -> Rule<Op> {
+  if rng.chance(0.7) { return Rule.new(@left, @right, cap) }
+  Rule.computed(@left, answer_with(_, _, @right), cap)
+}
+
 fn Trial.rules(self, edit rng: Rng) -> List<Rule<Op>> {
-  @rewrites.map(rewrite => {
-    if rng.chance(0.7) { return Rule.new(rewrite.left, rewrite.right) }
-    Rule.computed(rewrite.left, answer_with(_, _, rewrite.right))
-  })
+  @rewrites.map(rewrite => rewrite.rule(edit rng))
 }
 
 test "with room to spare, searches and runs agree with the plain version" (seed: u32) {
@@ -237,12 +248,7 @@ test "every rule holds through a run in a small pool" (seed: u32) {
   }
 
   for rewrite in trial.rewrites {
-    if run.stop == :saturated {
-      var tried = copy graph
-      for found in plain_search(graph, rewrite.left) {
-        expect added(edit tried, rewrite.right, found.variables) == found.class
-      }
-    }
+    if run.stop == :saturated { expect_applied(graph, rewrite) }
 
     // Once the first round has ended, each of its matches that couldn't be dropped has had a turn.
     if run.rounds == 1 and run.stop is :refused(_) | :no_room { continue }
@@ -256,4 +262,65 @@ test "every rule holds through a run in a small pool" (seed: u32) {
   var again = copy before.graph
   _ = again.run(rules, budget, limit)
   expect again.classes() == graph.classes() and again.pool_size() == graph.pool_size()
+}
+
+test "each round applies as many waiting matches as the cap allows, and no more" (seed: u32) {
+  var rng = random.new(seed), trial = Trial.random(edit rng, spare: 1_000_000)
+
+  // Each match that's applied leaves a mark of its own, which makes no new match.
+  (left, cap) = (trial.rewrites[0].left, rng.between(1, 4))
+  mark = Pattern<Op>.apply(op("mark"), variables_of(left).map(name => :variable(name)))
+  rules = [Rewrite { left, right: mark }.rule(edit rng, cap)]
+  total = plain_search(trial.graph, left).size
+  for limit in 1..=4 {
+    var graph = copy trial.graph
+    run = graph.run(rules, 0, limit)
+    expect plain_search(graph, mark).size == min(total, cap * limit)
+    expect (run.stop == :saturated) == (total <= cap * (limit - 1))
+  }
+}
+
+test "caps change nothing if no rule has more matches than its own" (seed: u32) {
+  var rng = random.new(seed), trial = Trial.random(edit rng, spare: rng.below(3))
+  caps = trial.rewrites.map(rewrite => max(1, plain_search(trial.graph, rewrite.left).size))
+  rules = List.filled_by(caps.size, i => trial.rewrites[i].rule(edit rng, caps[i]))
+  var capped = copy trial.graph
+  budget = rng.between(7, 14)
+  expect summary(capped.run(rules, budget, 1))
+    == summary(trial.graph.run(trial.rules(edit rng), budget, 1))
+  expect contents(capped) == contents(trial.graph)
+}
+
+test "a capped run is sound and repeatable, and isn't saturated while a match waits" (seed: u32) {
+  var rng = random.new(seed), trial = Trial.random(edit rng, spare: each(rng.below(3), 1_000_000))
+  var again = copy trial.graph
+  rules = trial.rewrites.map(rewrite => {
+    cap = Cap.of(rng.below(4))
+    rewrite.rule(edit rng, cap)
+  })
+
+  (budget, limit) = (rng.between(7, 14), rng.between(1, 3))
+  run = trial.graph.run(rules, budget, limit)
+  _ = plain_run(edit trial.roomy, trial.rewrites, run.rounds, none, [])
+  expect_within(trial.graph, trial.roomy)
+  expect summary(again.run(rules, budget, limit)) == summary(run)
+  expect contents(again) == contents(trial.graph)
+  if run.stop == :saturated {
+    for rewrite in trial.rewrites { expect_applied(trial.graph, rewrite) }
+  }
+}
+
+test "rules that saturate reach the same graph with caps, in more rounds" (seed: u32) {
+  var rng = random.new(seed), trial = Trial.random(edit rng, spare: 1_000_000)
+  (stop, _) = plain_run(edit trial.roomy, trial.rewrites, 3, none, [])
+  if stop != :saturated { return }
+
+  rules = trial.rewrites.map(rewrite => {
+    cap = rng.between(1, 3)
+    rewrite.rule(edit rng, cap)
+  })
+
+  expect trial.graph.run(rules, 0, 1000).stop == :saturated
+  expect_within(trial.graph, trial.roomy)
+  expect_within(trial.roomy, trial.graph)
 }
