@@ -76,7 +76,7 @@ pub fn Index.each_match<E>(
           }
           :operator(application) => {
             (next, end) = @range(classes[at], symbols[application.operator])
-            choices.push(Choice { part: at, application, next, end })
+            if next < end { choices.push(Choice { part: at, application, next, end }) }
           }
         }
       }
@@ -105,7 +105,7 @@ fn Index.choose_next(self, edit choices: List<Choice>, edit classes: List<u32>) 
       if operands.size != choice.application.arity { continue }
 
       for i, class in operands { classes[choice.application.first_operand + i] = class }
-      choices.push(Choice { ..choice, next: at + 1 })
+      if at + 1 < choice.end { choices.push(Choice { ..choice, next: at + 1 }) }
       return choice.part + 1
     }
   }
