@@ -226,6 +226,8 @@ fn Graph.rewrites_of(
   edit round: Round<Op>,
   edit bookmark: Bookmark,
 ) -> List<Rewrite> {
+  claim if succeeds and rule.cap is some(cap) { result.size <= cap }
+
   (template_count, argument_count) = (round.templates.size, round.arguments.size)
   whole = @gather(rule, index, edit round, :upward, skips_done: false)
   if whole.cut_at is none { return whole.rewrites }
@@ -254,10 +256,17 @@ fn Graph.gather(
   order: Order,
   skips_done: Bool,
 ) -> Batch {
+  claim if succeeds and rule.cap is some(cap) { result.rewrites.size <= cap }
+
+  // A rule only leaves matches out if it has a cap, and has used all of it.
+  claim if succeeds and result.cut_at is not none { rule.cap == result.rewrites.size }
+
   var apart = List<Rewrite>(), overlapping = List<Rewrite>(), covered = BitSet.new()
   var latest = nothing, cut_at: u32? = none
   if rule.right is :fixed(right) { round.templates.push(right.template) }
   @each_match(index, rule.left, order, classes => {
+    invariant if rule.cap is some(cap) { apart.size + overlapping.size <= cap }
+
     rewrite = match rule.right {
       :fixed(right) => {
         if skips_done and @has_right_side(classes, right) { return }

@@ -41,7 +41,7 @@ fn main() {
   matches = graph.search(wrapped)
   Console.print("{matches.size} {matches[0].variables["X"] == root}")
 
-  rules = [Rule.new(wrapped, :variable("X")), Rule.computed(wrapped, unwrap)]
+  rules = [Rule.new(wrapped, :variable("X")), Rule.computed(wrapped, unwrap, cap: 1)]
   run = graph.run(rules, budget: 5, limit: 10, patience: 2)
   Console.print("{run.stop} {run.rounds} {run.moved(root) == root}")
 }
