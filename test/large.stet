@@ -176,10 +176,13 @@ fn timed_run(
   run
 }
 
-fn measure_swaps(name: Str, leaf_count: Int, rule: Rule<Int>) {
+fn measure_swaps(name: Str, leaf_count: Int, rule: Rule<Int>, rounds: Int = 2) {
   var graph = long_sum(3 * leaf_count, leaf_count)
   run = timed_run(name, edit graph, [rule], budget: 1000)
-  if (run.stop, run.rounds, run.collections) != (:saturated, 2, 0) { panic("it didn't saturate") }
+  if (run.stop, run.rounds, run.collections) != (:saturated, rounds, 0) {
+    panic("it didn't saturate")
+  }
+
   if graph.node_count() != 3 * leaf_count - 2 { panic("a sum wasn't swapped") }
 }
 
@@ -226,9 +229,11 @@ fn main() {
   measure("costly chain", size, costly_chain)
 
   sum = apply(plus, variable("X"), variable("Y"))
-  swap_rule = Rule.new(sum, apply(plus, variable("Y"), variable("X")))
+  swapped_sum = apply(plus, variable("Y"), variable("X"))
+  swap_rule = Rule.new(sum, swapped_sum)
   measure_swaps("swaps", size / 2, swap_rule)
   measure_swaps("swaps by code", size / 2, Rule.computed(sum, swapped))
+  measure_swaps("capped swaps", size / 2, Rule.new(sum, swapped_sum, cap: size / 8 + 1), rounds: 5)
   measure_cramped_swaps(size / 2, swap_rule)
   measure_huge_class(size / 3)
 }
