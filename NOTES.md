@@ -18,7 +18,7 @@ None.
 12. No held result ever costs more after a run than before, and each of its collections keeps every promise of an ordinary one.
 13. Handles last through a run, and classes go stale only if it collected. However it stops, its answer gives the present name of any class from just before it, or says that a collection removed it.
 14. No rule applies more matches in a round than its cap, even if the round collects.
-15. A run in which no rule has a cap pays nothing for the support of caps, and they don't affect its result.
+15. A run in which no rule has a cap is no slower for the support of caps, and its result doesn't depend on it.
 
 ## Other rules
 The owner has settled these:
