@@ -375,6 +375,7 @@ fn Graph.equate(
   claim @has_grown_from(old self)
 
   for at, part in reverse template.parts {
+    // This holds after each part, which is why a full pool may interrupt a right side.
     invariant @has_grown_from(old self)
 
     match part {

@@ -44,6 +44,8 @@ fn has_more_bits(cost: Nat, bits: Size) -> Bool {
   claim result == (cost.value() >= power(2, bits))
 
   length = cost.bit_length()
+
+  // The cost's top bit alone is worth 2^(length - 1).
   prove if length > bits { power(2, bits) <= power(2, length - 1) }
   length > bits
 }
