@@ -1,7 +1,8 @@
 // Patterns that fit in a vast number of ways but for one part. A search that tried those ways one
 // by one would run into the tests' time limit.
-import egraph { Cap, Rule }
-import ./terms { Op, held_cost, holding, new_graph, pattern, rule, summary, term }
+import egraph { Cap, Class, Full, Graph, Pattern, Rule, StaleClass }
+import random { Rng }
+import ./terms { Op, held_cost, holding, new_graph, op, pattern, rule, summary, term }
 
 // Lists a text for each number from 1 to the count, which takes the place of #.
 fn series(text: Str, count: Int) -> Text {
@@ -52,4 +53,88 @@ test "a node that doesn't fit hides no match of its class" {
   expect summary(graph.run(vectorizing(3), 1000, 100)) == (:saturated, 3, 0)
   expect graph.node_count() == 31 and held_cost(graph, handle) == 8
   expect graph.search(pattern(sums(3))).size == 8
+}
+
+// A tree of operators. In a pattern or a formula, each has one more operand, ahead of the others.
+type Shape { number: Int, operands: List<Shape> }
+
+// The operators are numbered from `first`. It may be anything from a chain to a single wide node.
+fn random_shape(edit rng: Rng, first: Int, size: Int, branching: F64) -> Shape {
+  var operands = List<Shape>(), next = first + 1
+  while next < first + size {
+    left = first + size - next
+    share = if rng.chance(branching) { rng.between(1, left.ceil_div(8)) } else { left }
+    operands.push(random_shape(edit rng, next, share, branching))
+    next += share
+  }
+
+  Shape { number: first, operands }
+}
+
+fn Shape.operator(self) -> Op {
+  op(if @number == 0 { "root" } else { "op {@number % 3}" })
+}
+
+fn Shape.last(self) -> Int {
+  if @operands.last() is some(last) { last.last() } else { @number }
+}
+
+fn Shape.pattern(self) -> Pattern<Op> {
+  var operands: List<Pattern<Op>> = [:variable("X{@number}")]
+  for operand in @operands { operands.push(operand.pattern()) }
+  :apply(@operator(), operands)
+}
+
+fn fresh_leaf(edit graph: Graph<Op>) -> Class { graph.add(op("leaf {graph.pool_size()}")) }
+
+// Adds a class in which each operator fits two nodes, except for one that fits none.
+fn Shape.add_decoy(self, edit graph: Graph<Op>, edit rng: Rng, misfit: Int) -> Class
+    fails Full | StaleClass {
+  var operands = @operands.map(operand => operand.add_decoy(edit graph, edit rng, misfit))
+  operands.insert(0, fresh_leaf(edit graph))
+  if @number == misfit {
+    if rng.chance(0.5) { return graph.add(op("other"), operands) }
+    return graph.add(@operator(), operands + operands)
+  }
+
+  class = graph.add(@operator(), operands)
+  operands[0] = fresh_leaf(edit graph)
+  graph.merge(class, graph.add(@operator(), operands))
+  class
+}
+
+// Adds a class that fits in just one way, with decoys among the older and the newer nodes.
+fn Shape.add_match(self, edit graph: Graph<Op>, edit rng: Rng) -> Class fails Full | StaleClass {
+  var operands = @operands.map(operand => operand.add_match(edit graph, edit rng))
+  operands.insert(0, graph.add(op("x{@number}")))
+  var is_real = [true, false]
+  rng.shuffle(edit is_real)
+  var classes = List<Class>()
+  for real in is_real {
+    if real {
+      classes.push(graph.add(@operator(), operands))
+    } else if @number == 0 or rng.chance(0.1) {
+      misfit = rng.between(@number, @last())
+      classes.push(@add_decoy(edit graph, edit rng, misfit))
+    }
+  }
+
+  for class in classes { graph.merge(classes[0], class) }
+  graph.find(classes[0])
+}
+
+test "a pattern of any shape is quick to find, wherever its decoys don't fit" (seed: u32) {
+  var rng = random.new(seed), graph = new_graph()
+  branching = rng.float()
+  shape = random_shape(edit rng, 0, 80, branching)
+  root = shape.add_match(edit graph, edit rng)
+
+  matches = graph.search(shape.pattern())
+  expect matches.size == 1 and matches[0].class == root
+  for number in 0..80 {
+    expect matches[0].variables["X{number}"] == graph.lookup(op("x{number}"))
+  }
+
+  run = graph.run([Rule.new(shape.pattern(), pattern("found"), Cap.of(rng.below(2)))], 1000, 100)
+  expect summary(run) == (:saturated, 2, 0) and graph.lookup(op("found")) == graph.find(root)
 }

@@ -1,0 +1,117 @@
+// Times searches and rounds on large graphs in which most ways to fit a pattern lead nowhere. Each
+// would take minutes if its time went by the square of the graph's size.
+import egraph { Cap, Class, Cost, Graph, Pattern, Rule }
+
+const count = 100_000
+const time_limit = 4s
+
+type Op = f | g | h | found | leaf(Int)
+
+fn cost_of(_operator: Op) -> Cost { 1 }
+
+fn variable(name: Str) -> Pattern<Op> { :variable(name) }
+fn unary(operator: Op, a: Pattern<Op>) -> Pattern<Op> { :apply(operator, [a]) }
+fn binary(operator: Op, a: Pattern<Op>, b: Pattern<Op>) -> Pattern<Op> { :apply(operator, [a, b]) }
+
+fn fresh_leaf(edit graph: Graph<Op>) -> Class { graph.add(:leaf(graph.pool_size())) }
+
+fn merged(edit graph: Graph<Op>, classes: [Class]) -> Class {
+  for class in classes { graph.merge(classes[0], class) }
+  classes[0]
+}
+
+// Adds a class of many nodes, each with new leaves as its operands.
+fn crowd(edit graph: Graph<Op>, operator: Op, arity: Int, size: Int = count) -> Class {
+  members = List.filled_by(size, _ => {
+    operands = List.filled_by(arity, _ => fresh_leaf(edit graph))
+    graph.add(operator, operands)
+  })
+
+  merged(edit graph, members)
+}
+
+// Adds a crowd of g nodes, and one more that fits g(h(X)).
+fn crowd_with_one_fit(edit graph: Graph<Op>, arity: Int) -> Class {
+  (misfits, inner) = (crowd(edit graph, :g, arity), crowd(edit graph, :h, 1, size: 1))
+  fit = graph.add(:g, [inner])
+  merged(edit graph, [misfits, fit])
+}
+
+fn timed<E>(name: Str, work: fn() fails E) {
+  started = Clock.monotonic()
+  work()
+  took = Clock.monotonic() - started
+  Console.print("{name}: {took.ms()} ms")
+  if took > time_limit { panic("it took too long") }
+}
+
+fn measure(name: Str, graph: Graph<Op>, left: Pattern<Op>, match_count: Int) {
+  timed("{name}, searched", () => {
+    if graph.search(left).size != match_count { panic("the matches are wrong") }
+  })
+
+  for cap in [none, Cap.of(count / 4)] {
+    var rewritten = copy graph
+    timed("{name}, run {if cap is none { "without" } else { "with" }} a cap", () => {
+      run = rewritten.run([Rule.new(left, :apply(:found, []), cap)], budget: 0, limit: 100)
+      if run.stop != :saturated { panic("it didn't saturate") }
+    })
+  }
+}
+
+// The crowd's other nodes have either the wrong operand or too many.
+fn measure_shared_crowd(arity: Int) {
+  var graph = Graph<Op>.new(cost_of)
+  shared_class = crowd_with_one_fit(edit graph, arity)
+  for _ in 0..count {
+    leaf = fresh_leaf(edit graph)
+    _ = graph.add(:f, [shared_class, leaf])
+  }
+
+  left = binary(:f, unary(:g, unary(:h, variable("X"))), variable("Y"))
+  measure("many users of a crowd of arity {arity}", graph, left, count)
+}
+
+fn measure_two_crowds() {
+  var graph = Graph<Op>.new(cost_of)
+  operands = [crowd(edit graph, :g, 1), crowd_with_one_fit(edit graph, 1)]
+  _ = graph.add(:f, operands)
+  left = binary(:f, unary(:g, variable("X")), unary(:g, unary(:h, variable("Y"))))
+  measure("two crowds", graph, left, count)
+}
+
+// Each operand fits in two ways, until the last.
+fn measure_wide_pattern() {
+  var graph = Graph<Op>.new(cost_of), operands = List<Class>()
+  for _ in 1..count { operands.push(crowd(edit graph, :g, 1, size: 2)) }
+  operands.push(crowd(edit graph, :h, 1, size: 1))
+  _ = graph.add(:f, operands)
+  left = Pattern<Op>.apply(:f, List.filled_by(count, i => unary(:g, variable("X{i}"))))
+  measure("a wide pattern", graph, left, 0)
+}
+
+// Each level fits in two ways, until the deepest.
+fn measure_deep_pattern() {
+  var graph = Graph<Op>.new(cost_of), left = unary(:h, variable("X"))
+  var top = crowd(edit graph, :h, 2, size: 1)
+  for level in 0..count {
+    ways = List.filled_by(2, _ => {
+      leaf = fresh_leaf(edit graph)
+      graph.add(:g, [top, leaf])
+    })
+
+    top = merged(edit graph, ways)
+    left = :apply(:g, [left, variable("X{level}")])
+  }
+
+  _ = graph.add(:f, [top])
+  measure("a deep pattern", graph, :apply(:f, [left]), 0)
+}
+
+fn main() {
+  measure_shared_crowd(arity: 1)
+  measure_shared_crowd(arity: 2)
+  measure_two_crowds()
+  measure_wide_pattern()
+  measure_deep_pattern()
+}
