@@ -19,6 +19,7 @@ None.
 13. Handles last through a run, and classes go stale only if it collected. However it stops, its answer gives the present name of any class from just before it, or says that a collection removed it.
 14. No rule applies more matches in a round than its cap, even if the round collects.
 15. A run in which no rule has a cap is no slower for the support of caps, and its result doesn't depend on it.
+16. If a pattern repeats no variable, a search or a round finds its matches in about the pattern's size times the graph's, plus the time to list them.
 
 ## Other rules
 The owner has settled these:

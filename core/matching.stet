@@ -2,13 +2,21 @@
 //
 // No match is found twice. Live nodes all differ, so the classes of a pattern's variables settle
 // which node each of its operators fits, and two choices of nodes can't give the same match.
+part sieve
+
 import ./pool { Pool }
+
+// A search first tries its choices blindly, which is quickest while most of them lead somewhere.
+// Each match, and each node for the root, earns it this many steps for each part of the pattern.
+// Once it has spent more than that, it goes on with a sieve, and lists the same matches in the same
+// order.
+const steps_per_part = 4
 
 // A pattern is a list of parts, with its root first and each operator ahead of its operands. A
 // variable has the position of the part where it first appears.
 pub type Part = variable(Size) | operator(Application)
 
-// `operator` is a position in the pattern's own list of operators. The operands are the parts from
+// `operator` counts the operators in the earlier parts. The operands are the parts from
 // `first_operand` on.
 pub data Application { operator: Size, first_operand: Size, arity: Size }
 
@@ -17,6 +25,9 @@ pub data Application { operator: Size, first_operand: Size, arity: Size }
 pub type Index {
   pool: read Pool,
   nodes: List<u32>,
+
+  // The symbol of each of those, so that finding a range needn't wait for the nodes' own memory.
+  symbols: List<u32>,
 
   // Where each class's nodes start, and then where the last one's end.
   starts: List<u32>,
@@ -46,7 +57,7 @@ pub fn Index.of(pool: Pool) -> Index {
 
   for class in 0..pool.class_count() { starts[class + 1] += starts[class] }
   nodes.sort_by_int(node => (Int(pool.nodes[node].class) << 32) | Int(pool.nodes[node].symbol))
-  Index { pool, nodes, starts }
+  Index { pool, symbols: nodes.map(node => pool.nodes[node].symbol), nodes, starts }
 }
 
 // Calls `visit` for each match, with the class that each part fits. `symbols` has the pool's symbol
@@ -58,57 +69,152 @@ pub fn Index.each_match<E>(
   order: Order,
   visit: fn([u32]) fails E,
 ) {
-  var classes = List.filled(parts.size, u32(0)), choices = List<Choice>()
+  var search = Search.new(Query { index: self, parts, symbols })
   for step in 0..@pool.class_count() {
     root = order.class_at(step, @pool.class_count())
     if @starts[root] == @starts[root + 1] { continue }  // It was merged into another class.
 
-    classes[0] = u32(root)
-    var at = 0
-    loop {
-      if at == parts.size {
-        visit(classes)
-      } else {
-        match parts[at] {
-          :variable(first) => if classes[at] == classes[first] {
-            at += 1
-            continue
-          }
-          :operator(application) => {
-            (next, end) = @range(classes[at], symbols[application.operator])
-            if next < end { choices.push(Choice { part: at, application, next, end }) }
-          }
-        }
-      }
-
-      at = @choose_next(edit choices, edit classes) else break
-    }
+    search.start(u32(root))
+    while search.advance() { visit(search.classes) }
   }
 }
 
 // Returns where the index has the nodes of a class that have this symbol.
 fn Index.range(self, class: u32, symbol: u32) -> (Size, Size) {
   start = Int(@starts[class])
-  members = @nodes[start..@starts[class + 1]]
+  members = @symbols[start..@starts[class + 1]]
   (
-    start + members.partition_point(node => @pool.nodes[node].symbol < symbol),
-    start + members.partition_point(node => @pool.nodes[node].symbol <= symbol),
+    start + members.partition_point(other => other < symbol),
+    start + members.partition_point(other => other <= symbol),
   )
+}
+
+fn Index.operands_at(self, position: Size) -> [u32] { @pool.operands_of(@nodes[position]) }
+
+// A pattern, and where to look for it.
+type Query { index: read Index, parts: [Part], symbols: [u32] }
+
+// Returns the nodes of a class that have a part's operator.
+fn Query.choice(self, part: Size, class: u32) -> Choice {
+  :operator(application) = @parts[part] else panic("a variable has no nodes to choose from")
+  (next, end) = @index.range(class, @symbols[application.operator])
+  Choice { part, application, next, end }
+}
+
+// Goes through the matches of one class at a time. They come in order of their lists of nodes, and
+// a run's result depends on that order.
+type Search {
+  query: Query,
+
+  // The class that each part fits, and the node that each operator does.
+  classes: List<u32>,
+  nodes: List<u32>,
+
+  choices: List<Choice> = [],
+  is_at_start: Bool = false,
+
+  // Lists of nodes that come before this one are left out. It's emptied once the search is past it.
+  first_nodes: List<u32> = [],
+
+  steps_left: Int,
+  sieve: Sieve? = none,
+}
+
+fn Search.new(query: Query) -> Search {
+  Search {
+    query,
+    classes: List.filled(query.parts.size, u32(0)),
+    nodes: List.filled(query.symbols.size, u32(0)),
+    steps_left: query.most_steps(),
+  }
+}
+
+// A search can save up for a few passes over the graph, and no more.
+fn Query.most_steps(self) -> Int { steps_per_part * (@index.nodes.size + @parts.size) }
+
+fn Search.earn_steps(edit self) {
+  @steps_left = min(@steps_left + steps_per_part * @query.parts.size, @query.most_steps())
+}
+
+fn Search.start(edit self, root: u32) {
+  @classes[0] = root
+  @choices.clear()
+  @is_at_start = true
+  @first_nodes.clear()
+}
+
+// Goes on to the class's next match, and returns false if it has no more.
+fn Search.advance(edit self) -> Bool {
+  var at = 0
+  if not replace(edit @is_at_start, false) { at = @choose_next() else return false }
+  while at < @query.parts.size {
+    @steps_left -= 1
+    match @query.parts[at] {
+      :variable(first) => if @classes[at] == @classes[first] {
+        at += 1
+        continue
+      }
+      :operator(application) => if @steps_left < 0 and @sieve is none {
+        @restart_with_sieve(application.operator)
+      } else {
+        @open(at)
+      }
+    }
+
+    at = @choose_next() else return false
+  }
+
+  @earn_steps()
+  true
+}
+
+// The nodes that were chosen blindly may lead nowhere, so they're chosen again.
+fn Search.restart_with_sieve(edit self, chosen_count: Size) {
+  @sieve = Sieve {}
+  if @first_nodes.size < chosen_count { @first_nodes = copy @nodes[..chosen_count] }
+  @choices.clear()
+  @open(0)
+}
+
+// Stacks the nodes that are to be tried for a part.
+fn Search.open(edit self, part: Size) {
+  var choice = @query.choice(part, @classes[part])
+  if @first_nodes.get(choice.application.operator) is some(first) {
+    choice.next += @query.index.nodes[choice.next..choice.end].partition_point(node => node < first)
+  }
+
+  if choice.next < choice.end { @choices.push(choice) }
 }
 
 // Takes the next node of the latest choice that has one left, and gives its operands to their
 // parts. Returns the part to go on from, or none if every choice is used up.
-fn Index.choose_next(self, edit choices: List<Choice>, edit classes: List<u32>) -> Size? {
-  while choices.pop() is some(choice) {
-    for at in choice.next..choice.end {
-      operands = @pool.operands_of(@nodes[at])
-      if operands.size != choice.application.arity { continue }
+fn Search.choose_next(edit self) -> Size? {
+  while @choices.pop() is some(choice) {
+    at = @next_candidate(choice)
+    if at == choice.end { continue }
+    if at + 1 < choice.end { @choices.push(Choice { ..choice, next: at + 1 }) }
 
-      for i, class in operands { classes[choice.application.first_operand + i] = class }
-      if at + 1 < choice.end { choices.push(Choice { ..choice, next: at + 1 }) }
-      return choice.part + 1
+    Application { operator, first_operand, .. } = choice.application
+    @nodes[operator] = @query.index.nodes[at]
+    if @first_nodes.get(operator) is some(first) and first != @nodes[operator] {
+      @first_nodes.clear()
     }
+
+    for i, class in @query.index.operands_at(at) { @classes[first_operand + i] = class }
+    if choice.part == 0 { @earn_steps() }
+    return choice.part + 1
   }
 
   none
+}
+
+// Returns where a choice has its next node that's worth trying, or else its end.
+fn Search.next_candidate(edit self, choice: Choice) -> Size {
+  if edit @sieve is some(sieve) { return sieve.next_fit(@query, choice) }
+  for at in choice.next..choice.end {
+    if @query.index.operands_at(at).size == choice.application.arity { return at }
+    @steps_left -= 1
+  }
+
+  choice.end
 }

@@ -1,5 +1,5 @@
 import random { Rng }
-import ./samples { live_nodes, random_pool, symbol_count }
+import ./samples { live_nodes, random_leader, random_pool, symbol_count }
 
 // Returns a pattern with up to three operators, whose variables are often repeated.
 fn random_parts(edit rng: Rng) -> List<Part> {
@@ -22,7 +22,7 @@ fn random_parts(edit rng: Rng) -> List<Part> {
 }
 
 // The plain version extends every partial match by one part at a time, and reads the whole pool for
-// each.
+// each. So it lists a class's matches in order of their nodes.
 fn plain_matches(pool: Pool, parts: [Part], symbols: [u32]) -> List<List<u32>> {
   roots = Set.of(live_nodes(pool).map(node => pool.nodes[node].class)).keys()
   var found: List<List<u32>> = roots.map(root => copy [root][..])
@@ -56,5 +56,46 @@ test "a search finds just the matches that the plain version does, once each" (s
     index.each_match(parts, symbols, order, classes => found.push(classes))
     expect found.sorted() == plain_matches(pool, parts, symbols).sorted()
     expect Set.of(found).size == found.size
+  }
+}
+
+// Returns a pool of two symbols and a few classes, each with many nodes.
+fn crowded_pool(edit rng: Rng) -> Pool {
+  var pool = Pool.new()
+  class_count = rng.between(1, 8)
+  for leaf in 0..class_count { _ = pool.add(u32(2 + leaf), []) }
+  for _ in 0..rng.below(120) {
+    operands = List.filled_by(rng.between(1, 2), _ => random_leader(pool, edit rng))
+    symbol = u32(rng.below(2))
+    if pool.find(symbol, operands) is not none { continue }
+
+    owner = u32(rng.below(rng.between(1, class_count)))
+    class = pool.add(symbol, operands) else panic("there's room")
+    if rng.chance(0.9) { _ = pool.merge(owner, class) }
+  }
+
+  pool
+}
+
+test "the matches and their order don't depend on when a search takes up its sieve" (seed: u32) {
+  var rng = random.new(seed)
+  pool = crowded_pool(edit rng)
+  index = Index.of(pool)
+  for _ in 0..10 {
+    (parts, symbols) = (random_parts(edit rng), List.filled_by(3, _ => u32(rng.below(2))))
+    plain = plain_matches(pool, parts, symbols)
+    var search = Search.new(Query { index, parts, symbols })
+    for root in Set.of(live_nodes(pool).map(node => pool.nodes[node].class)) {
+      if rng.chance(0.5) { search.sieve = none }
+      search.start(root)
+      var found = List<List<u32>>()
+      while search.advance() {
+        found.push(search.classes)
+        if rng.chance(0.1) { search.steps_left = -1000 }
+      }
+
+      expect found == plain.filter(classes => classes[0] == root)
+      if rng.chance(0.3) { search.steps_left = -1000 }
+    }
   }
 }
