@@ -55,6 +55,19 @@ test "a node that doesn't fit hides no match of its class" {
   expect graph.search(pattern(sums(3))).size == 8
 }
 
+test "factoring is quick in a large class, whichever operand is the repeated one" {
+  (product, left, right) = each(
+    ("*:4(X, 0)", "+(*:4(X, Y), *:4(X, Z))", "*:4(X, +(Y, Z))"),
+    ("*:4(0, X)", "+(*:4(Y, X), *:4(Z, X))", "*:4(+(Y, Z), X)"),
+  )
+
+  var graph = new_graph()
+  products = List.filled_by(100_000, i => term(edit graph, product.replace("X", "x{i}")))
+  handle = graph.hold(graph.add(op("+"), products[..2]))
+  expect summary(graph.run([rule(product, "0"), rule(left, right)], 1000, 2)) == (:limit, 2, 0)
+  expect graph.node_count() == 300_002 and held_cost(graph, handle) == 3
+}
+
 // A tree of operators. In a pattern or a formula, each has one more operand, ahead of the others.
 type Shape { number: Int, operands: List<Shape> }
 
