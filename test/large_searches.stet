@@ -108,10 +108,56 @@ fn measure_deep_pattern() {
   measure("a deep pattern", graph, :apply(:f, [left]), 0)
 }
 
+// One of a node's two operands.
+type Side = left | right
+
+fn Side.pair<T: Copy>(self, chosen: T, other: T) -> List<T> {
+  if self is :left { [chosen, other] } else { [other, chosen] }
+}
+
+// Adds a g node for each factor, with a new leaf as its other operand.
+fn products(edit graph: Graph<Op>, factors: [Class], side: Side) -> List<Class> {
+  factors.map(factor => {
+    leaf = fresh_leaf(edit graph)
+    graph.add(:g, side.pair(factor, leaf))
+  })
+}
+
+// What a crowd of products is added to. In each, every factor is in common just once.
+type Partner = another_crowd | each_product | each_factor
+
+fn measure_factoring(partner: Partner, crowd_side: Side, inside_crowd: Side, inside_partner: Side) {
+  var graph = Graph<Op>.new(cost_of)
+  factors = List.filled_by(count, _ => fresh_leaf(edit graph))
+  members = products(edit graph, factors, inside_crowd)
+  large = merged(edit graph, members)
+  var partners = copy factors, other = variable("X")
+  if partner is not :each_factor {
+    partners = products(edit graph, factors, inside_partner)
+    other = :apply(:g, inside_partner.pair(variable("X"), variable("Z")))
+  }
+
+  if partner is :another_crowd { partners = [merged(edit graph, partners)] }
+  for class in partners { _ = graph.add(:f, crowd_side.pair(large, class)) }
+
+  product = Pattern<Op>.apply(:g, inside_crowd.pair(variable("X"), variable("Y")))
+  name = "a crowd on the {crowd_side} of {partner}, factors {inside_crowd} and {inside_partner}"
+  measure(name, graph, :apply(:f, crowd_side.pair(product, other)), count)
+}
+
 fn main() {
   measure_shared_crowd(arity: 1)
   measure_shared_crowd(arity: 2)
   measure_two_crowds()
   measure_wide_pattern()
   measure_deep_pattern()
+  for partner in Partner.all {
+    for crowd_side in Side.all {
+      for inside_crowd in Side.all {
+        for inside_partner in Side.all {
+          measure_factoring(partner, crowd_side, inside_crowd, inside_partner)
+        }
+      }
+    }
+  }
 }
