@@ -20,6 +20,7 @@ None.
 14. No rule applies more matches in a round than its cap, even if the round collects.
 15. A run in which no rule has a cap is no slower for the support of caps, and its result doesn't depend on it.
 16. If a pattern repeats no variable, a search or a round finds its matches in about the pattern's size times the graph's, plus the time to list them.
+17. The time for X * Y + X * Z grows about as the graph and the matches do, whichever operand is repeated. README.md says which patterns that repeat a variable can still be slow.
 
 ## Other rules
 The owner has settled these:

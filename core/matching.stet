@@ -2,7 +2,7 @@
 //
 // No match is found twice. Live nodes all differ, so the classes of a pattern's variables settle
 // which node each of its operators fits, and two choices of nodes can't give the same match.
-part sieve
+part links, sieve
 
 import ./pool { Pool }
 
@@ -35,6 +35,8 @@ pub type Index {
 
 // The nodes that are still to be tried for a part, as a range of the index.
 type Choice { part: Size, application: Application, next: Size, end: Size }
+
+fn Choice.size(self) -> Size { @end - @next }
 
 // The order in which a search tries the classes for a pattern's root. `down_from` starts just below
 // its number, and after class 0 goes on from the last, so it still tries each class once.
@@ -94,9 +96,14 @@ fn Index.operands_at(self, position: Size) -> [u32] { @pool.operands_of(@nodes[p
 // A pattern, and where to look for it.
 type Query { index: read Index, parts: [Part], symbols: [u32] }
 
+fn Query.application(self, part: Size) -> Application {
+  :operator(application) = @parts[part] else panic("the part is an operator")
+  application
+}
+
 // Returns the nodes of a class that have a part's operator.
 fn Query.choice(self, part: Size, class: u32) -> Choice {
-  :operator(application) = @parts[part] else panic("a variable has no nodes to choose from")
+  application = @application(part)
   (next, end) = @index.range(class, @symbols[application.operator])
   Choice { part, application, next, end }
 }
@@ -170,7 +177,7 @@ fn Search.advance(edit self) -> Bool {
 
 // The nodes that were chosen blindly may lead nowhere, so they're chosen again.
 fn Search.restart_with_sieve(edit self, chosen_count: Size) {
-  @sieve = Sieve {}
+  @sieve = Sieve { links: Links.of(@query) }
   if @first_nodes.size < chosen_count { @first_nodes = copy @nodes[..chosen_count] }
   @choices.clear()
   @open(0)
@@ -179,6 +186,7 @@ fn Search.restart_with_sieve(edit self, chosen_count: Size) {
 // Stacks the nodes that are to be tried for a part.
 fn Search.open(edit self, part: Size) {
   var choice = @query.choice(part, @classes[part])
+  if edit @sieve is some(sieve) { sieve.links.narrow(@query, choice, @classes) }
   if @first_nodes.get(choice.application.operator) is some(first) {
     choice.next += @query.index.nodes[choice.next..choice.end].partition_point(node => node < first)
   }
@@ -210,7 +218,7 @@ fn Search.choose_next(edit self) -> Size? {
 
 // Returns where a choice has its next node that's worth trying, or else its end.
 fn Search.next_candidate(edit self, choice: Choice) -> Size {
-  if edit @sieve is some(sieve) { return sieve.next_fit(@query, choice) }
+  if edit @sieve is some(sieve) { return sieve.next_candidate(@query, choice) }
   for at in choice.next..choice.end {
     if @query.index.operands_at(at).size == choice.application.arity { return at }
     @steps_left -= 1

@@ -1,12 +1,12 @@
 import random { Rng }
 import ./samples { live_nodes, random_leader, random_pool, symbol_count }
 
-// Returns a pattern with up to three operators, whose variables are often repeated.
-fn random_parts(edit rng: Rng) -> List<Part> {
+// Returns a pattern whose variables are often repeated.
+fn random_parts(edit rng: Rng, max_operators: Int = 3, min_arity: Int = 0) -> List<Part> {
   var parts = List<Part>(), variables = List<Size>(), size = 1, operators = 0
   while parts.size < size {
-    if operators < 3 and rng.chance(0.6) {
-      arity = rng.below(3)
+    if operators < max_operators and rng.chance(0.6) {
+      arity = rng.between(min_arity, 2)
       parts.push(:operator(Application { operator: operators, first_operand: size, arity }))
       size += arity
       operators += 1
@@ -59,14 +59,18 @@ test "a search finds just the matches that the plain version does, once each" (s
   }
 }
 
+fn random_symbol(edit rng: Rng) -> u32 {
+  if rng.chance(0.85) { 0 } else { 1 }
+}
+
 // Returns a pool of two symbols and a few classes, each with many nodes.
 fn crowded_pool(edit rng: Rng) -> Pool {
   var pool = Pool.new()
   class_count = rng.between(1, 8)
   for leaf in 0..class_count { _ = pool.add(u32(2 + leaf), []) }
-  for _ in 0..rng.below(120) {
+  for _ in 0..rng.below(80) {
     operands = List.filled_by(rng.between(1, 2), _ => random_leader(pool, edit rng))
-    symbol = u32(rng.below(2))
+    symbol = random_symbol(edit rng)
     if pool.find(symbol, operands) is not none { continue }
 
     owner = u32(rng.below(rng.between(1, class_count)))
@@ -82,7 +86,9 @@ test "the matches and their order don't depend on when a search takes up its sie
   pool = crowded_pool(edit rng)
   index = Index.of(pool)
   for _ in 0..10 {
-    (parts, symbols) = (random_parts(edit rng), List.filled_by(3, _ => u32(rng.below(2))))
+    min_arity = rng.below(3)
+    parts = random_parts(edit rng, 4, min_arity)
+    symbols = List.filled_by(4, _ => random_symbol(edit rng))
     plain = plain_matches(pool, parts, symbols)
     var search = Search.new(Query { index, parts, symbols })
     for root in Set.of(live_nodes(pool).map(node => pool.nodes[node].class)) {
@@ -98,4 +104,25 @@ test "the matches and their order don't depend on when a search takes up its sie
       if rng.chance(0.3) { search.steps_left = -1000 }
     }
   }
+}
+
+test "two parts that look far into one class each find a node of their own" {
+  // Class 0 has symbol 0 over each of 40 leaves, and the root has that class twice.
+  var pool = Pool.new()
+  for symbol in 0..40 { _ = pool.add(u32(2 + symbol), []) }
+  for leaf in 0..40 { _ = pool.merge(0, try pool.add(0, [u32(leaf)])) }
+  root = try pool.add(1, [pool.leader(0), pool.leader(0)])
+
+  var parts = List<Part>(), first_operand = 1
+  for operator, arity in [2, 1, 1, 0, 0] {
+    parts.push(:operator(Application { operator, first_operand, arity }))
+    first_operand += arity
+  }
+
+  (index, symbols) = (Index.of(pool), [u32(1), 0, 0, 2 + 30, 2 + 20])
+  var search = Search.new(Query { index, parts, symbols })
+  search.steps_left = -1000
+  search.start(root)
+  expect search.advance() and search.classes[3..] == [30, 20]
+  expect not search.advance()
 }

@@ -1,14 +1,16 @@
 // Keeps a search from choosing a node unless all of the pattern below it can fit too.
 //
-// It takes no account of a variable that two operators share. If there's none, each node that it
-// lets through leads to a match. It works out each part for each class at most once, and only when
-// it's asked, since a large pattern can reach few of a large graph's classes.
+// Its verdicts take no account of a variable that two operators share, which is left to its links.
+// If there's none, each node that it lets through leads to a match. It works out each part for each
+// class at most once, and only when it's asked, since a large pattern may reach few of the classes.
 part of matching
 
 // Reading this many nodes again is about as quick as looking up what was found in them.
 const few_nodes = 8
 
 type Sieve {
+  links: Links,
+
   // Whether a part fits a class, by the part and the class's page.
   verdicts: Map<(Size, u32), Page> = Map(),
 
@@ -30,6 +32,19 @@ type Trial { choice: Choice, operand: Size = 0 }
 fn Trial.pass_over_node(edit self) {
   @choice.next += 1
   @operand = 0
+}
+
+// Returns where a choice has its next node that fits and is on any shortlist, or else its end.
+fn Sieve.next_candidate(edit self, query: Query, choice: Choice) -> Size {
+  if @links.shortlists[choice.application.operator] is none { return @next_fit(query, choice) }
+
+  var next = choice.next
+  while @links.next_listed(choice.application.operator, next) is some(at) {
+    if @scan(query, Choice { ..choice, next: at, end: at + 1 }) == at { return at }
+    next = at + 1
+  }
+
+  choice.end
 }
 
 // Returns where a choice has its next node that fits, or else its end.
