@@ -1,6 +1,7 @@
 // Whose turn it is at a rule's cap.
-import egraph { Graph }
-import ./terms { Op, cost_of, held_cost, holding, rule, summary, term }
+import egraph { Graph, Handle, Match, Pattern, Rule }
+import random
+import ./terms { Op, cost_of, held_cost, holding, op, pattern, rule, summary, term }
 
 // A test that calls this runs once for each order of the three.
 fn in_any_order(texts: [Str]) -> List<Text> {
@@ -32,4 +33,53 @@ test "a collection gives no class a second turn before another has had its first
   expect summary(graph.run([rule("f:5(X)", "f:5(s(X))", cap: 1)], 12, 3)) == (:limit, 3, 1)
   expect graph.node_count() == 12
   for handle in handles { expect graph.nodes(graph.class_of(handle)).count() == 2 }
+}
+
+const full_count = 20
+
+// Makes the cheapest formula of a class cheaper by 1. So each class always has just one match to
+// take, and its cost shows how many turns it has had.
+fn count_down(graph: Graph<Op>, found: Match) -> Pattern<Op>? {
+  leaf = try graph.nodes(found.variables["X"]).first()
+  cost = graph.cheapest().cost(found.class) catch _ { panic("the costs are small") }
+  if cost != leaf.operator().cost { return none }
+  :apply(op("f", 0), [:apply(op(leaf.operator().name, leaf.operator().cost - 1), [])])
+}
+
+// Holds some classes to count down, among nodes that a collection will remove. Some of those are
+// the oldest of a held class. It takes at most six nodes for each class.
+fn hold_counters(edit graph: Graph<Op>, count: Int, seed: u32) -> List<Handle> {
+  var rng = random.new(seed)
+  spares = List.filled_by(count, i => term(edit graph, "spare{i}:99"))
+  var handles = List<Handle>()
+  for i in rng.sample(List.filled_by(count, n => n), count) {
+    for j in 0..rng.below(4) { _ = term(edit graph, "unwanted{i}_{j}") }
+    handles.push(holding(edit graph, "f:0(x{i}:{full_count})"))
+    if rng.chance(0.5) {
+      graph.merge(spares[i], graph.class_of(handles[handles.size - 1]))
+    }
+  }
+
+  handles
+}
+
+test "the classes take equal turns, and in the same order however often it collects" (seed: u32) {
+  var rng = random.new(seed)
+  count = rng.between(2, 6)
+  (cap, budget) = (rng.between(1, count - 1), rng.between(2 * count, 6 * count - 2))
+  var rules: List<Rule<Op>> = [Rule.computed(pattern("f:0(X)"), count_down, cap)]
+  if rng.chance(0.5) { rules.push(rule("f:0(X)", "g:30(s(X))")) }
+
+  for limit in 1..=10 {
+    turns = [6 * count, 1000].map(capacity => {
+      var graph = Graph<Op>.new(cost_of, capacity)
+      handles = hold_counters(edit graph, count, seed)
+      expect graph.run(rules, budget, limit).stop == :limit
+      handles.map(handle => full_count - held_cost(graph, handle))
+    })
+
+    expect turns[0].sum() == cap * limit
+    expect turns[0].all(taken => taken - cap * limit / count is 0 | 1)
+    expect turns[0] == turns[1]
+  }
 }
