@@ -12,12 +12,10 @@ pub data Match { class: Class, variables: Map<Text, Class> }
 pub fn Graph.search(self, pattern: Pattern<Op>) -> List<Match> {
   template = Template.of(pattern)
   var matches = List<Match>()
-  @each_match(
-    Index.of(@pool),
-    template,
-    :upward,
-    classes => matches.push(@match_of(template, classes)),
-  )
+  symbols = @symbols_of(template) else return matches
+  index = Index.of(@pool)
+  query = Query { index, parts: template.parts, symbols }
+  query.each_match(classes => matches.push(@match_of(template, classes)))
   matches
 }
 
@@ -54,21 +52,11 @@ fn Template.of(pattern: Pattern<Op>) -> Template<Op> {
   template
 }
 
-// Calls `visit` for each match, with the class that each of the template's parts fits.
-fn Graph.each_match<Op: Key + Copy + Owned, E>(
-  self,
-  index: Index,
-  template: Template<Op>,
-  order: Order,
-  visit: fn([u32]) fails E,
-) {
+// Returns none if the graph lacks one of the template's operators, and so has no match for it.
+fn Graph.symbols_of(self, template: Template<Op>) -> List<u32>? {
   var symbols = List<u32>()
-  for operator in template.operators {
-    symbol = @operators.position(operator) else return
-    symbols.push(u32(symbol))
-  }
-
-  index.each_match(template.parts, symbols, order, visit)
+  for operator in template.operators { symbols.push(u32(try @operators.position(operator))) }
+  symbols
 }
 
 fn Graph.match_of(self, template: Template<Op>, classes: [u32]) -> Match {

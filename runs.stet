@@ -72,12 +72,12 @@ pub fn Graph.run(
   }
 
   var watch = patience.map(rounds => Watch { patience: rounds, costs: @held_costs() })
-  var bookmarks = List.filled(rules.size, Bookmark {})
+  var turns = Turns.new(rules.size)
   while run.rounds < limit {
     invariant @is_reached_by(run, old self) and run.rounds <= limit
 
     run.rounds += 1
-    if @run_round(rules, edit bookmarks, budget, edit run, proof_only(old self)) is some(stop) {
+    if @run_round(rules, edit turns, budget, edit run, proof_only(old self)) is some(stop) {
       run.stop = stop
       break
     }
@@ -129,7 +129,7 @@ type Rewrite { class: u32, template: Size, first_argument: Size }
 fn Graph.run_round(
   edit self,
   rules: [Rule<Op>],
-  edit bookmarks: List<Bookmark>,
+  edit turns: Turns,
   budget: Int,
   edit run: Run,
   start: ProofOnly<Graph<Op>>,
@@ -137,9 +137,7 @@ fn Graph.run_round(
   proved require @is_reached_by(run, start)
   claim @is_reached_by(run, start) and run.rounds == old run.rounds and result is not some(:limit)
 
-  var round = @find_rewrites(rules, edit bookmarks) catch BadAnswer { rule } {
-    return :bad_rule(rule)
-  }
+  var round = @find_rewrites(rules, edit turns) catch BadAnswer { rule } { return :bad_rule(rule) }
 
   var is_saturated = true
   for at in 0..round.rewrites.size {
@@ -160,6 +158,7 @@ fn Graph.run_round(
     }
 
     follow(edit round.new_classes, collection)
+    turns.follow(collection.new_classes)
     retried = @rewrite(round, at)
     if retried is :full { return :no_room }
   }
@@ -195,12 +194,12 @@ data BadAnswer { rule: Int }
 
 // The order decides what has been gained when the pool fills, and so whether the budget is enough.
 // Rules with fewer matches go first, so that one which fits everywhere can't crowd them out.
-fn Graph.find_rewrites(self, rules: [Rule<Op>], edit bookmarks: List<Bookmark>) -> Round<Op> {
+fn Graph.find_rewrites(self, rules: [Rule<Op>], edit turns: Turns) -> Round<Op> {
   var round = Round<Op> { new_classes: @unmoved_classes() }
   index = Index.of(@pool)
   var batches = List<List<Rewrite>>()
   for at, rule in rules {
-    batch = @rewrites_of(rule, index, edit round, edit bookmarks[at]) catch _ {
+    batch = @rewrites_of(rule, at, index, edit round, edit turns) catch _ {
       fail BadAnswer { rule: at }
     }
 
@@ -212,85 +211,89 @@ fn Graph.find_rewrites(self, rules: [Rule<Op>], edit bookmarks: List<Bookmark>) 
   round
 }
 
-// The class at which a rule's cap last ran out. Its next search starts below that, so the classes
-// take turns. New classes are numbered above the old ones, so going down, they can't hold it up. It
-// isn't renumbered by a collection, since any number will do as a place to start.
-type Bookmark { class: Size = 0 }
-
 // A rule whose matches all fit its cap is treated like one that has none. Otherwise the cap is
 // spent only on those that would change something, or the same ones would use it up in every round.
 fn Graph.rewrites_of(
   self,
   rule: Rule<Op>,
+  position: Size,
   index: Index,
   edit round: Round<Op>,
-  edit bookmark: Bookmark,
+  edit turns: Turns,
 ) -> List<Rewrite> {
   claim if succeeds and rule.cap is some(cap) { result.size <= cap }
 
+  symbols = @symbols_of(rule.left) else return []
+  query = Query { index, parts: rule.left.parts, symbols }
+  if rule.right is :fixed(right) { round.templates.push(right.template) }
   (template_count, argument_count) = (round.templates.size, round.arguments.size)
-  whole = @gather(rule, index, edit round, :upward, skips_done: false)
-  if whole.cut_at is none { return whole.rewrites }
+  var batch = Batch { skips_done: false }
+  query.each_match(classes => {
+    invariant batch.is_within(rule.cap)
 
-  round.templates.truncate(template_count)
-  round.arguments.truncate(argument_count)
-  share = @gather(rule, index, edit round, :down_from(bookmark.class), skips_done: true)
-  if share.cut_at is some(class) { bookmark.class = class }
-  share.rewrites
+    if @consider(rule, classes, edit round, edit batch) is :no_room { fail OverCap {} }
+  }) catch OverCap(_) {
+    round.templates.truncate(template_count)
+    round.arguments.truncate(argument_count)
+    batch = Batch { skips_done: true }
+    turns.offer(position, query, classes => {
+      invariant batch.is_within(rule.cap)
+
+      @consider(rule, classes, edit round, edit batch)
+    })
+  }
+
+  batch.apart.append(take batch.overlapping)
+  batch.apart
 }
-
-// What a round takes of one rule's matches, and if the cap left any out, the class of the last that
-// it took.
-type Batch { rewrites: List<Rewrite>, cut_at: u32? }
 
 // Ends a search at the first match that the cap has no room for.
 data OverCap {}
 
-// Matches that overlap are rivals, since a formula can seldom use both. So those that overlap none
-// of the earlier ones go first.
-fn Graph.gather(
+// What a round takes of one rule's matches. Those that overlap are rivals, since a formula can
+// seldom use both. So those that overlap none of the earlier ones go first.
+type Batch {
+  skips_done: Bool,
+  apart: List<Rewrite> = [],
+  overlapping: List<Rewrite> = [],
+  covered: BitSet = BitSet.new(),
+}
+
+fn Batch.size(self) -> Int { @apart.size + @overlapping.size }
+
+spec fn Batch.is_within(self, cap: Cap?) -> Bool { cap is not some(most) or @size() <= most }
+
+// Adds a match to its rule's batch, if there's anything to do for it and the cap has room.
+fn Graph.consider(
   self,
   rule: Rule<Op>,
-  index: Index,
+  classes: [u32],
   edit round: Round<Op>,
-  order: Order,
-  skips_done: Bool,
-) -> Batch {
-  claim if succeeds and rule.cap is some(cap) { result.rewrites.size <= cap }
+  edit batch: Batch,
+) -> Verdict {
+  claim if (old batch).is_within(rule.cap) { batch.is_within(rule.cap) }
 
   // A rule only leaves matches out if it has a cap, and has used all of it.
-  claim if succeeds and result.cut_at is not none { rule.cap == result.rewrites.size }
+  claim if succeeds and result is :no_room { rule.cap == batch.size() }
 
-  var apart = List<Rewrite>(), overlapping = List<Rewrite>(), covered = BitSet.new()
-  var latest = nothing, cut_at: u32? = none
-  if rule.right is :fixed(right) { round.templates.push(right.template) }
-  @each_match(index, rule.left, order, classes => {
-    invariant if rule.cap is some(cap) { apart.size + overlapping.size <= cap }
-
-    rewrite = match rule.right {
-      :fixed(right) => {
-        if skips_done and @has_right_side(classes, right) { return }
-        round.plan(classes, right.sources)
-      }
-      :computed(ask) => {
-        answer = ask(self, @match_of(rule.left, classes)) else return
-        right = RightSide.of(answer, rule.left)
-        if skips_done and @has_right_side(classes, right) { return }
-        round.templates.push(take right.template)
-        round.plan(classes, right.sources)
-      }
+  rewrite = match rule.right {
+    :fixed(right) => {
+      if batch.skips_done and @has_right_side(classes, right) { return :passed_over }
+      round.plan(classes, right.sources)
     }
-
-    if rule.cap == apart.size + overlapping.size { fail OverCap {} }
-    latest = classes[0]
-    is_apart = try_cover(edit covered, rule.left.parts, classes)
-    if is_apart { apart.push(rewrite) } else { overlapping.push(rewrite) }
-  }) catch OverCap(_) {
-    cut_at = latest
+    :computed(ask) => {
+      answer = ask(self, @match_of(rule.left, classes)) else return :passed_over
+      right = RightSide.of(answer, rule.left)
+      if batch.skips_done and @has_right_side(classes, right) { return :passed_over }
+      round.templates.push(take right.template)
+      round.plan(classes, right.sources)
+    }
   }
 
-  apart.append(overlapping)
-  Batch { rewrites: apart, cut_at }
+  if rule.cap == batch.size() { return :no_room }
+  is_apart = try_cover(edit batch.covered, rule.left.parts, classes)
+  if is_apart { batch.apart.push(rewrite) } else { batch.overlapping.push(rewrite) }
+  :taken
 }
 
 // Says whether a match's class already has this right side, so that applying it would do nothing.

@@ -23,7 +23,7 @@ pub data Application { operator: Size, first_operand: Size, arity: Size }
 // The live nodes, in order of class and then symbol. Without it, each user of a large class would
 // have to read the whole class to find that it lacks some operator.
 pub type Index {
-  pool: read Pool,
+  pub readonly pool: read Pool,
   nodes: List<u32>,
 
   // The symbol of each of those, so that finding a range needn't wait for the nodes' own memory.
@@ -38,17 +38,6 @@ type Choice { part: Size, application: Application, next: Size, end: Size }
 
 fn Choice.size(self) -> Size { @end - @next }
 
-// The order in which a search tries the classes for a pattern's root. `down_from` starts just below
-// its number, and after class 0 goes on from the last, so it still tries each class once.
-pub type Order = upward | down_from(Size)
-
-fn Order.class_at(self, step: Size, class_count: Size) -> Size {
-  match self {
-    :upward => step
-    :down_from(start) => (min(start, class_count) - 1 - step).floor_mod(class_count)
-  }
-}
-
 pub fn Index.of(pool: Pool) -> Index {
   var nodes = List<u32>(), starts = List.filled(pool.class_count() + 1, u32(0))
   for at, node in pool.nodes {
@@ -60,25 +49,6 @@ pub fn Index.of(pool: Pool) -> Index {
   for class in 0..pool.class_count() { starts[class + 1] += starts[class] }
   nodes.sort_by_int(node => (Int(pool.nodes[node].class) << 32) | Int(pool.nodes[node].symbol))
   Index { pool, symbols: nodes.map(node => pool.nodes[node].symbol), nodes, starts }
-}
-
-// Calls `visit` for each match, with the class that each part fits. `symbols` has the pool's symbol
-// for each of the pattern's operators.
-pub fn Index.each_match<E>(
-  self,
-  parts: [Part],
-  symbols: [u32],
-  order: Order,
-  visit: fn([u32]) fails E,
-) {
-  var search = Search.new(Query { index: self, parts, symbols })
-  for step in 0..@pool.class_count() {
-    root = order.class_at(step, @pool.class_count())
-    if @starts[root] == @starts[root + 1] { continue }  // It was merged into another class.
-
-    search.start(u32(root))
-    while search.advance() { visit(search.classes) }
-  }
 }
 
 // Returns where the index has the nodes of a class that have this symbol.
@@ -93,8 +63,19 @@ fn Index.range(self, class: u32, symbol: u32) -> (Size, Size) {
 
 fn Index.operands_at(self, position: Size) -> [u32] { @pool.operands_of(@nodes[position]) }
 
-// A pattern, and where to look for it.
-type Query { index: read Index, parts: [Part], symbols: [u32] }
+// A pattern, and where to look for it. `symbols` has the pool's symbol for each of its operators.
+pub data Query { index: read Index, parts: [Part], symbols: [u32] }
+
+// Calls `visit` for each match, with the class that each part fits.
+pub fn Query.each_match<E>(self, visit: fn([u32]) fails E) {
+  var search = Search.new(self)
+  for root in 0..@index.pool.class_count() {
+    if @index.starts[root] == @index.starts[root + 1] { continue }  // It was merged into another.
+
+    search.start(u32(root))
+    while search.advance() { visit(search.classes) }
+  }
+}
 
 fn Query.application(self, part: Size) -> Application {
   :operator(application) = @parts[part] else panic("the part is an operator")
@@ -110,11 +91,11 @@ fn Query.choice(self, part: Size, class: u32) -> Choice {
 
 // Goes through the matches of one class at a time. They come in order of their lists of nodes, and
 // a run's result depends on that order.
-type Search {
+pub type Search {
   query: Query,
 
   // The class that each part fits, and the node that each operator does.
-  classes: List<u32>,
+  pub readonly classes: List<u32>,
   nodes: List<u32>,
 
   choices: List<Choice> = [],
@@ -127,7 +108,7 @@ type Search {
   sieve: Sieve? = none,
 }
 
-fn Search.new(query: Query) -> Search {
+pub fn Search.new(query: Query) -> Search {
   Search {
     query,
     classes: List.filled(query.parts.size, u32(0)),
@@ -143,7 +124,7 @@ fn Search.earn_steps(edit self) {
   @steps_left = min(@steps_left + steps_per_part * @query.parts.size, @query.most_steps())
 }
 
-fn Search.start(edit self, root: u32) {
+pub fn Search.start(edit self, root: u32) {
   @classes[0] = root
   @choices.clear()
   @is_at_start = true
@@ -151,7 +132,7 @@ fn Search.start(edit self, root: u32) {
 }
 
 // Goes on to the class's next match, and returns false if it has no more.
-fn Search.advance(edit self) -> Bool {
+pub fn Search.advance(edit self) -> Bool {
   var at = 0
   if not replace(edit @is_at_start, false) { at = @choose_next() else return false }
   while at < @query.parts.size {

@@ -52,8 +52,7 @@ test "a search finds just the matches that the plain version does, once each" (s
     parts = random_parts(edit rng)
     symbols = List.filled_by(3, _ => u32(rng.below(symbol_count)))
     var found = List<List<u32>>()
-    order: Order = if rng.chance(0.5) { :upward } else { :down_from(rng.below(100)) }
-    index.each_match(parts, symbols, order, classes => found.push(classes))
+    Query { index, parts, symbols }.each_match(classes => found.push(classes))
     expect found.sorted() == plain_matches(pool, parts, symbols).sorted()
     expect Set.of(found).size == found.size
   }
