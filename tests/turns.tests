@@ -35,6 +35,27 @@ test "a collection gives no class a second turn before another has had its first
   for handle in handles { expect graph.nodes(graph.class_of(handle)).count() == 2 }
 }
 
+fn hold_merged(edit graph: Graph<Op>, texts: [Text]) -> Handle {
+  classes = texts.map(text => term(edit graph, text))
+  for class in classes { graph.merge(classes[0], class) }
+  graph.hold(classes[0])
+}
+
+test "a match isn't kept waiting by new ones in its own class" {
+  var graph = Graph<Op>.new(cost_of)
+  (first, second) = each(("a:30", "b"), ("b", "a:30"))
+  handle = hold_merged(edit graph, ["f:50(g({first}))", "f:50(g({second}))"])
+  _ = graph.run([rule("g(X)", "g(s(X))"), rule("f:50(g(X))", "h(X)", cap: 1)], 1000, 10)
+  expect held_cost(graph, handle) == 2
+}
+
+test "a match isn't kept waiting by others of its class whose work keeps being collected" {
+  var graph = Graph<Op>.new(cost_of, 8)
+  handle = hold_merged(edit graph, in_any_order(["f:5(b:9, x:0)", "f:5(c:9, x:0)", "f:5(a, x:0)"]))
+  _ = graph.run([rule("f:5(X, Y)", "g(X, X)", cap: 1)], 7, 10)
+  expect held_cost(graph, handle) == 3
+}
+
 const full_count = 20
 
 // Makes the cheapest formula of a class cheaper by 1. So each class always has just one match to
