@@ -1,5 +1,5 @@
 // Whose turn it is at a rule's cap.
-import egraph { Graph, Handle, Match, Pattern, Rule }
+import egraph { Cap, Graph, Handle, Match, Pattern, Rule }
 import random
 import ./terms { Op, cost_of, held_cost, holding, op, pattern, rule, summary, term }
 
@@ -103,4 +103,49 @@ test "the classes take equal turns, and in the same order however often it colle
     expect turns[0].all(taken => taken - cap * limit / count is 0 | 1)
     expect turns[0] == turns[1]
   }
+}
+
+// Adds a match of the left side for each of several leaves, in one class or two. Returns a handle
+// for each match's class, and one for its right side.
+fn hold_matches(edit graph: Graph<Op>, left: Str, seed: u32) -> List<(Handle, Handle)> {
+  var rng = random.new(seed), pairs = List<(Handle, Handle)>()
+  for i in 0..rng.between(3, 6) {
+    for part in ["x{i}", "g(x{i})", "g(y{i})"] { _ = holding(edit graph, part) }
+    root = holding(edit graph, left.replace("X", "x{i}").replace("Y", "y{i}"))
+    if i >= 2 {
+      graph.merge(graph.class_of(root), graph.class_of(pairs[rng.below(2)].0))
+    }
+
+    pairs.push((root, holding(edit graph, "mark:9(x{i})")))
+  }
+
+  pairs
+}
+
+test "every match that stays is taken in the end, whatever else the run does" (seed: u32) {
+  var rng = random.new(seed), roomy = Graph<Op>.new(cost_of)
+  left = each("f(X)", "f(g(X))", "f(g(X), g(Y))", "f(g(Y), g(X))")
+  _ = hold_matches(edit roomy, left, seed)
+
+  // What the rules add is costlier than the first nodes, so a collection keeps all of those.
+  budget = roomy.pool_size() + rng.below(10)
+  is_cramped = rng.chance(0.7)
+  var graph = Graph<Op>.new(cost_of, budget + if is_cramped { rng.between(6, 16) } else { 100_000 })
+  pairs = hold_matches(edit graph, left, seed)
+
+  // These make new matches below a root, beside it, and in a new class.
+  var floods: List<Rule<Op>> = [
+    rule("g(X)", "g(s(X))", Cap.of(rng.below(4))),
+    rule(left, left.replace("X", "s(X)"), rng.between(1, 3)),
+  ]
+
+  if is_cramped {
+    floods.push(rule("s(X)", "t:9({left.replace("Y", "X")})", cap: 1))
+  }
+
+  var rules = rng.sample(floods, rng.between(1, floods.size))
+  rules.insert(rng.between(0, rules.size), rule(left, "mark:9(X)", rng.between(1, 2)))
+
+  expect graph.run(rules, budget, 100).stop == :limit
+  for (root, mark) in pairs { expect graph.class_of(root) == graph.class_of(mark) }
 }
