@@ -22,6 +22,7 @@ None.
 16. If a pattern repeats no variable, a search or a round finds its matches in about the pattern's size times the graph's, plus the time to list them.
 17. The time for X * Y + X * Z grows about as the graph and the matches do, whichever operand is repeated. README.md says which patterns that repeat a variable can still be slow.
 18. The classes take turns at a rule's cap, and a collection doesn't change whose turn it is.
+19. A match that waits, and stays in the graph, is taken in the end if the run goes on, however many new matches appear and however often it collects.
 
 ## Other rules
 The owner has settled these:
@@ -55,5 +56,6 @@ These fill in the details:
 - If a rule's code fails with `StaleClass`, because it kept a class from before a collection, the run stops for that bad rule too. Of several bad rules, the first in my list is reported.
 - A rule with no more matches than its cap is treated just as if it had none.
 - A rule with more takes only matches whose class lacks their right side as the round begins. So those that are done don't use up the cap, and a run is never saturated while one waits (rule 11).
-- A rule's turns go from newer classes to older ones, and a round starts after the class that had the last. Two classes that are merged keep the older one's place. Within a class it always starts from the first match, so if one class has more than the cap to do at every turn, some of its own matches can go on waiting.
+- A rule's turns go from newer classes to older ones, and a round starts after the class that had the last. Two classes that are merged keep the older one's place.
+- A class's turn goes on from the match where its last one stopped. Matches that use newer nodes wait until it has been through those that it began with.
 - In the order of rules, only the matches that the round takes are counted.

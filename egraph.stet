@@ -430,6 +430,7 @@ pub fn Graph.collect(edit self, budget: Int) -> Collection fails BudgetTooSmall 
     classes_removed: @class_count() - pool.leader_count,
     old_first_class: @first_class,
     new_classes,
+    kept,
   }
 
   for _, edit class in @held { class = collection.new_classes[class] }
@@ -443,7 +444,7 @@ pub fn Graph.collect(edit self, budget: Int) -> Collection fails BudgetTooSmall 
     before: old @pool,
     prices,
     roots: (old self).held_classes(),
-    kept,
+    kept: collection.kept,
     after: @pool,
     symbol_costs: @symbol_costs(),
     new_classes: collection.new_classes,
@@ -529,7 +530,8 @@ fn Graph.leader(self, class: Class) -> u32 {
   @pool.leader(u32(index))
 }
 
-// What a collection did. It takes four bytes for each old class, so drop it when you're done.
+// What a collection did. It takes four bytes for each old class and eight for each node that it
+// kept, so drop it when you're done.
 pub type Collection {
   pub readonly nodes_kept: Size,
   pub readonly nodes_removed: Size,
@@ -537,6 +539,7 @@ pub type Collection {
   pub readonly classes_removed: Size,
   old_first_class: Size,
   new_classes: List<u32>,
+  kept: List<Size>,  // The old number of each new node.
 }
 
 // Returns the new name of a class from just before this collection, or none if it was removed. Use

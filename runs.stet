@@ -158,7 +158,7 @@ fn Graph.run_round(
     }
 
     follow(edit round.new_classes, collection)
-    turns.follow(collection.new_classes)
+    turns.follow(collection.new_classes, collection.kept)
     retried = @rewrite(round, at)
     if retried is :full { return :no_room }
   }

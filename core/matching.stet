@@ -61,10 +61,16 @@ fn Index.range(self, class: u32, symbol: u32) -> (Size, Size) {
   )
 }
 
+// Returns where a choice's nodes reach this number. A range has its oldest node first.
+fn Index.seek(self, choice: Choice, node: u32) -> Size {
+  choice.next + @nodes[choice.next..choice.end].partition_point(other => other < node)
+}
+
 fn Index.operands_at(self, position: Size) -> [u32] { @pool.operands_of(@nodes[position]) }
 
 // A pattern, and where to look for it. `symbols` has the pool's symbol for each of its operators.
-pub data Query { index: read Index, parts: [Part], symbols: [u32] }
+// If there's a horizon, the nodes from that number on are left out.
+pub data Query { index: read Index, parts: [Part], symbols: [u32], horizon: u32? = none }
 
 // Calls `visit` for each match, with the class that each part fits.
 pub fn Query.each_match<E>(self, visit: fn([u32]) fails E) {
@@ -86,7 +92,9 @@ fn Query.application(self, part: Size) -> Application {
 fn Query.choice(self, part: Size, class: u32) -> Choice {
   application = @application(part)
   (next, end) = @index.range(class, @symbols[application.operator])
-  Choice { part, application, next, end }
+  choice = Choice { part, application, next, end }
+  horizon = @horizon else return choice
+  Choice { ..choice, end: @index.seek(choice, horizon) }
 }
 
 // Goes through the matches of one class at a time. They come in order of their lists of nodes, and
@@ -96,7 +104,7 @@ pub type Search {
 
   // The class that each part fits, and the node that each operator does.
   pub readonly classes: List<u32>,
-  nodes: List<u32>,
+  pub readonly nodes: List<u32>,
 
   choices: List<Choice> = [],
   is_at_start: Bool = false,
@@ -124,11 +132,12 @@ fn Search.earn_steps(edit self) {
   @steps_left = min(@steps_left + steps_per_part * @query.parts.size, @query.most_steps())
 }
 
-pub fn Search.start(edit self, root: u32) {
+pub fn Search.start(edit self, root: u32, first_nodes: [u32] = []) {
   @classes[0] = root
   @choices.clear()
   @is_at_start = true
   @first_nodes.clear()
+  @first_nodes.extend(first_nodes)
 }
 
 // Goes on to the class's next match, and returns false if it has no more.
@@ -169,7 +178,7 @@ fn Search.open(edit self, part: Size) {
   var choice = @query.choice(part, @classes[part])
   if edit @sieve is some(sieve) { sieve.links.narrow(@query, choice, @classes) }
   if @first_nodes.get(choice.application.operator) is some(first) {
-    choice.next += @query.index.nodes[choice.next..choice.end].partition_point(node => node < first)
+    choice.next = @query.index.seek(choice, first)
   }
 
   if choice.next < choice.end { @choices.push(choice) }

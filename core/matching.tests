@@ -1,24 +1,6 @@
-import random { Rng }
-import ./samples { live_nodes, random_leader, random_pool, symbol_count }
-
-// Returns a pattern whose variables are often repeated.
-fn random_parts(edit rng: Rng, max_operators: Int = 3, min_arity: Int = 0) -> List<Part> {
-  var parts = List<Part>(), variables = List<Size>(), size = 1, operators = 0
-  while parts.size < size {
-    if operators < max_operators and rng.chance(0.6) {
-      arity = rng.between(min_arity, 2)
-      parts.push(:operator(Application { operator: operators, first_operand: size, arity }))
-      size += arity
-      operators += 1
-    } else if rng.chance(0.5) and rng.choice(variables) is some(first) {
-      parts.push(:variable(first))
-    } else {
-      variables.push(parts.size)
-      parts.push(:variable(parts.size))
-    }
-  }
-
-  parts
+import random
+import ./samples {
+  crowded_pool, live_nodes, random_parts, random_pool, random_symbol, symbol_count,
 }
 
 // The plain version extends every partial match by one part at a time, and reads the whole pool for
@@ -56,28 +38,6 @@ test "a search finds just the matches that the plain version does, once each" (s
     expect found.sorted() == plain_matches(pool, parts, symbols).sorted()
     expect Set.of(found).size == found.size
   }
-}
-
-fn random_symbol(edit rng: Rng) -> u32 {
-  if rng.chance(0.85) { 0 } else { 1 }
-}
-
-// Returns a pool of two symbols and a few classes, each with many nodes.
-fn crowded_pool(edit rng: Rng) -> Pool {
-  var pool = Pool.new()
-  class_count = rng.between(1, 8)
-  for leaf in 0..class_count { _ = pool.add(u32(2 + leaf), []) }
-  for _ in 0..rng.below(80) {
-    operands = List.filled_by(rng.between(1, 2), _ => random_leader(pool, edit rng))
-    symbol = random_symbol(edit rng)
-    if pool.find(symbol, operands) is not none { continue }
-
-    owner = u32(rng.below(rng.between(1, class_count)))
-    class = pool.add(symbol, operands) else panic("there's room")
-    if rng.chance(0.9) { _ = pool.merge(owner, class) }
-  }
-
-  pool
 }
 
 test "the matches and their order don't depend on when a search takes up its sieve" (seed: u32) {
@@ -124,4 +84,37 @@ test "two parts that look far into one class each find a node of their own" {
   search.start(root)
   expect search.advance() and search.classes[3..] == [30, 20]
   expect not search.advance()
+}
+
+test "a search lists just the matches between its first nodes and its horizon" (seed: u32) {
+  var rng = random.new(seed)
+  pool = crowded_pool(edit rng)
+  index = Index.of(pool)
+  for _ in 0..10 {
+    parts = random_parts(edit rng, 3, 1)
+    symbols =
+      List.filled_by(parts.count(part => part is :operator(_)), _ => random_symbol(edit rng))
+    (root, horizon) = (pool.leader(0), u32(rng.between(pool.nodes.size / 2, pool.nodes.size)))
+    var whole = Search.new(Query { index, parts, symbols })
+    whole.start(root)
+    all = whole.rest_of_nodes()
+
+    // It starts at a match, or beside one.
+    var first = copy (rng.choice(all) else continue)[..rng.between(0, symbols.size)]
+    for edit node in first {
+      if rng.chance(0.2) { node = u32(rng.below(pool.nodes.size)) }
+    }
+
+    var search = Search.new(Query { index, parts, symbols, horizon })
+    search.steps_left = rng.between(-10, 20)
+    search.start(root, first)
+    expect search.rest_of_nodes()
+      == all.filter(nodes => nodes >= first and nodes.all(node => node < horizon))
+  }
+}
+
+fn Search.rest_of_nodes(edit self) -> List<List<u32>> {
+  var found = List<List<u32>>()
+  while @advance() { found.push(@nodes) }
+  found
 }

@@ -1,6 +1,7 @@
-// Random pools for the tests of the core.
+// Random pools and patterns for the tests of the core.
 import big { Nat }
 import random { Rng }
+import ./matching { Application, Part }
 import ./pool { Pool }
 
 pub const symbol_count = 6
@@ -51,6 +52,48 @@ pub fn costly_pool(edit rng: Rng, doublings: Int, max_steps: Int) -> Pool {
   }
 
   pool
+}
+
+pub fn random_symbol(edit rng: Rng) -> u32 {
+  if rng.chance(0.85) { 0 } else { 1 }
+}
+
+// Returns a pool of two symbols and a few classes, each with many nodes.
+pub fn crowded_pool(edit rng: Rng) -> Pool {
+  var pool = Pool.new()
+  class_count = rng.between(1, 8)
+  for leaf in 0..class_count { _ = pool.add(u32(2 + leaf), []) }
+  for _ in 0..rng.below(80) {
+    operands = List.filled_by(rng.between(1, 2), _ => random_leader(pool, edit rng))
+    symbol = random_symbol(edit rng)
+    if pool.find(symbol, operands) is not none { continue }
+
+    owner = u32(rng.below(rng.between(1, class_count)))
+    class = pool.add(symbol, operands) else panic("there's room")
+    if rng.chance(0.9) { _ = pool.merge(owner, class) }
+  }
+
+  pool
+}
+
+// Returns a pattern whose variables are often repeated.
+pub fn random_parts(edit rng: Rng, max_operators: Int = 3, min_arity: Int = 0) -> List<Part> {
+  var parts = List<Part>(), variables = List<Size>(), size = 1, operators = 0
+  while parts.size < size {
+    if operators < max_operators and rng.chance(0.6) {
+      arity = rng.between(min_arity, 2)
+      parts.push(:operator(Application { operator: operators, first_operand: size, arity }))
+      size += arity
+      operators += 1
+    } else if rng.chance(0.5) and rng.choice(variables) is some(first) {
+      parts.push(:variable(first))
+    } else {
+      variables.push(parts.size)
+      parts.push(:variable(parts.size))
+    }
+  }
+
+  parts
 }
 
 // The costs are small and often zero, so that ties and free loops are common.

@@ -56,6 +56,17 @@ test "a match isn't kept waiting by others of its class whose work keeps being c
   expect held_cost(graph, handle) == 3
 }
 
+test "a collection doesn't change which of a class's matches is next" {
+  // Each round adds 11 nodes, so the unwanted ones decide which round collects.
+  var graph = Graph<Op>.new(cost_of, 90)
+  for i in 0..each(40, 50, 60, 70) { _ = term(edit graph, "unwanted{i}") }
+  leaves = ["a", "b", "c", "d", "e"]
+  _ = hold_merged(edit graph, leaves.map(leaf => "f(g({leaf}))"))
+  run = graph.run([rule("g(X)", "g(s(X))"), rule("f(g(X))", "h(X)", cap: 1)], 80, 5)
+  expect summary(run) == (:limit, 5, 1)
+  for leaf in leaves { expect graph.search(pattern("h({leaf})")).size == 1 }
+}
+
 const full_count = 20
 
 // Makes the cheapest formula of a class cheaper by 1. So each class always has just one match to
@@ -124,7 +135,7 @@ fn hold_matches(edit graph: Graph<Op>, left: Str, seed: u32) -> List<(Handle, Ha
 
 test "every match that stays is taken in the end, whatever else the run does" (seed: u32) {
   var rng = random.new(seed), roomy = Graph<Op>.new(cost_of)
-  left = each("f(X)", "f(g(X))", "f(g(X), g(Y))", "f(g(Y), g(X))")
+  left = ["f(X)", "f(g(X))", "f(g(X), g(Y))", "f(g(Y), g(X))"][rng.below(4)]
   _ = hold_matches(edit roomy, left, seed)
 
   // What the rules add is costlier than the first nodes, so a collection keeps all of those.
@@ -134,16 +145,17 @@ test "every match that stays is taken in the end, whatever else the run does" (s
   pairs = hold_matches(edit graph, left, seed)
 
   // These make new matches below a root, beside it, and in a new class.
-  var floods: List<Rule<Op>> = [
+  floods = [
     rule("g(X)", "g(s(X))", Cap.of(rng.below(4))),
     rule(left, left.replace("X", "s(X)"), rng.between(1, 3)),
   ]
 
-  if is_cramped {
-    floods.push(rule("s(X)", "t:9({left.replace("Y", "X")})", cap: 1))
+  var rules = rng.sample(floods, rng.between(1, 2))
+  if is_cramped and rng.chance(0.5) {
+    // Its matches have an X of their own, so they leave the held right sides alone.
+    rules.push(rule("s(X)", "t:9(X, {left.replace("Y", "X").replace("X", "u(X)")})", cap: 1))
   }
 
-  var rules = rng.sample(floods, rng.between(1, floods.size))
   rules.insert(rng.between(0, rules.size), rule(left, "mark:9(X)", rng.between(1, 2)))
 
   expect graph.run(rules, budget, 100).stop == :limit
