@@ -221,6 +221,7 @@ fn Graph.rewrites_of(
   edit round: Round<Op>,
   edit turns: Turns,
 ) -> List<Rewrite> {
+  proved require index.pool.is_valid()
   claim if succeeds and rule.cap is some(cap) { result.size <= cap }
 
   symbols = @symbols_of(rule.left) else return []

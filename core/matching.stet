@@ -39,6 +39,8 @@ type Choice { part: Size, application: Application, next: Size, end: Size }
 fn Choice.size(self) -> Size { @end - @next }
 
 pub fn Index.of(pool: Pool) -> Index {
+  claim identical(result.pool, pool)
+
   var nodes = List<u32>(), starts = List.filled(pool.class_count() + 1, u32(0))
   for at, node in pool.nodes {
     if not node.is_live() { continue }

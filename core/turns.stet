@@ -65,6 +65,8 @@ pub fn Turns.new(rule_count: Size) -> Turns {
 
 // Offers a rule's matches in turn, until there's no room for one. None is offered twice.
 pub fn Turns.offer<E>(edit self, rule: Size, query: Query, judge: fn([u32]) -> Verdict fails E) {
+  proved require query.index.pool.is_valid()
+
   @catch_up(query.index.pool)
   edit bookmark = @bookmarks[rule]
   start = @line.partition_point(place => place.ticket < bookmark.ticket)
@@ -122,6 +124,8 @@ pub fn Turns.follow(edit self, new_classes: [u32], kept: [Size]) {
 
 // Takes in what has been added and merged, unless another rule has just done so.
 fn Turns.catch_up(edit self, pool: Pool) {
+  proved require pool.is_valid()
+
   if @first_new_class == pool.class_count() and @line.size == pool.leader_count { return }
   @line_up(pool.class_count(), class => pool.leader(class))
   @first_new_class = pool.class_count()
