@@ -10,7 +10,7 @@ import ./pool { Pool }
 // Each match, and each node for the root, earns it this many steps for each part of the pattern.
 // Once it has spent more than that, it goes on with a sieve, and lists the same matches in the same
 // order.
-const steps_per_part = 4
+const steps_per_part = 8
 
 // A pattern is a list of parts, with its root first and each operator ahead of its operands. A
 // variable has the position of the part where it first appears.
@@ -86,7 +86,7 @@ pub fn Query.each_match<E>(self, visit: fn([u32]) fails E) {
 }
 
 fn Query.application(self, part: Size) -> Application {
-  :operator(application) = @parts[part] else panic("the part is an operator")
+  :operator(application) = @parts[part] else panic("a variable fits no node")
   application
 }
 
@@ -194,13 +194,14 @@ fn Search.choose_next(edit self) -> Size? {
     if at == choice.end { continue }
     if at + 1 < choice.end { @choices.push(Choice { ..choice, next: at + 1 }) }
 
-    Application { operator, first_operand, .. } = choice.application
+    Application { operator, first_operand, arity } = choice.application
     @nodes[operator] = @query.index.nodes[at]
     if @first_nodes.get(operator) is some(first) and first != @nodes[operator] {
       @first_nodes.clear()
     }
 
     for i, class in @query.index.operands_at(at) { @classes[first_operand + i] = class }
+    @steps_left -= arity
     if choice.part == 0 { @earn_steps() }
     return choice.part + 1
   }

@@ -90,6 +90,20 @@ fn measure_wide_pattern() {
   measure("a wide pattern", graph, left, 0)
 }
 
+// Each wide node fails at its first operand, but takes long to read.
+fn measure_crowd_of_wide_nodes() {
+  var graph = Graph<Op>.new(cost_of)
+  (shared_class, _) = (crowd(edit graph, :g, 800, size: 800), crowd(edit graph, :h, 1, size: 1))
+  for _ in 0..count {
+    leaf = fresh_leaf(edit graph)
+    _ = graph.add(:f, [leaf, shared_class])
+  }
+
+  var operands = List.filled_by(800, i => variable("X{i}"))
+  operands[0] = unary(:h, variable("Y"))
+  measure("many users of wide nodes", graph, binary(:f, variable("Z"), :apply(:g, operands)), 0)
+}
+
 // Each level fits in two ways, until the deepest.
 fn measure_deep_pattern() {
   var graph = Graph<Op>.new(cost_of), left = unary(:h, variable("X"))
@@ -150,6 +164,7 @@ fn main() {
   measure_shared_crowd(arity: 2)
   measure_two_crowds()
   measure_wide_pattern()
+  measure_crowd_of_wide_nodes()
   measure_deep_pattern()
   for partner in Partner.all {
     for crowd_side in Side.all {
