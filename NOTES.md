@@ -32,7 +32,7 @@ The owner has settled these:
 - Costs below 2^1024 are compared exactly. From there up, `collect` and `min_budget` fail with `CostOverflow` if it's a held result's cheapest cost, and so does `formula` for the class that it's asked about. `cost` fails as soon as its answer doesn't fit in an Int.
 - A runner-up comes last only if its own cost, or what it would add to a held result's, is 2^1024 or more.
 - The search for large runners-up may give up. Searches for those that turn out not to fit share an allowance of eight passes over the graph's operands, so that a collection can't take quadratic time. Once it's used up, a large runner-up that would have fit may be passed over. One whose missing formulas have at most 32 operands never is.
-- A graph takes no seed. Using a Class or a Handle with another graph is the caller's mistake, and formulas that are chosen to collide may be slow.
+- A graph takes no seed. Using a Class or a Handle with another graph is the caller's mistake, and formulas that are chosen to collide may be slow. A saved copy of a graph counts as another graph for any class or handle made after it was copied.
 - A search lists no match twice, and changes nothing. A rule is refused if its left side is a bare variable, or if its right side has a variable that the left lacks.
 - A round finds all its matches, and asks my code about them, before it changes anything. The same calls always give the same result.
 - A run collects only when the pool is full, and then goes on from the interrupted match. It drops a match only if its class, or one that its right side uses, was removed.
@@ -43,6 +43,8 @@ The owner has settled these:
 - Any rule may have a cap of its own, which is 1 or more. If the rule has more matches, a round takes as many as the cap allows, and the rest wait for a later round.
 - A match that my code passes over doesn't use up the cap, and my code needn't be asked about those that wait.
 - The memory that a round takes for a capped rule's matches goes by the cap, and not by how many there are.
+- Turns start afresh with each run, and a run may stall while matches wait. A cap doesn't limit the time spent looking past matches that are done.
+- A budget may be close to the capacity, though a run may then collect very often.
 
 These fill in the details:
 - `cost_of` is called once for each new operator, and again if a collection forgets it and it's added back.
