@@ -1,7 +1,7 @@
 # Notes
 
 ## Open questions
-None.
+- Is the exception in rule 17 acceptable? If a great many sums each have two large classes, finding their common factors is as hard as finding a graph's triangles, for which no linear method is known.
 
 ## Rules that must always hold
 1. The cheapest cost of every result that I hold is exactly the same after a collection, also when it's more than an Int holds.
@@ -20,7 +20,7 @@ None.
 14. No rule applies more matches in a round than its cap, even if the round collects.
 15. A run in which no rule has a cap is no slower for the support of caps, and its result doesn't depend on it.
 16. If a pattern repeats no variable, a search or a round finds its matches in about the pattern's size times the graph's, plus the time to list them.
-17. The time for X * Y + X * Z grows about as the graph and the matches do, whichever operand is repeated. README.md says which patterns that repeat a variable can still be slow.
+17. The time for X * Y + X * Z grows about as the graph and the matches do, whichever operand is repeated, unless a great many sums each have two large classes. README.md says which patterns that repeat a variable can still be slow.
 18. The classes take turns at a rule's cap, and a collection doesn't change whose turn it is.
 19. A match that waits, and stays in the graph, is taken in the end if the run goes on, however many new matches appear and however often it collects.
 
