@@ -85,3 +85,13 @@ test "being saturated comes before being stalled, and nothing held means no gain
   expect summary(graph.run([], 1000, 100, patience: 1)) == (:saturated, 1, 0)
   expect summary(graph.run([rule("f(X)", "f(g(X))")], 1000, 100, patience: 2)) == (:stalled, 2, 0)
 }
+
+test "a run may stall while a match waits" {
+  (patience, stop, rounds, costs) =
+    each((2, Stop.stalled, 2, [6, 14, 14]), (3, Stop.saturated, 4, [3, 14, 14]))
+  var graph = new_graph()
+  handles = ["a", "b:9", "c:9"].map(leaf => holding(edit graph, "f:5({leaf})"))
+  run = graph.run([rule("f:5(X)", "g(X, X)", cap: 1)], 1000, 100, patience)
+  expect summary(run) == (stop, rounds, 0)
+  expect handles.map(handle => held_cost(graph, handle)) == costs
+}

@@ -57,6 +57,17 @@ test "a run collects a full pool, and says where the old classes went" {
   expect run.moved(graph.class_of(handle)) fails StaleClass {}
 }
 
+test "a removed class stays removed, though the run adds its formula again" {
+  var graph = Graph<Op>.new(cost_of, 4)
+  handle = holding(edit graph, "f:5(a)")
+  (b, _) = (term(edit graph, "b"), term(edit graph, "c"))
+
+  run = graph.run([rule("f:5(X)", "g(b)")], 2, 100)
+  expect summary(run) == (:saturated, 2, 1)
+  expect graph.node_count() == 4 and held_cost(graph, handle) == 2
+  expect run.moved(b) is none and graph.lookup(op("b")) is not none
+}
+
 test "a run stops if its collection is refused, or leaves no room" {
   refused = Stop.refused(:budget_too_small(BudgetTooSmall { budget: 4, needed: 5 }))
   (budget, stop, collections) = each((4, refused, 0), (5, Stop.no_room, 1))

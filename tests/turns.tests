@@ -161,3 +161,22 @@ test "every match that stays is taken in the end, whatever else the run does" (s
   expect graph.run(rules, budget, 100).stop == :limit
   for (root, mark) in pairs { expect graph.class_of(root) == graph.class_of(mark) }
 }
+
+test "turns start afresh with each run" {
+  (run_count, limit, sizes) = each((1, 6, [3, 3, 3]), (6, 1, [1, 1, 7]))
+  var graph = Graph<Op>.new(cost_of)
+  handles = ["a", "b", "c"].map(leaf => holding(edit graph, "f:5({leaf})"))
+  for _ in 0..run_count {
+    _ = graph.run([rule("f:5(X)", "f:5(s(X))", cap: 1)], 1000, limit)
+  }
+
+  expect handles.map(handle => graph.nodes(graph.class_of(handle)).count()) == sizes
+}
+
+test "merged classes keep the older one's turn" {
+  var graph = Graph<Op>.new(cost_of)
+  handles = ["a", "b", "c", "d"].map(leaf => holding(edit graph, "f:5({leaf})"))
+  run = graph.run([rule("f:5(X)", "g(X)", cap: 1), rule("f:5(c)", "f:5(a)")], 1000, 2)
+  expect summary(run) == (:limit, 2, 0) and graph.node_count() == 10
+  expect handles.map(handle => held_cost(graph, handle)) == [6, 2, 6, 2]
+}
