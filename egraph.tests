@@ -1,6 +1,8 @@
 // These look inside a graph, at memory that no public call measures.
 import sim
-import ./tests/terms { Op, doubled, new_graph, op, rule }
+import ./tests/helpers/notation { rule }
+import ./tests/helpers/operators { Op, new_graph, op }
+import ./tests/helpers/shapes { doubled }
 
 test "an optimizer that keeps making new constants doesn't grow" {
   var graph = new_graph()

@@ -1,5 +1,6 @@
 import egraph { Full, Graph, StaleClass }
-import ./terms { Op, cost_of, names_in, new_graph, op }
+import ./helpers/operators { Op, cost_of, new_graph, op }
+import ./helpers/readings { names_in }
 
 test "a formula is stored once, and the order of its operands matters" {
   var graph = new_graph()

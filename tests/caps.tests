@@ -1,9 +1,9 @@
 // Rules that may apply only so many matches in a round.
 import egraph { Cap, Graph, Handle, Rule }
-import ./terms {
-  Op, always_answer, cost_of, folded, held_cost, holding, new_graph, op, pattern, rule, summary,
-  term,
-}
+import ./helpers/notation { holding, pattern, rule, term }
+import ./helpers/operators { Op, cost_of, new_graph, op }
+import ./helpers/readings { held_cost, summary }
+import ./helpers/right_sides { always_answer, folded }
 
 fn hold_three(edit graph: Graph<Op>) -> List<Handle> {
   ["a", "b", "c"].map(leaf => holding(edit graph, "f:5({leaf})"))
@@ -16,7 +16,7 @@ fn sorted_costs(graph: Graph<Op>, handles: [Handle]) -> List<Int> {
 // A test that calls this runs twice, once with code for the right side.
 fn either_rule(left: Str, right: Text, cap: Cap) -> Rule<Op> {
   if each(true, false) { return rule(left, right, cap) }
-  Rule.computed(pattern(left), always_answer(_, _, right), cap)
+  Rule.computed(pattern(left), always_answer(_, _, pattern(right)), cap)
 }
 
 test "a round applies only as many matches as the cap, and a search still lists them all" {
@@ -91,7 +91,7 @@ test "a later run takes the matches that waited, even if their right sides are i
 test "capped code that answers with an unknown variable is still a bad rule" {
   var graph = new_graph()
   _ = hold_three(edit graph)
-  bad = Rule.computed(pattern("f:5(X)"), always_answer(_, _, "Y"), cap: 1)
+  bad = Rule.computed(pattern("f:5(X)"), always_answer(_, _, pattern("Y")), cap: 1)
   expect summary(graph.run([rule("f:5(X)", "g(X)", cap: 1), bad], 1000, 100))
     == (:bad_rule(1), 1, 0)
   expect graph.node_count() == 6

@@ -1,5 +1,6 @@
 import egraph { CostOverflow, Step }
-import ./terms { doubled, new_graph, op }
+import ./helpers/operators { new_graph, op }
+import ./helpers/shapes { doubled }
 
 test "an operand that's used twice is paid for twice, and listed once" {
   var graph = new_graph()

@@ -1,5 +1,7 @@
 import egraph { BudgetTooSmall, CostOverflow, Full, Graph, StaleClass }
-import ./terms { Op, cost_of, doubled, names_in, new_graph, op }
+import ./helpers/operators { Op, cost_of, new_graph, op }
+import ./helpers/readings { names_in }
+import ./helpers/shapes { doubled }
 
 test "what no held result reaches is removed, even if it's a loop" {
   var graph = new_graph()

@@ -1,9 +1,9 @@
 // Rules whose right side is code.
 import egraph { BadRule, Class, Graph, Match, Pattern, Rule }
-import ./terms {
-  Op, always_answer, cost_of, folded, held_cost, holding, names_in, new_graph, op, pattern, rule,
-  summary, term,
-}
+import ./helpers/notation { holding, pattern, rule, term }
+import ./helpers/operators { Op, cost_of, new_graph, op }
+import ./helpers/readings { held_cost, names_in, summary }
+import ./helpers/right_sides { always_answer, folded }
 
 // Passes over a match unless its X is this class.
 fn only_for(graph: Graph<Op>, found: Match, class: Class) -> Pattern<Op>? {
@@ -27,7 +27,7 @@ test "code folds constants, on the graph as each round found it" {
 test "a round changes nothing if code answers with a variable that the left side lacks" {
   var graph = new_graph()
   root = graph.class_of(holding(edit graph, "+(+(1, 2), +(3, 4))"))
-  bad = Rule.computed(pattern("+(X, Y)"), always_answer(_, _, each("Z", "f(X, g(Z))")))
+  bad = Rule.computed(pattern("+(X, Y)"), always_answer(_, _, pattern(each("Z", "f(X, g(Z))"))))
   expect summary(graph.run([bad], 1000, 100)) == (:bad_rule(0), 1, 0)
 
   run = graph.run([rule("+(X, Y)", "+(Y, X)"), bad, bad], 1000, 100)
@@ -40,7 +40,7 @@ test "a bad rule in a later round leaves the earlier rounds' work, and their new
   unwanted = term(edit graph, "b")
   handle = holding(edit graph, "f(a)")
   root = graph.class_of(handle)
-  bad = Rule.computed(pattern("g(X)"), always_answer(_, _, "Y"))
+  bad = Rule.computed(pattern("g(X)"), always_answer(_, _, pattern("Y")))
   run = graph.run([rule("f(X)", "g(X)"), bad], 3, 100)
   expect summary(run) == (:bad_rule(1), 2, 1)
   expect run.moved(root) == graph.class_of(handle) and run.moved(unwanted) is none
@@ -66,7 +66,7 @@ test "code's answer is kept through a collection, unless it uses a class that wa
   graph.merge(graph.class_of(handle), f)
   _ = holding(edit graph, "a")
 
-  rules = [Rule.computed(pattern("f(X, Y)"), always_answer(_, _, right))]
+  rules = [Rule.computed(pattern("f(X, Y)"), always_answer(_, _, pattern(right)))]
   expect summary(graph.run(rules, 2, 1)) == (:limit, 1, 1)
   expect names_in(graph, graph.class_of(handle)).join(" ") == names
 }

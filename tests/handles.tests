@@ -1,5 +1,5 @@
 import egraph { StaleHandle }
-import ./terms { new_graph, op }
+import ./helpers/operators { new_graph, op }
 
 test "handles follow their classes through a merge" {
   var graph = new_graph()

@@ -1,6 +1,8 @@
 // Finds Horner's rule with the demo's costs and rules, in pools that are far too small to saturate.
 import egraph { BudgetTooSmall, Cap, Class, Graph, Handle, Rule }
-import ./terms { Op, contents, cost_of, held_cost, op, rule, summary }
+import ./helpers/notation { rule }
+import ./helpers/operators { Op, cost_of, op }
+import ./helpers/readings { contents, held_cost, summary }
 
 fn demo_rules(cap: Cap? = none) -> List<Rule<Op>> {
   [

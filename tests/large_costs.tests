@@ -1,6 +1,8 @@
 // Results that cost more than an Int holds.
 import egraph { BudgetTooSmall, Class, CostOverflow, Graph }
-import ./terms { Op, doubled, names_in, new_graph, op }
+import ./helpers/operators { Op, new_graph, op }
+import ./helpers/readings { names_in }
+import ./helpers/shapes { doubled }
 
 // Adds a formula of height + 1 nodes, which costs 2^(height + 1) - 1.
 fn tower(edit graph: Graph<Op>, height: Int) -> Class {

@@ -1,7 +1,9 @@
 // The order in which a round applies its matches. Each run here is refused when its pool fills, so
 // the graph shows which came first.
 import egraph { BudgetTooSmall, Graph, Rule, Stop }
-import ./terms { Op, cost_of, held_cost, holding, rule, summary }
+import ./helpers/notation { holding, rule }
+import ./helpers/operators { Op, cost_of }
+import ./helpers/readings { held_cost, summary }
 
 fn refused(needed: Int) -> Stop {
   :refused(:budget_too_small(BudgetTooSmall { budget: 0, needed }))

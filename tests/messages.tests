@@ -1,6 +1,7 @@
 // How the failures read.
 import egraph { Graph }
-import ./terms { Op, cost_of, holding, new_graph, op, rule, term }
+import ./helpers/notation { holding, rule, term }
+import ./helpers/operators { Op, cost_of, new_graph, op }
 
 fn message_of<E: Shown>(call: fn() fails E) -> Text {
   call() catch failure { return "{failure}" }

@@ -1,5 +1,8 @@
 import egraph { Class, Graph, Rule, Stop }
-import ./terms { Op, cost_of, doubled, held_cost, holding, new_graph, op, rule, summary, term }
+import ./helpers/notation { holding, rule, term }
+import ./helpers/operators { Op, cost_of, new_graph, op }
+import ./helpers/readings { held_cost, summary }
+import ./helpers/shapes { doubled }
 
 // Holds an operator over a formula that costs 2^(height + 1) - 1.
 fn hold_over_tower(edit graph: Graph<Op>, operator: Op, height: Int) -> Class {

@@ -6,7 +6,10 @@ import egraph {
   Stop,
 }
 import random { Rng }
-import ./terms { Op, contents, cost_of, held_cost, op, summary }
+import ./helpers/notation { rule }
+import ./helpers/operators { Op, cost_of, op }
+import ./helpers/readings { contents, held_cost, summary }
+import ./helpers/right_sides { always_answer }
 
 type Bindings = Map<Text, Class>
 
@@ -178,12 +181,10 @@ fn Trial.random(edit rng: Rng, spare: Int) -> Trial {
   Trial { graph, roomy, classes, handles, rewrites }
 }
 
-fn answer_with(_graph: Graph<Op>, _found: Match, right: Pattern<Op>) -> Pattern<Op>? { right }
-
 // Some of the rules get their right sides from code.
 fn Rewrite.rule(self, edit rng: Rng, cap: Cap? = none) -> Rule<Op> {
   if rng.chance(0.7) { return Rule.new(@left, @right, cap) }
-  Rule.computed(@left, answer_with(_, _, @right), cap)
+  Rule.computed(@left, always_answer(_, _, @right), cap)
 }
 
 fn Trial.rules(self, edit rng: Rng) -> List<Rule<Op>> {

@@ -1,5 +1,5 @@
 import egraph { BadRule }
-import ./terms { rule }
+import ./helpers/notation { rule }
 
 test "a rule's right side may use only the left side's variables" {
   expect rule("f(X)", "g(Y)") fails BadRule.unknown_variable("Y")

@@ -1,5 +1,7 @@
 import egraph { Class, Graph }
-import ./terms { Op, doubled, names_in, new_graph, op }
+import ./helpers/operators { Op, new_graph, op }
+import ./helpers/readings { names_in }
+import ./helpers/shapes { doubled }
 
 fn add_leaves(edit graph: Graph<Op>, leaves: [Op]) -> Class {
   class = graph.add(leaves[0])

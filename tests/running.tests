@@ -1,7 +1,8 @@
 import egraph { BudgetTooSmall, CostOverflow, Graph, Rule, StaleClass, Stop }
-import ./terms {
-  Op, cost_of, doubled, held_cost, holding, names_in, new_graph, op, pattern, rule, summary, term,
-}
+import ./helpers/notation { holding, pattern, rule, term }
+import ./helpers/operators { Op, cost_of, new_graph, op }
+import ./helpers/readings { held_cost, names_in, summary }
+import ./helpers/shapes { doubled }
 
 fn swap_rule() -> Rule<Op> { rule("+(X, Y)", "+(Y, X)") }
 fn regroup_rule() -> Rule<Op> { rule("+(+(X, Y), Z)", "+(X, +(Y, Z))") }

@@ -2,7 +2,9 @@
 // by one would run into the tests' time limit.
 import egraph { Cap, Class, Full, Graph, Pattern, Rule, StaleClass }
 import random { Rng }
-import ./terms { Op, held_cost, holding, new_graph, op, pattern, rule, summary, term }
+import ./helpers/notation { holding, pattern, rule, term }
+import ./helpers/operators { Op, new_graph, op }
+import ./helpers/readings { held_cost, summary }
 
 // Lists a text for each number from 1 to the count, which takes the place of #.
 fn series(text: Str, count: Int) -> Text {

@@ -1,5 +1,6 @@
 import egraph { Class, Graph, Match, Pattern }
-import ./terms { Op, new_graph, op, pattern, term }
+import ./helpers/notation { pattern, term }
+import ./helpers/operators { Op, new_graph, op }
 
 fn match_counts(graph: Graph<Op>) -> List<Int> {
   ["f(X, X)", "f(X, Y)", "g(g(g(X)))"].map(text => graph.search(pattern(text)).size)

@@ -2,7 +2,7 @@
 // collection. The model is written from the spec, and uses only the package's public calls.
 import egraph { BudgetTooSmall, Class, Graph, Handle, StaleClass, StaleHandle, Step }
 import random { Rng }
-import ./terms { Op, new_graph, op }
+import ./helpers/operators { Op, new_graph, op }
 
 // The model's classes are labels, which are positions in a session's `names`.
 data Entry { label: Int, operator: Op, operands: List<Int> }

@@ -1,7 +1,9 @@
 // Whose turn it is at a rule's cap.
 import egraph { Cap, Graph, Handle, Match, Pattern, Rule }
 import random
-import ./terms { Op, cost_of, held_cost, holding, op, pattern, rule, summary, term }
+import ./helpers/notation { holding, pattern, rule, term }
+import ./helpers/operators { Op, cost_of, op }
+import ./helpers/readings { held_cost, summary }
 
 // A test that calls this runs once for each order of the three.
 fn in_any_order(texts: [Str]) -> List<Text> {
