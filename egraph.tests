@@ -34,7 +34,7 @@ test "a collection frees the tables that a burst of work had grown" {
 // Counts what it takes to collect a formula with 62 levels and a runner-up, at this cost each.
 fn bytes_to_collect(cost: Cost) -> Int {
   var graph = new_graph()
-  top = doubled(edit graph, graph.add(op("x", cost)), 61, cost)
+  top = doubled(edit graph, op("+", cost), graph.add(op("x", cost)), 61)
   graph.merge(graph.add(op("f", cost), [top]), graph.add(op("g", cost), [top, top]))
   _ = graph.hold(graph.add(op("f", cost), [top]))
   sim.bytes_allocated(() => { _ = graph.collect(100) })
@@ -48,7 +48,7 @@ test "costs take no more memory as they grow, until they don't fit in an Int" {
 // Counts what it takes to watch 62 held results through a round, with operators of this cost.
 fn bytes_to_watch(cost: Cost) -> Int {
   var graph = new_graph()
-  _ = doubled(edit graph, graph.add(op("x", cost)), 61, cost)
+  _ = doubled(edit graph, op("+", cost), graph.add(op("x", cost)), 61)
   for class in graph.classes() { _ = graph.hold(class) }
   _ = graph.add(op("f"))
   rules = [rule("f", "g")]

@@ -2,6 +2,7 @@
 // It's apart from large.stet because it reads the peak memory of its process.
 import egraph { Cap, Capacity, Class, Cost, Graph, Match, Pattern, RoundLimit, Rule }
 import unix { Process }
+import /tests/helpers/shapes { nested }
 
 const memory_limit = 100_000_000
 
@@ -34,9 +35,7 @@ fn algebra(cap: Cap) -> List<Rule<Op>> {
 
 fn add_product(edit graph: Graph<Op>, letters: Str) -> Class {
   factors = letters.chars.map(c => graph.add(if c == '0' { :zero } else { :letter(c) }))
-  var chain = factors[0]
-  for factor in factors[1..] { chain = graph.add(:times, [chain, factor]) }
-  chain
+  nested(edit graph, :times, factors)
 }
 
 fn check_memory(name: Str) {
@@ -49,8 +48,7 @@ fn check_memory(name: Str) {
 fn optimize_product_with_zero(capacity: Capacity, budget: Int, cap: Cap, limit: RoundLimit) {
   var graph = Graph<Op>.new(cost_of, capacity)
   terms = ["abcd0", "cdef", "efgh"].map(letters => add_product(edit graph, letters))
-  inner = graph.add(:plus, terms[..2])
-  root = graph.add(:plus, [inner, terms[2]])
+  root = nested(edit graph, :plus, terms)
   wanted = graph.hold(root)
   if graph.node_count() != 21 or graph.cheapest().cost(root) != 43 { panic("it's built wrong") }
 

@@ -5,6 +5,7 @@ import egraph {
   Capacity, Class, Cost, CostOverflow, Graph, Match, Patience, Pattern, Rule, Run, Step,
 }
 import random
+import /tests/helpers/shapes { chain, doubled }
 
 const default_size = 200_000
 
@@ -19,7 +20,7 @@ fn tangle(edit graph: Graph<Int>, size: Int) -> List<Class> { tangle_on(edit gra
 
 // The same, but every formula costs more than 2^900, and many differ only in their last few bits.
 fn costly_tangle(edit graph: Graph<Int>, size: Int) -> List<Class> {
-  base = tower(edit graph, 900)
+  base = doubled(edit graph, 0, graph.add(0), 900)
   tangle_on(edit graph, size, [base])
 }
 
@@ -40,7 +41,7 @@ fn tangle_on(edit graph: Graph<Int>, size: Int, base: [Class]) -> List<Class> {
 // Two chains that one merge zips together, giving a formula that's far too deep for recursion.
 fn zipper(edit graph: Graph<Int>, size: Int) -> List<Class> {
   (x, y) = (graph.add(0), graph.add(1))
-  ends = [chain(edit graph, x, size / 2), chain(edit graph, y, size / 2)]
+  ends = [chain(edit graph, 0, x, size / 2), chain(edit graph, 0, y, size / 2)]
   graph.merge(x, y)
   ends.map(end => end)
 }
@@ -56,28 +57,15 @@ fn wide(edit graph: Graph<Int>, size: Int) -> List<Class> {
 // A crowd of runners-up that each need the same chain, which is longer than the budget.
 fn crowd(edit graph: Graph<Int>, size: Int) -> List<Class> {
   (root, start) = (graph.add(0), graph.add(1))
-  end = chain(edit graph, start, size / 2)
+  end = chain(edit graph, 0, start, size / 2)
   for i in 0..size / 2 { graph.merge(root, graph.add(i, [end])) }
   [root]
 }
 
 // A chain in which every class costs more than 2^1000.
 fn costly_chain(edit graph: Graph<Int>, size: Int) -> List<Class> {
-  start = tower(edit graph, 1000)
-  [chain(edit graph, start, size)]
-}
-
-// Each level uses the one below it twice, and so doubles the cost.
-fn tower(edit graph: Graph<Int>, height: Int) -> Class {
-  var top = graph.add(0)
-  for _ in 0..height { top = graph.add(0, [top, top]) }
-  top
-}
-
-fn chain(edit graph: Graph<Int>, start: Class, length: Int) -> Class {
-  var end = start
-  for _ in 0..length { end = graph.add(0, [end]) }
-  end
+  start = doubled(edit graph, 0, graph.add(0), 1000)
+  [chain(edit graph, 0, start, size)]
 }
 
 fn costs_of(graph: Graph<Int>, classes: [Class]) -> List<Nat> {

@@ -1,6 +1,7 @@
 // Times searches and rounds on large graphs in which most ways to fit a pattern lead nowhere. Each
 // would take minutes if its time went by the square of the graph's size.
 import egraph { Cap, Class, Cost, Graph, Pattern, Rule }
+import /tests/helpers/shapes { merged }
 
 const count = 100_000
 const time_limit = 4s
@@ -14,11 +15,6 @@ fn unary(operator: Op, a: Pattern<Op>) -> Pattern<Op> { :apply(operator, [a]) }
 fn binary(operator: Op, a: Pattern<Op>, b: Pattern<Op>) -> Pattern<Op> { :apply(operator, [a, b]) }
 
 fn fresh_leaf(edit graph: Graph<Op>) -> Class { graph.add(:leaf(graph.pool_size())) }
-
-fn merged(edit graph: Graph<Op>, classes: [Class]) -> Class {
-  for class in classes { graph.merge(classes[0], class) }
-  classes[0]
-}
 
 // Adds a class of many nodes, each with new leaves as its operands.
 fn crowd(edit graph: Graph<Op>, operator: Op, arity: Int, size: Int = count) -> Class {

@@ -1,5 +1,5 @@
 import egraph { CostOverflow, Step }
-import ./helpers/operators { new_graph, op }
+import ./helpers/operators { new_graph, op, tower }
 import ./helpers/shapes { doubled }
 
 test "an operand that's used twice is paid for twice, and listed once" {
@@ -29,7 +29,7 @@ test "a loop that costs nothing is never chosen" {
 test "a free loop isn't chosen even when the formulas are too large to count" {
   var graph = new_graph()
   x = graph.add(op("x", 0))
-  huge = doubled(edit graph, x, 40, cost: 0)
+  huge = doubled(edit graph, op("+", 0), x, 40)
   placeholder = graph.add(op("placeholder", 1))
   looped = graph.add(op("id", 0), [placeholder])
   graph.merge(placeholder, looped)
@@ -41,10 +41,9 @@ test "a free loop isn't chosen even when the formulas are too large to count" {
 
 test "a cost is exact up to the largest Int, and refused above it" {
   var graph = new_graph()
-  x = graph.add(op("x"))
-  largest = doubled(edit graph, x, 62)
+  largest = tower(edit graph, 62)
   one_more = graph.add(op("f"), [largest])
-  far_more = doubled(edit graph, largest, 20)
+  far_more = doubled(edit graph, op("+"), largest, 20)
 
   cheapest = graph.cheapest()
   expect cheapest.cost(largest) == Int.max_value() and cheapest.formula(largest).size == 63
@@ -54,9 +53,9 @@ test "a cost is exact up to the largest Int, and refused above it" {
 
 test "a formula is given up to a cost of 2^1024 - 1, and refused above it" {
   var graph = new_graph()
-  largest = doubled(edit graph, graph.add(op("x")), 1023)
+  largest = tower(edit graph, 1023)
   one_more = graph.add(op("f"), [largest])
-  far_more = doubled(edit graph, largest, 20)
+  far_more = doubled(edit graph, op("+"), largest, 20)
 
   cheapest = graph.cheapest()
   expect cheapest.formula(largest).size == 1024
@@ -70,7 +69,7 @@ test "a formula that's too large to count doesn't win a tie as a small one" {
   small = graph.add(op("small", 0), [x, x])
 
   // Written out, this has 2^32 nodes, which is 0 in 32 bits.
-  graph.merge(small, graph.add(op("huge", 0), [doubled(edit graph, x, 31, cost: 0)]))
+  graph.merge(small, graph.add(op("huge", 0), [doubled(edit graph, op("+", 0), x, 31)]))
   _ = graph.hold(small)
 
   expect graph.cheapest().formula(small).map(step => step.operator.name).join(" ") == "x small"

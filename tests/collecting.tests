@@ -1,7 +1,6 @@
 import egraph { BudgetTooSmall, CostOverflow, Full, Graph, StaleClass }
-import ./helpers/operators { Op, cost_of, new_graph, op }
+import ./helpers/operators { Op, cost_of, new_graph, op, tower }
 import ./helpers/readings { names_in }
-import ./helpers/shapes { doubled }
 
 test "what no held result reaches is removed, even if it's a loop" {
   var graph = new_graph()
@@ -94,7 +93,7 @@ test "optimization goes on in a pool that was full" {
 
 test "a cost that overflows stops a collection only if it's a held result's cheapest" {
   var graph = new_graph()
-  huge = doubled(edit graph, graph.add(op("x")), 1030)
+  huge = tower(edit graph, 1030)
   handle = graph.hold(huge)
   expect graph.collect(2000) fails CostOverflow {}
   expect graph.min_budget() fails CostOverflow {}

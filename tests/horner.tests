@@ -3,6 +3,7 @@ import egraph { BudgetTooSmall, Cap, Class, Graph, Handle, Rule }
 import ./helpers/notation { rule }
 import ./helpers/operators { Op, cost_of, op }
 import ./helpers/readings { contents, held_cost, summary }
+import ./helpers/shapes { nested }
 
 fn demo_rules(cap: Cap? = none) -> List<Rule<Op>> {
   [
@@ -18,18 +19,11 @@ fn demo_rules(cap: Cap? = none) -> List<Rule<Op>> {
 fn hold_polynomial(edit graph: Graph<Op>, degree: Int) -> Handle {
   var terms = List<Class>()
   for power in reverse 0..=degree {
-    var product = graph.add(op("c{power}", 0))
-    for _ in 0..power {
-      x = graph.add(op("x", 0))
-      product = graph.add(op("*", 4), [product, x])
-    }
-
-    terms.push(product)
+    (coefficient, x) = (graph.add(op("c{power}", 0)), graph.add(op("x", 0)))
+    terms.push(nested(edit graph, op("*", 4), [coefficient] + List.filled(power, x)))
   }
 
-  var sum = terms[0]
-  for product in terms[1..] { sum = graph.add(op("+"), [sum, product]) }
-  graph.hold(sum)
+  graph.hold(nested(edit graph, op("+"), terms))
 }
 
 test "a run finds Horner's rule, whichever rule is listed first" {

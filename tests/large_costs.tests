@@ -1,14 +1,8 @@
 // Results that cost more than an Int holds.
 import egraph { BudgetTooSmall, Class, CostOverflow, Graph }
-import ./helpers/operators { Op, new_graph, op }
+import ./helpers/operators { Op, new_graph, op, tower }
 import ./helpers/readings { names_in }
-import ./helpers/shapes { doubled }
-
-// Adds a formula of height + 1 nodes, which costs 2^(height + 1) - 1.
-fn tower(edit graph: Graph<Op>, height: Int) -> Class {
-  leaf = graph.add(op("x"))
-  doubled(edit graph, leaf, height)
-}
+import ./helpers/shapes { chain, merged }
 
 // Returns the number of steps in the class's cheapest formula, and the last one's operator.
 fn outline(graph: Graph<Op>, class: Class) -> (Int, Text) {
@@ -19,8 +13,7 @@ fn outline(graph: Graph<Op>, class: Class) -> (Int, Text) {
 // Adds one class, with a node for each of these operators and its operands.
 fn add_choices(edit graph: Graph<Op>, nodes: [(Op, List<Class>)]) -> Class {
   classes = nodes.map(((operator, operands)) => graph.add(operator, operands))
-  for class in classes { graph.merge(classes[0], class) }
-  classes[0]
+  merged(edit graph, classes)
 }
 
 test "a result is collected though its cost doesn't fit in an Int" {
@@ -163,9 +156,8 @@ test "a runner-up far above the limit is still kept if there's room, with a fini
 
 test "a chain of 200,000 large costs is kept whole" {
   var graph = new_graph()
-  var top = tower(edit graph, 1000)
-  for _ in 0..200_000 { top = graph.add(op("u"), [top]) }
-  _ = graph.hold(top)
+  base = tower(edit graph, 1000)
+  _ = graph.hold(chain(edit graph, op("u"), base, 200_000))
 
   expect graph.min_budget() == 201_001
   collection = graph.collect(201_001)

@@ -1,14 +1,11 @@
 import egraph { Class, Graph, Rule, Stop }
 import ./helpers/notation { holding, rule, term }
-import ./helpers/operators { Op, cost_of, new_graph, op }
+import ./helpers/operators { Op, cost_of, new_graph, op, tower }
 import ./helpers/readings { held_cost, summary }
-import ./helpers/shapes { doubled }
 
 // Holds an operator over a formula that costs 2^(height + 1) - 1.
 fn hold_over_tower(edit graph: Graph<Op>, operator: Op, height: Int) -> Class {
-  leaf = term(edit graph, "d")
-  tower = doubled(edit graph, leaf, height)
-  root = graph.add(operator, [tower])
+  root = graph.add(operator, [tower(edit graph, height)])
   _ = graph.hold(root)
   root
 }

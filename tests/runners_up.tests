@@ -1,23 +1,17 @@
 import egraph { Class, Graph }
+import ./helpers/notation { equal_terms }
 import ./helpers/operators { Op, new_graph, op }
 import ./helpers/readings { names_in }
-import ./helpers/shapes { doubled }
+import ./helpers/shapes { chain, doubled }
 
-fn add_leaves(edit graph: Graph<Op>, leaves: [Op]) -> Class {
-  class = graph.add(leaves[0])
-  for leaf in leaves[1..] { graph.merge(class, graph.add(leaf)) }
-  class
-}
-
-fn add_chain(edit graph: Graph<Op>, name: Str, length: Int) -> Class {
-  var class = graph.add(op(name))
-  for _ in 1..length { class = graph.add(op("f"), [class]) }
-  class
+// Adds a formula of this many nodes, with a leaf of its own.
+fn long_formula(edit graph: Graph<Op>, leaf: Str, node_count: Int) -> Class {
+  chain(edit graph, op("f"), graph.add(op(leaf)), node_count - 1)
 }
 
 test "runners-up are kept in order of what they would add to the result's cost" {
   var graph = new_graph()
-  inner = add_leaves(edit graph, [op("x", 1), op("x+4", 5), op("x+1", 2)])
+  inner = equal_terms(edit graph, ["x:1", "x+4:5", "x+1:2"])
   root = graph.add(op("f", 100), [inner])
   graph.merge(root, graph.add(op("f+2", 103)))
   _ = graph.hold(root)
@@ -32,8 +26,8 @@ test "runners-up are kept in order of what they would add to the result's cost" 
 
 test "a runner-up inside another adds both of their extra costs" {
   var graph = new_graph()
-  root = add_leaves(edit graph, [op("best", 1), op("+4", 5)])
-  inner = add_leaves(edit graph, [op("x", 1), op("x+2", 3)])
+  root = equal_terms(edit graph, ["best:1", "+4:5"])
+  inner = equal_terms(edit graph, ["x:1", "x+2:3"])
   graph.merge(root, graph.add(op("+3", 3), [inner]))
   handle = graph.hold(root)
 
@@ -44,8 +38,8 @@ test "a runner-up inside another adds both of their extra costs" {
 
 test "a runner-up that doesn't fit is passed over for one that does" {
   var graph = new_graph()
-  root = add_leaves(edit graph, [op("best", 1), op("far", 1000)])
-  graph.merge(root, graph.add(op("near"), [add_chain(edit graph, "x", 10)]))
+  root = equal_terms(edit graph, ["best:1", "far:1000"])
+  graph.merge(root, graph.add(op("near"), [long_formula(edit graph, "x", 10)]))
   handle = graph.hold(root)
 
   (budget, names) = each((11, "best far"), (12, "best near"), (13, "best far near"))
@@ -55,8 +49,8 @@ test "a runner-up that doesn't fit is passed over for one that does" {
 
 test "a runner-up whose cost doesn't fit in an Int comes after one whose cost does" {
   var graph = new_graph()
-  root = add_leaves(edit graph, [op("best", 1), op("far", Int.max_value())])
-  graph.merge(root, graph.add(op("huge"), [doubled(edit graph, root, 70)]))
+  root = equal_terms(edit graph, ["best:1", "far:{Int.max_value()}"])
+  graph.merge(root, graph.add(op("huge"), [doubled(edit graph, op("+"), root, 70)]))
   handle = graph.hold(root)
 
   (budget, names) = each((72, "best far"), (73, "best far huge"))
@@ -97,12 +91,12 @@ test "the extra costs on the way to a runner-up can pass 2^64 together" {
 test "a crowd that doesn't fit can use up the search for large runners-up, but not small ones" {
   var graph = new_graph()
   root = graph.add(op("best"))
-  too_long = add_chain(edit graph, "x", 300)
+  too_long = long_formula(edit graph, "x", 300)
   crowd = each(8, 21, 22, 300)
   names = if crowd <= 21 { "best large small" } else { "best small" }
   for i in 0..crowd { graph.merge(root, graph.add(op("crowd {i}"), [too_long])) }
-  graph.merge(root, graph.add(op("large", 1000), [add_chain(edit graph, "y", 100)]))
-  graph.merge(root, graph.add(op("small", 2000), [add_chain(edit graph, "z", 33)]))
+  graph.merge(root, graph.add(op("large", 1000), [long_formula(edit graph, "y", 100)]))
+  graph.merge(root, graph.add(op("small", 2000), [long_formula(edit graph, "z", 33)]))
   handle = graph.hold(root)
 
   _ = graph.collect(201)

@@ -1,8 +1,7 @@
 import egraph { BudgetTooSmall, CostOverflow, Graph, Rule, StaleClass, Stop }
 import ./helpers/notation { holding, pattern, rule, term }
-import ./helpers/operators { Op, cost_of, new_graph, op }
+import ./helpers/operators { Op, cost_of, new_graph, op, tower }
 import ./helpers/readings { held_cost, names_in, summary }
-import ./helpers/shapes { doubled }
 
 fn swap_rule() -> Rule<Op> { rule("+(X, Y)", "+(Y, X)") }
 fn regroup_rule() -> Rule<Op> { rule("+(+(X, Y), Z)", "+(X, +(Y, Z))") }
@@ -86,8 +85,7 @@ test "a run stops if its collection is refused, or leaves no room" {
 test "what a run has added stays if a collection is refused" {
   var graph = Graph<Op>.new(cost_of, 1026)
   leaf = term(edit graph, "x")
-  top = doubled(edit graph, leaf, 1024)
-  _ = graph.hold(top)
+  _ = graph.hold(tower(edit graph, 1024))
   run = graph.run([rule("x", "y"), rule("x", "z")], 2000, 100)
   expect summary(run) == (:refused(:cost_overflow(CostOverflow {})), 1, 0)
   expect names_in(graph, leaf) == ["x", "y"]

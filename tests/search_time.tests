@@ -5,6 +5,7 @@ import random { Rng }
 import ./helpers/notation { holding, pattern, rule, term }
 import ./helpers/operators { Op, new_graph, op }
 import ./helpers/readings { held_cost, summary }
+import ./helpers/shapes { merged }
 
 // Lists a text for each number from 1 to the count, which takes the place of #.
 fn series(text: Str, count: Int) -> Text {
@@ -134,8 +135,7 @@ fn Shape.add_match(self, edit graph: Graph<Op>, edit rng: Rng) -> Class fails Fu
     }
   }
 
-  for class in classes { graph.merge(classes[0], class) }
-  graph.find(classes[0])
+  graph.find(merged(edit graph, classes))
 }
 
 test "a pattern of any shape is quick to find, wherever its decoys don't fit" (seed: u32) {

@@ -1,7 +1,7 @@
 // Whose turn it is at a rule's cap.
 import egraph { Cap, Graph, Handle, Match, Pattern, Rule }
 import random
-import ./helpers/notation { holding, pattern, rule, term }
+import ./helpers/notation { equal_terms, holding, pattern, rule, term }
 import ./helpers/operators { Op, cost_of, op }
 import ./helpers/readings { held_cost, summary }
 
@@ -37,23 +37,19 @@ test "a collection gives no class a second turn before another has had its first
   for handle in handles { expect graph.nodes(graph.class_of(handle)).count() == 2 }
 }
 
-fn hold_merged(edit graph: Graph<Op>, texts: [Text]) -> Handle {
-  classes = texts.map(text => term(edit graph, text))
-  for class in classes { graph.merge(classes[0], class) }
-  graph.hold(classes[0])
-}
-
 test "a match isn't kept waiting by new ones in its own class" {
   var graph = Graph<Op>.new(cost_of)
   (first, second) = each(("a:30", "b"), ("b", "a:30"))
-  handle = hold_merged(edit graph, ["f:50(g({first}))", "f:50(g({second}))"])
+  handle = graph.hold(equal_terms(edit graph, ["f:50(g({first}))", "f:50(g({second}))"]))
   _ = graph.run([rule("g(X)", "g(s(X))"), rule("f:50(g(X))", "h(X)", cap: 1)], 1000, 10)
   expect held_cost(graph, handle) == 2
 }
 
 test "a match isn't kept waiting by others of its class whose work keeps being collected" {
   var graph = Graph<Op>.new(cost_of, 8)
-  handle = hold_merged(edit graph, in_any_order(["f:5(b:9, x:0)", "f:5(c:9, x:0)", "f:5(a, x:0)"]))
+  handle = graph.hold(equal_terms(edit graph, in_any_order([
+    "f:5(b:9, x:0)", "f:5(c:9, x:0)", "f:5(a, x:0)",
+  ])))
   _ = graph.run([rule("f:5(X, Y)", "g(X, X)", cap: 1)], 7, 10)
   expect held_cost(graph, handle) == 3
 }
@@ -63,7 +59,7 @@ test "a collection doesn't change which of a class's matches is next" {
   var graph = Graph<Op>.new(cost_of, 90)
   for i in 0..each(40, 50, 60, 70) { _ = term(edit graph, "unwanted{i}") }
   leaves = ["a", "b", "c", "d", "e"]
-  _ = hold_merged(edit graph, leaves.map(leaf => "f(g({leaf}))"))
+  _ = graph.hold(equal_terms(edit graph, leaves.map(leaf => "f(g({leaf}))")))
   run = graph.run([rule("g(X)", "g(s(X))"), rule("f(g(X))", "h(X)", cap: 1)], 80, 5)
   expect summary(run) == (:limit, 5, 1)
   for leaf in leaves { expect graph.search(pattern("h({leaf})")).size == 1 }

@@ -1,6 +1,7 @@
 // Patterns, formulas and rules that are written as text.
 import egraph { Cap, Class, Full, Graph, Handle, Pattern, Rule, StaleClass }
 import ./operators { Op, op }
+import ./shapes { merged }
 
 // Reads a pattern such as "f(X, g(a))", whose variables start with capitals. An operator costs 1,
 // unless its cost follows it, as in "f:5(a)".
@@ -37,6 +38,12 @@ fn add_pattern(edit graph: Graph<Op>, formula: Pattern<Op>) -> Class fails Full 
   :apply(operator, operands) = formula else panic("a formula has no variables")
   classes = operands.map(operand => add_pattern(edit graph, operand))
   graph.add(operator, classes)
+}
+
+// Adds one class that has all of these formulas.
+pub fn equal_terms(edit graph: Graph<Op>, texts: [Text]) -> Class {
+  classes = texts.map(text => term(edit graph, text))
+  merged(edit graph, classes)
 }
 
 pub fn holding(edit graph: Graph<Op>, text: Str) -> Handle {
