@@ -2,6 +2,7 @@
 // It's apart from large.stet because it reads the peak memory of its process.
 import egraph { Cap, Capacity, Class, Cost, Graph, Match, Pattern, RoundLimit, Rule }
 import unix { Process }
+import ./helpers/patterns { binary, constant, variable }
 import /tests/helpers/shapes { nested }
 
 const memory_limit = 100_000_000
@@ -14,13 +15,12 @@ table cost_of(operator: Op) -> Cost {
   :letter(_) or :leaf(_) => 0
 }
 
-fn variable(name: Str) -> Pattern<Op> { :variable(name) }
-fn zero() -> Pattern<Op> { :apply(:zero, []) }
-fn sum(a: Pattern<Op>, b: Pattern<Op>) -> Pattern<Op> { :apply(:plus, [a, b]) }
-fn product(a: Pattern<Op>, b: Pattern<Op>) -> Pattern<Op> { :apply(:times, [a, b]) }
+fn zero() -> Pattern<Op> { constant(:zero) }
+fn sum(a: Pattern<Op>, b: Pattern<Op>) -> Pattern<Op> { binary(:plus, a, b) }
+fn product(a: Pattern<Op>, b: Pattern<Op>) -> Pattern<Op> { binary(:times, a, b) }
 
 fn algebra(cap: Cap) -> List<Rule<Op>> {
-  (x, y, z) = (variable("X"), variable("Y"), variable("Z"))
+  (x, y, z) = (variable<Op>("X"), variable<Op>("Y"), variable<Op>("Z"))
   [
     Rule.new(sum(x, y), sum(y, x), cap),
     Rule.new(sum(sum(x, y), z), sum(x, sum(y, z)), cap),
@@ -84,7 +84,7 @@ fn main() {
   // The first three rounds have few matches, and a cap sets no memory aside.
   optimize_product_with_zero(10_000, budget: 3333, cap: 1_000_000_000_000, limit: 3)
 
-  (x, y) = (variable("X"), variable("Y"))
+  (x, y) = (variable<Op>("X"), variable<Op>("Y"))
   pairs = sum(product(x, x), product(y, y))
   saturate_pairs("pairs", Rule.new(pairs, zero(), cap: 1000))
   saturate_pairs("pairs by code", Rule.computed(pairs, answer_zero, cap: 1000))

@@ -5,6 +5,8 @@ import egraph {
   Capacity, Class, Cost, CostOverflow, Graph, Match, Patience, Pattern, Rule, Run, Step,
 }
 import random
+import ./helpers/patterns { binary, constant, variable }
+import ./helpers/timing { timed }
 import /tests/helpers/shapes { chain, doubled }
 
 const default_size = 200_000
@@ -89,29 +91,20 @@ fn added_up(formula: [Step<Int>]) -> Nat {
 
 fn measure<E>(name: Str, size: Int, fill: fn(edit Graph<Int>, Int) -> List<Class> fails E) {
   var graph = Graph<Int>.new(cost_of)
-  started = Clock.monotonic()
-  wanted = fill(edit graph, size)
-  building = Clock.monotonic() - started
+  wanted = timed("{name}, built", limit: none, () => fill(edit graph, size))
 
   handles = wanted.map(class => graph.hold(class))
   (costs, node_count) = (costs_of(graph, wanted), graph.node_count())
   distinct_count = Set.of(wanted.map(class => graph.find(class))).size
   budget = max(graph.min_budget(), size / 10)
 
-  collection_started = Clock.monotonic()
-  _ = graph.collect(budget)
-  collecting = Clock.monotonic() - collection_started
+  _ = timed("{name}, thinned from {node_count} nodes", limit: none, () => graph.collect(budget))
 
   held = handles.map(handle => graph.class_of(handle))
   if graph.pool_size() > budget { panic("the budget was exceeded") }
   if costs_of(graph, held) != costs { panic("a held result's cost changed") }
   if Set.of(held).size != distinct_count { panic("handles were merged or split") }
   if graph.cheapest().formula(held[0]).size > budget { panic("a formula is too long") }
-
-  Console.print(
-    "{name}: built in {building.ms()} ms, "
-      + "{node_count} nodes thinned to {graph.node_count()} in {collecting.ms()} ms"
-  )
 }
 
 // The rules use these operators, which cost 1, 5 and 1. Every larger number is a leaf.
@@ -119,12 +112,6 @@ const plus = 0
 const times = 4
 const zero = 5
 const first_leaf = 10
-
-fn variable(name: Str) -> Pattern<Int> { :variable(name) }
-
-fn apply(operator: Int, a: Pattern<Int>, b: Pattern<Int>) -> Pattern<Int> {
-  :apply(operator, [a, b])
-}
 
 // Holds a sum of different leaves, nested to the left.
 fn long_sum(capacity: Capacity, leaf_count: Int) -> Graph<Int> {
@@ -139,7 +126,7 @@ fn long_sum(capacity: Capacity, leaf_count: Int) -> Graph<Int> {
 }
 
 fn swapped(_graph: Graph<Int>, _found: Match) -> Pattern<Int>? {
-  apply(plus, variable("Y"), variable("X"))
+  binary(plus, variable<Int>("Y"), variable<Int>("X"))
 }
 
 // A run may take this long for each node that it starts with, which is 4 s for 100,000 leaves.
@@ -152,16 +139,10 @@ fn timed_run(
   budget: Int,
   patience: Patience? = none,
 ) -> Run {
-  (node_count, started) = (graph.node_count(), Clock.monotonic())
-  run = graph.run(rules, budget, 100, patience)
-  took = Clock.monotonic() - started
-  Console.print(
-    "{name}: {node_count} nodes became {graph.node_count()} in {took.ms()} ms, "
-      + "{run.stop} in round {run.rounds}, collections: {run.collections}"
-  )
-
-  if took > time_per_node * node_count { panic("the run took too long") }
-  run
+  node_count = graph.node_count()
+  timed("{name}, run on {node_count} nodes", time_per_node * node_count, () => {
+    graph.run(rules, budget, 100, patience)
+  })
 }
 
 fn measure_swaps(name: Str, leaf_count: Int, rule: Rule<Int>, rounds: Int = 2) {
@@ -191,11 +172,11 @@ fn measure_huge_class(count: Int) {
     _ = graph.add(plus, [product, leaf])
   }
 
-  (x, y, z, just_zero) = (variable("X"), variable("Y"), variable("Z"), Pattern<Int>.apply(zero, []))
+  (x, y, z) = (variable<Int>("X"), variable<Int>("Y"), variable<Int>("Z"))
   rules = [
-    Rule.new(apply(times, x, just_zero), just_zero),
-    Rule.new(apply(plus, just_zero, x), x),
-    Rule.new(apply(plus, apply(plus, x, y), z), apply(plus, x, apply(plus, y, z))),
+    Rule.new(binary(times, x, constant(zero)), constant(zero)),
+    Rule.new(binary(plus, constant(zero), x), x),
+    Rule.new(binary(plus, binary(plus, x, y), z), binary(plus, x, binary(plus, y, z))),
   ]
 
   run = timed_run("huge class", edit graph, rules, budget: 1000)
@@ -216,8 +197,8 @@ fn main() {
   measure("costly tangle", size, costly_tangle)
   measure("costly chain", size, costly_chain)
 
-  sum = apply(plus, variable("X"), variable("Y"))
-  swapped_sum = apply(plus, variable("Y"), variable("X"))
+  sum = binary(plus, variable<Int>("X"), variable<Int>("Y"))
+  swapped_sum = binary(plus, variable<Int>("Y"), variable<Int>("X"))
   swap_rule = Rule.new(sum, swapped_sum)
   measure_swaps("swaps", size / 2, swap_rule)
   measure_swaps("swaps by code", size / 2, Rule.computed(sum, swapped))

@@ -1,6 +1,8 @@
 // Times searches and rounds on large graphs in which most ways to fit a pattern lead nowhere. Each
 // would take minutes if its time went by the square of the graph's size.
 import egraph { Cap, Class, Cost, Graph, Pattern, Rule }
+import ./helpers/patterns { binary, constant, unary, variable }
+import ./helpers/timing { timed }
 import /tests/helpers/shapes { merged }
 
 const count = 100_000
@@ -9,10 +11,6 @@ const time_limit = 4s
 type Op = f | g | h | found | leaf(Int)
 
 fn cost_of(_operator: Op) -> Cost { 1 }
-
-fn variable(name: Str) -> Pattern<Op> { :variable(name) }
-fn unary(operator: Op, a: Pattern<Op>) -> Pattern<Op> { :apply(operator, [a]) }
-fn binary(operator: Op, a: Pattern<Op>, b: Pattern<Op>) -> Pattern<Op> { :apply(operator, [a, b]) }
 
 fn fresh_leaf(edit graph: Graph<Op>) -> Class { graph.add(:leaf(graph.pool_size())) }
 
@@ -33,23 +31,15 @@ fn crowd_with_one_fit(edit graph: Graph<Op>, arity: Int) -> Class {
   merged(edit graph, [misfits, fit])
 }
 
-fn timed<E>(name: Str, work: fn() fails E) {
-  started = Clock.monotonic()
-  work()
-  took = Clock.monotonic() - started
-  Console.print("{name}: {took.ms()} ms")
-  if took > time_limit { panic("it took too long") }
-}
-
 fn measure(name: Str, graph: Graph<Op>, left: Pattern<Op>, match_count: Int) {
-  timed("{name}, searched", () => {
+  timed("{name}, searched", time_limit, () => {
     if graph.search(left).size != match_count { panic("the matches are wrong") }
   })
 
   for cap in [none, Cap.of(count / 4)] {
     var rewritten = copy graph
-    timed("{name}, run {if cap is none { "without" } else { "with" }} a cap", () => {
-      run = rewritten.run([Rule.new(left, :apply(:found, []), cap)], budget: 0, limit: 100)
+    timed("{name}, run {if cap is none { "without" } else { "with" }} a cap", time_limit, () => {
+      run = rewritten.run([Rule.new(left, constant(:found), cap)], budget: 0, limit: 100)
       if run.stop != :saturated { panic("it didn't saturate") }
     })
   }
@@ -64,7 +54,7 @@ fn measure_shared_crowd(arity: Int) {
     _ = graph.add(:f, [shared_class, leaf])
   }
 
-  left = binary(:f, unary(:g, unary(:h, variable("X"))), variable("Y"))
+  left = binary(:f, unary(:g, unary(:h, variable<Op>("X"))), variable<Op>("Y"))
   measure("many users of a crowd of arity {arity}", graph, left, count)
 }
 
@@ -72,7 +62,7 @@ fn measure_two_crowds() {
   var graph = Graph<Op>.new(cost_of)
   operands = [crowd(edit graph, :g, 1), crowd_with_one_fit(edit graph, 1)]
   _ = graph.add(:f, operands)
-  left = binary(:f, unary(:g, variable("X")), unary(:g, unary(:h, variable("Y"))))
+  left = binary(:f, unary(:g, variable<Op>("X")), unary(:g, unary(:h, variable<Op>("Y"))))
   measure("two crowds", graph, left, count)
 }
 
@@ -82,7 +72,7 @@ fn measure_wide_pattern() {
   for _ in 1..count { operands.push(crowd(edit graph, :g, 1, size: 2)) }
   operands.push(crowd(edit graph, :h, 1, size: 1))
   _ = graph.add(:f, operands)
-  left = Pattern<Op>.apply(:f, List.filled_by(count, i => unary(:g, variable("X{i}"))))
+  left = Pattern<Op>.apply(:f, List.filled_by(count, i => unary(:g, variable<Op>("X{i}"))))
   measure("a wide pattern", graph, left, 0)
 }
 
@@ -95,14 +85,14 @@ fn measure_crowd_of_wide_nodes() {
     _ = graph.add(:f, [leaf, shared_class])
   }
 
-  var operands = List.filled_by(800, i => variable("X{i}"))
-  operands[0] = unary(:h, variable("Y"))
-  measure("many users of wide nodes", graph, binary(:f, variable("Z"), :apply(:g, operands)), 0)
+  var operands = List.filled_by(800, i => variable<Op>("X{i}"))
+  operands[0] = unary(:h, variable<Op>("Y"))
+  measure("many users of wide nodes", graph, binary(:f, variable<Op>("Z"), :apply(:g, operands)), 0)
 }
 
 // Each level fits in two ways, until the deepest.
 fn measure_deep_pattern() {
-  var graph = Graph<Op>.new(cost_of), left = unary(:h, variable("X"))
+  var graph = Graph<Op>.new(cost_of), left = unary(:h, variable<Op>("X"))
   var top = crowd(edit graph, :h, 2, size: 1)
   for level in 0..count {
     ways = List.filled_by(2, _ => {
@@ -111,11 +101,11 @@ fn measure_deep_pattern() {
     })
 
     top = merged(edit graph, ways)
-    left = :apply(:g, [left, variable("X{level}")])
+    left = binary(:g, left, variable<Op>("X{level}"))
   }
 
   _ = graph.add(:f, [top])
-  measure("a deep pattern", graph, :apply(:f, [left]), 0)
+  measure("a deep pattern", graph, unary(:f, left), 0)
 }
 
 // One of a node's two operands.
@@ -141,16 +131,16 @@ fn measure_factoring(partner: Partner, crowd_side: Side, inside_crowd: Side, ins
   factors = List.filled_by(count, _ => fresh_leaf(edit graph))
   members = products(edit graph, factors, inside_crowd)
   large = merged(edit graph, members)
-  var partners = copy factors, other = variable("X")
+  var partners = copy factors, other = variable<Op>("X")
   if partner is not :each_factor {
     partners = products(edit graph, factors, inside_partner)
-    other = :apply(:g, inside_partner.pair(variable("X"), variable("Z")))
+    other = :apply(:g, inside_partner.pair(variable<Op>("X"), variable<Op>("Z")))
   }
 
   if partner is :another_crowd { partners = [merged(edit graph, partners)] }
   for class in partners { _ = graph.add(:f, crowd_side.pair(large, class)) }
 
-  product = Pattern<Op>.apply(:g, inside_crowd.pair(variable("X"), variable("Y")))
+  product = Pattern<Op>.apply(:g, inside_crowd.pair(variable<Op>("X"), variable<Op>("Y")))
   name = "a crowd on the {crowd_side} of {partner}, factors {inside_crowd} and {inside_partner}"
   measure(name, graph, :apply(:f, crowd_side.pair(product, other)), count)
 }
