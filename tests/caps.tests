@@ -3,7 +3,7 @@ import egraph { Cap, Graph, Handle, Rule }
 import ./helpers/notation { holding, pattern, rule, term }
 import ./helpers/operators { Op, cost_of, new_graph, op }
 import ./helpers/readings { held_cost, summary }
-import ./helpers/right_sides { always_answer, folded }
+import ./helpers/right_sides { always_answer, either_rule, folded }
 
 fn hold_three(edit graph: Graph<Op>) -> List<Handle> {
   ["a", "b", "c"].map(leaf => holding(edit graph, "f:5({leaf})"))
@@ -11,12 +11,6 @@ fn hold_three(edit graph: Graph<Op>) -> List<Handle> {
 
 fn sorted_costs(graph: Graph<Op>, handles: [Handle]) -> List<Int> {
   handles.map(handle => held_cost(graph, handle)).sorted()
-}
-
-// A test that calls this runs twice, once with code for the right side.
-fn either_rule(left: Str, right: Text, cap: Cap) -> Rule<Op> {
-  if each(true, false) { return rule(left, right, cap) }
-  Rule.computed(pattern(left), always_answer(_, _, pattern(right)), cap)
 }
 
 test "a round applies only as many matches as the cap, and a search still lists them all" {
@@ -95,22 +89,4 @@ test "capped code that answers with an unknown variable is still a bad rule" {
   expect summary(graph.run([rule("f:5(X)", "g(X)", cap: 1), bad], 1000, 100))
     == (:bad_rule(1), 1, 0)
   expect graph.node_count() == 6
-}
-
-test "a class that keeps gaining matches doesn't keep the others waiting" {
-  // Each use of the rule makes a new match, in the same class or in a new one.
-  right = each("f:5(s(X))", "g(f:5(s(X)))")
-  var graph = new_graph()
-  handles = hold_three(edit graph)
-  expect summary(graph.run([either_rule("f:5(X)", right, cap: 1)], 1000, 3)) == (:limit, 3, 0)
-  for handle in handles { expect graph.nodes(graph.class_of(handle)).count() == 2 }
-}
-
-test "matches whose work is collected again and again don't keep the others waiting" {
-  // Only 5 + 6 gets cheaper by being folded, and the pool has room for one new node at a time.
-  (sums, first) = (["+:0(1:0, 2:0)", "+:0(3:0, 4:0)", "+:0(5, 6)"], each(0..3))
-  var graph = Graph<Op>.new(cost_of, 10)
-  handles = (sums[first..] + sums[..first]).map(text => holding(edit graph, text))
-  run = graph.run([Rule.computed(pattern("+:0(X, Y)"), folded, cap: 1)], 9, 3)
-  expect run.stop == :limit and sorted_costs(graph, handles) == [0, 0, 1]
 }

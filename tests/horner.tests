@@ -43,8 +43,8 @@ test "a run finds Horner's rule, whichever rule is listed first" {
   expect held_cost(graph, handle) == after and run.collections > 0
 }
 
-// So that case rests on the order of the matches. Five products have to be factored out in the 17
-// nodes that the first round leaves free.
+// So finding Horner's rule for degree 12 with a budget of 99 rests on the order of the matches.
+// Five products have to be factored out in the 17 nodes that the first round leaves free.
 test "degree 12 doesn't fit a budget of 99 as it's first written" {
   var graph = Graph<Op>.new(cost_of, 300)
   _ = hold_polynomial(edit graph, 12)
@@ -60,7 +60,7 @@ test "a run still finds Horner's rule if each rule has a small cap" {
   expect held_cost(graph, handle) == 40 and run.collections > 0
 }
 
-// That case is the most sensitive to the order of the matches.
+// Degree 12 with a budget of 99 is the run that's most sensitive to the order of the matches.
 test "caps that are never reached change nothing" {
   var graph = Graph<Op>.new(cost_of, 300)
   _ = hold_polynomial(edit graph, 12)

@@ -1,19 +1,19 @@
-// Runs random rules on random graphs, and checks the rules in NOTES.md against a plain version.
-// That is written from the spec with recursion, and never searches, runs or collects by the
-// package.
+// Runs random rules on random graphs, and checks what README.md and NOTES.md say of runs against a
+// plain version. That is written from the spec with recursion, and never searches, runs or collects
+// by the package.
 import egraph {
   Cap, Class, CostOverflow, Full, Graph, Handle, Match, Pattern, Rule, StaleClass, StaleHandle,
   Stop,
 }
 import random { Rng }
-import ./helpers/notation { rule }
 import ./helpers/operators { Op, cost_of, op }
 import ./helpers/readings { contents, held_cost, summary }
 import ./helpers/right_sides { always_answer }
 
 type Bindings = Map<Text, Class>
 
-data Rewrite { left: Pattern<Op>, right: Pattern<Op> }
+// The two sides of a rule, which the package's own Rule doesn't show.
+data PlainRule { left: Pattern<Op>, right: Pattern<Op> }
 
 // Returns each way to extend the bindings so that the pattern fits the class.
 fn fits(graph: Graph<Op>, pattern: Pattern<Op>, class: Class, bound: Bindings) -> List<Bindings>
@@ -60,7 +60,7 @@ fn added(edit graph: Graph<Op>, pattern: Pattern<Op>, bound: Bindings) -> Class
 // Returns why it stopped, and its rounds. The graph needs room for everything.
 fn plain_run(
   edit graph: Graph<Op>,
-  rewrites: [Rewrite],
+  plain_rules: [PlainRule],
   limit: Int,
   patience: Int?,
   handles: [Handle],
@@ -68,9 +68,9 @@ fn plain_run(
   var last_gain = 0
   for round in 1..=limit {
     before = copy graph
-    for rewrite in rewrites {
-      for found in plain_search(before, rewrite.left) {
-        right = added(edit graph, rewrite.right, found.variables)
+    for rule in plain_rules {
+      for found in plain_search(before, rule.left) {
+        right = added(edit graph, rule.right, found.variables)
         graph.merge(found.class, right)
       }
     }
@@ -108,10 +108,10 @@ fn expect_within(graph: Graph<Op>, other: Graph<Op>) {
 }
 
 // Every match already has its right side in its class.
-fn expect_applied(graph: Graph<Op>, rewrite: Rewrite) {
+fn expect_applied(graph: Graph<Op>, rule: PlainRule) {
   var tried = copy graph
-  for found in plain_search(graph, rewrite.left) {
-    expect added(edit tried, rewrite.right, found.variables) == found.class
+  for found in plain_search(graph, rule.left) {
+    expect added(edit tried, rule.right, found.variables) == found.class
   }
 }
 
@@ -121,7 +121,7 @@ type Trial {
   roomy: Graph<Op>,
   classes: List<Class>,
   handles: List<Handle>,
-  rewrites: List<Rewrite>,
+  plain_rules: List<PlainRule>,
 }
 
 fn random_pattern(edit rng: Rng, operators: [Op], variables: [Text], depth: Int) -> Pattern<Op> {
@@ -173,36 +173,36 @@ fn Trial.random(edit rng: Rng, spare: Int) -> Trial {
   var graph = Graph<Op>.new(cost_of, roomy.pool_size() + spare)
   expect fill(edit graph, operators[..2], seed) == (classes, handles)
 
-  rewrites = List.filled_by(rng.between(2, 5), _ => {
+  plain_rules = List.filled_by(rng.between(2, 5), _ => {
     left = random_application(edit rng, operators[..2], ["X", "Y"], rng.between(1, 2))
-    Rewrite { right: random_pattern(edit rng, operators, variables_of(left), rng.below(3)), left }
+    PlainRule { right: random_pattern(edit rng, operators, variables_of(left), rng.below(3)), left }
   })
 
-  Trial { graph, roomy, classes, handles, rewrites }
+  Trial { graph, roomy, classes, handles, plain_rules }
 }
 
 // Some of the rules get their right sides from code.
-fn Rewrite.rule(self, edit rng: Rng, cap: Cap? = none) -> Rule<Op> {
+fn PlainRule.as_rule(self, edit rng: Rng, cap: Cap? = none) -> Rule<Op> {
   if rng.chance(0.7) { return Rule.new(@left, @right, cap) }
   Rule.computed(@left, always_answer(_, _, @right), cap)
 }
 
 fn Trial.rules(self, edit rng: Rng) -> List<Rule<Op>> {
-  @rewrites.map(rewrite => rewrite.rule(edit rng))
+  @plain_rules.map(rule => rule.as_rule(edit rng))
 }
 
 test "with room to spare, searches and runs agree with the plain version" (seed: u32) {
   var rng = random.new(seed), trial = Trial.random(edit rng, spare: 1_000_000)
   (limit, patience) = (rng.below(4), if rng.chance(0.5) { none } else { some(rng.between(1, 2)) })
   run = trial.graph.run(trial.rules(edit rng), 0, limit, patience)
-  expected = plain_run(edit trial.roomy, trial.rewrites, limit, patience, trial.handles)
+  expected = plain_run(edit trial.roomy, trial.plain_rules, limit, patience, trial.handles)
 
   expect (run.stop, run.rounds) == expected and run.collections == 0
   expect_within(trial.graph, trial.roomy)
   expect_within(trial.roomy, trial.graph)
   for class in trial.classes { expect run.moved(class) == trial.graph.find(class) }
-  for rewrite in trial.rewrites {
-    (found, plain) = (trial.graph.search(rewrite.left), plain_search(trial.graph, rewrite.left))
+  for rule in trial.plain_rules {
+    (found, plain) = (trial.graph.search(rule.left), plain_search(trial.graph, rule.left))
     expect found.size == plain.size and plain.all(one => found.count(other => other == one) == 1)
   }
 }
@@ -231,7 +231,7 @@ test "every rule holds through a run in a small pool" (seed: u32) {
   graph = trial.graph
 
   // Nothing is made equal but what follows from the rules, and no name goes to another class.
-  _ = plain_run(edit trial.roomy, trial.rewrites, run.rounds, none, [])
+  _ = plain_run(edit trial.roomy, trial.plain_rules, run.rounds, none, [])
   expect_within(graph, trial.roomy)
   for class in trial.classes {
     if run.collections > 0 { expect graph.find(class) fails StaleClass {} }
@@ -248,14 +248,14 @@ test "every rule holds through a run in a small pool" (seed: u32) {
     expect held_cost(graph, handle) <= held_cost(before.graph, handle)
   }
 
-  for rewrite in trial.rewrites {
-    if run.stop == :saturated { expect_applied(graph, rewrite) }
+  for rule in trial.plain_rules {
+    if run.stop == :saturated { expect_applied(graph, rule) }
 
     // Once the first round has ended, each of its matches that couldn't be dropped has had a turn.
     if run.rounds == 1 and run.stop is :refused(_) | :no_room { continue }
-    for found in plain_search(before.graph, rewrite.left) {
+    for found in plain_search(before.graph, rule.left) {
       handle = trial.handles.first_where(h => before.graph.class_of(h) == found.class) else continue
-      cost = held_pattern_cost(before, rewrite.right, found.variables) else continue
+      cost = held_pattern_cost(before, rule.right, found.variables) else continue
       expect held_cost(graph, handle) <= cost
     }
   }
@@ -269,9 +269,9 @@ test "each round applies as many waiting matches as the cap allows, and no more"
   var rng = random.new(seed), trial = Trial.random(edit rng, spare: 1_000_000)
 
   // Each match that's applied leaves a mark of its own, which makes no new match.
-  (left, cap) = (trial.rewrites[0].left, rng.between(1, 4))
+  (left, cap) = (trial.plain_rules[0].left, rng.between(1, 4))
   mark = Pattern<Op>.apply(op("mark"), variables_of(left).map(name => :variable(name)))
-  rules = [Rewrite { left, right: mark }.rule(edit rng, cap)]
+  rules = [PlainRule { left, right: mark }.as_rule(edit rng, cap)]
   total = plain_search(trial.graph, left).size
   for limit in 1..=4 {
     var graph = copy trial.graph
@@ -283,8 +283,8 @@ test "each round applies as many waiting matches as the cap allows, and no more"
 
 test "caps change nothing if no rule has more matches than its own" (seed: u32) {
   var rng = random.new(seed), trial = Trial.random(edit rng, spare: rng.below(3))
-  caps = trial.rewrites.map(rewrite => max(1, plain_search(trial.graph, rewrite.left).size))
-  rules = List.filled_by(caps.size, i => trial.rewrites[i].rule(edit rng, caps[i]))
+  caps = trial.plain_rules.map(rule => max(1, plain_search(trial.graph, rule.left).size))
+  rules = List.filled_by(caps.size, i => trial.plain_rules[i].as_rule(edit rng, caps[i]))
   var capped = copy trial.graph
   budget = rng.between(7, 14)
   expect summary(capped.run(rules, budget, 1))
@@ -295,30 +295,30 @@ test "caps change nothing if no rule has more matches than its own" (seed: u32) 
 test "a capped run is sound and repeatable, and isn't saturated while a match waits" (seed: u32) {
   var rng = random.new(seed), trial = Trial.random(edit rng, spare: each(rng.below(3), 1_000_000))
   var again = copy trial.graph
-  rules = trial.rewrites.map(rewrite => {
+  rules = trial.plain_rules.map(rule => {
     cap = Cap.of(rng.below(4))
-    rewrite.rule(edit rng, cap)
+    rule.as_rule(edit rng, cap)
   })
 
   (budget, limit) = (rng.between(7, 14), rng.between(1, 3))
   run = trial.graph.run(rules, budget, limit)
-  _ = plain_run(edit trial.roomy, trial.rewrites, run.rounds, none, [])
+  _ = plain_run(edit trial.roomy, trial.plain_rules, run.rounds, none, [])
   expect_within(trial.graph, trial.roomy)
   expect summary(again.run(rules, budget, limit)) == summary(run)
   expect contents(again) == contents(trial.graph)
   if run.stop == :saturated {
-    for rewrite in trial.rewrites { expect_applied(trial.graph, rewrite) }
+    for rule in trial.plain_rules { expect_applied(trial.graph, rule) }
   }
 }
 
 test "rules that saturate reach the same graph with caps, in more rounds" (seed: u32) {
   var rng = random.new(seed), trial = Trial.random(edit rng, spare: 1_000_000)
-  (stop, _) = plain_run(edit trial.roomy, trial.rewrites, 3, none, [])
+  (stop, _) = plain_run(edit trial.roomy, trial.plain_rules, 3, none, [])
   if stop != :saturated { return }
 
-  rules = trial.rewrites.map(rewrite => {
+  rules = trial.plain_rules.map(rule => {
     cap = rng.between(1, 3)
-    rewrite.rule(edit rng, cap)
+    rule.as_rule(edit rng, cap)
   })
 
   expect trial.graph.run(rules, 0, 1000).stop == :saturated

@@ -2,13 +2,33 @@
 import egraph { Cap, Graph, Handle, Match, Pattern, Rule }
 import random
 import ./helpers/notation { equal_terms, holding, pattern, rule, term }
-import ./helpers/operators { Op, cost_of, op }
+import ./helpers/operators { Op, cost_of, new_graph, op }
 import ./helpers/readings { held_cost, summary }
+import ./helpers/right_sides { either_rule, folded }
 
 // A test that calls this runs once for each order of the three.
 fn in_any_order(texts: [Str]) -> List<Text> {
   order = each([0, 1, 2], [0, 2, 1], [1, 0, 2], [1, 2, 0], [2, 0, 1], [2, 1, 0])
   order.map(at => copy texts[at])
+}
+
+test "a class that keeps gaining matches doesn't keep the others waiting" {
+  // Each use of the rule makes a new match, in the same class or in a new one.
+  right = each("f:5(s(X))", "g(f:5(s(X)))")
+  var graph = new_graph()
+  handles = ["a", "b", "c"].map(leaf => holding(edit graph, "f:5({leaf})"))
+  expect summary(graph.run([either_rule("f:5(X)", right, cap: 1)], 1000, 3)) == (:limit, 3, 0)
+  for handle in handles { expect graph.nodes(graph.class_of(handle)).count() == 2 }
+}
+
+test "matches whose work is collected again and again don't keep the others waiting" {
+  // Only 5 + 6 gets cheaper by being folded, and the pool has room for one new node at a time.
+  (sums, first) = (["+:0(1:0, 2:0)", "+:0(3:0, 4:0)", "+:0(5, 6)"], each(0..3))
+  var graph = Graph<Op>.new(cost_of, 10)
+  handles = (sums[first..] + sums[..first]).map(text => holding(edit graph, text))
+  run = graph.run([Rule.computed(pattern("+:0(X, Y)"), folded, cap: 1)], 9, 3)
+  expect run.stop == :limit
+    and handles.map(handle => held_cost(graph, handle)).sorted() == [0, 0, 1]
 }
 
 test "a class gets its turn in a run that keeps collecting" {
@@ -38,7 +58,7 @@ test "a collection gives no class a second turn before another has had its first
 }
 
 test "a match isn't kept waiting by new ones in its own class" {
-  var graph = Graph<Op>.new(cost_of)
+  var graph = new_graph()
   (first, second) = each(("a:30", "b"), ("b", "a:30"))
   handle = graph.hold(equal_terms(edit graph, ["f:50(g({first}))", "f:50(g({second}))"]))
   _ = graph.run([rule("g(X)", "g(s(X))"), rule("f:50(g(X))", "h(X)", cap: 1)], 1000, 10)
@@ -132,7 +152,7 @@ fn hold_matches(edit graph: Graph<Op>, left: Str, seed: u32) -> List<(Handle, Ha
 }
 
 test "every match that stays is taken in the end, whatever else the run does" (seed: u32) {
-  var rng = random.new(seed), roomy = Graph<Op>.new(cost_of)
+  var rng = random.new(seed), roomy = new_graph()
   left = ["f(X)", "f(g(X))", "f(g(X), g(Y))", "f(g(Y), g(X))"][rng.below(4)]
   _ = hold_matches(edit roomy, left, seed)
 
@@ -162,7 +182,7 @@ test "every match that stays is taken in the end, whatever else the run does" (s
 
 test "turns start afresh with each run" {
   (run_count, limit, sizes) = each((1, 6, [3, 3, 3]), (6, 1, [1, 1, 7]))
-  var graph = Graph<Op>.new(cost_of)
+  var graph = new_graph()
   handles = ["a", "b", "c"].map(leaf => holding(edit graph, "f:5({leaf})"))
   for _ in 0..run_count {
     _ = graph.run([rule("f:5(X)", "f:5(s(X))", cap: 1)], 1000, limit)
@@ -172,7 +192,7 @@ test "turns start afresh with each run" {
 }
 
 test "merged classes keep the older one's turn" {
-  var graph = Graph<Op>.new(cost_of)
+  var graph = new_graph()
   handles = ["a", "b", "c", "d"].map(leaf => holding(edit graph, "f:5({leaf})"))
   run = graph.run([rule("f:5(X)", "g(X)", cap: 1), rule("f:5(c)", "f:5(a)")], 1000, 2)
   expect summary(run) == (:limit, 2, 0) and graph.node_count() == 10

@@ -1,5 +1,6 @@
 // Code for the right sides of rules.
-import egraph { Class, Graph, Match, Pattern }
+import egraph { Cap, Class, Graph, Match, Pattern, Rule }
+import ./notation { pattern, rule }
 import ./operators { Op, op }
 
 fn number_in(graph: Graph<Op>, class: Class) -> Int? {
@@ -14,3 +15,9 @@ pub fn folded(graph: Graph<Op>, found: Match) -> Pattern<Op>? {
 }
 
 pub fn always_answer(_graph: Graph<Op>, _found: Match, right: Pattern<Op>) -> Pattern<Op>? { right }
+
+// A test that calls this runs twice, once with code for the right side.
+pub fn either_rule(left: Str, right: Text, cap: Cap) -> Rule<Op> {
+  if each(true, false) { return rule(left, right, cap) }
+  Rule.computed(pattern(left), always_answer(_, _, pattern(right)), cap)
+}
