@@ -8,14 +8,14 @@ part patterns, rules, runs, proofs/collecting, proofs/running
 import bitset { BitSet }
 import ./core/amounts { cost_limit }
 import ./core/costs { Costs }
-import ./core/formulas { Total, costs_at_least, has_formula, is_cheapest, is_reachable }
-import ./core/growth { Growth, adding_raises_no_cost, merging_raises_no_cost }
 import ./core/matching { Application, Index, Part, Query }
 import ./core/pool { Compacted, Pool, max_size, nodes_are_sound, nothing, renumbered }
-import ./core/prices { Prices, right_prices_are_cheapest }
+import ./core/proofs/compacting { Outcome, costs_survive, roots_survive, survivors_are_reachable }
+import ./core/proofs/formulas { Total, costs_at_least, has_formula, is_cheapest, is_reachable }
+import ./core/proofs/growth { Growth, adding_raises_no_cost, merging_raises_no_cost }
+import ./core/proofs/optimality { Prices, right_prices_are_cheapest }
 import ./core/snapshots { Snapshot }
 import ./core/survivors { Survivors, has_only_best, is_thinning, listed_nodes_are_right }
-import ./core/thinning { Outcome, costs_survive, roots_survive, survivors_are_reachable }
 import ./core/turns { Turns, Verdict }
 
 // What one use of an operator costs. A formula costs the sum of its operators, written as a tree.

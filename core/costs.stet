@@ -6,9 +6,9 @@ part proofs/costs
 
 import big { Nat }
 import ./amounts { Ledger, at_ceiling, ceiling, cost_limit, first_large, is_too_large }
-import ./formulas { own_cost }
 import ./pool { Pool, nodes_are_sound, nothing }
-import ./prices { Prices }
+import ./proofs/formulas { own_cost }
+import ./proofs/optimality { Prices }
 
 // The cheapest formula that starts at `node`. Its cost is an amount. Its size is how many nodes it
 // has as a tree, which only breaks ties, and stops at the largest u32.

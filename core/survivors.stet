@@ -6,7 +6,7 @@ import bitset { BitSet }
 import ./amounts { Ledger, first_large, is_too_large }
 import ./costs { Costs }
 import ./pool { Pool, nothing }
-import ./prices { Prices }
+import ./proofs/optimality { Prices }
 
 // It takes a search to learn that a runner-up doesn't fit, and a million runners-up might all use
 // the same huge formula. So the searches that fail share an allowance, counted in operands. It

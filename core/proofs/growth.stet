@@ -1,7 +1,7 @@
 // Shows that adding and merging never make a class dearer, since each of its formulas carries over
 // at the same cost. Nothing here is compiled.
 import ./formulas { Formula, Total, costs_at_least, formula_cost, own_cost, produces }
-import ./pool { Pool }
+import ../pool { Pool }
 
 // A pool and its symbols' costs, before and after some change.
 pub spec data Growth { before: Pool, old_costs: List<u64>, after: Pool, new_costs: List<u64> }

@@ -1,9 +1,9 @@
 // Shows what a pool keeps when its survivors are compacted. Nothing here is compiled.
-import ./amounts { ceiling }
+import ../amounts { ceiling }
+import ../pool { Pool, nodes_are_sound, nothing, renumbered }
+import ../survivors { is_thinning, is_trail }
 import ./formulas { has_formula, is_cheapest, is_reachable, is_within, own_cost }
-import ./pool { Pool, nodes_are_sound, nothing, renumbered }
-import ./prices { Prices, right_prices_are_cheapest }
-import ./survivors { is_thinning, is_trail }
+import ./optimality { Prices, right_prices_are_cheapest }
 
 // A pool before and after a collection, and all that went into it.
 pub spec data Outcome {

@@ -1,11 +1,11 @@
 // Shows that a few local facts about each node make a table of costs the cheapest. Pricing proves
 // those facts of its answer, and a collection carries them over to the new pool. Nothing here is
 // compiled.
-import ./amounts { ceiling }
+import ../amounts { ceiling }
 import ./formulas {
   Formula, costs_at_least, formula_cost, has_formula, is_cheapest, own_cost, produces,
 }
-import ./pool { Pool, nothing }
+import ../pool { Pool, nothing }
 
 // Each class has a cost, the node that it chose, and a rank that's above those of that node's
 // operands. A cost at the ceiling means "this much or more".

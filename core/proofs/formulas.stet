@@ -1,6 +1,6 @@
 // Says what a formula is and what it costs, with no regard to how the code works that out. Nothing
 // here is compiled. The claims about costs use these words.
-import ./pool { Pool }
+import ../pool { Pool }
 
 // A finite tree of nodes.
 pub spec data Formula { node: Int, operands: List<Formula> }
