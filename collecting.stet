@@ -48,7 +48,9 @@ pub fn Graph.collect(edit self, budget: Int) -> Collection fails BudgetTooSmall 
   claim if fails { identical(self, old self) }
 
   // The new classes are numbered above all the old ones, so `leader` refuses an old name.
-  claim if succeeds { @first_class == old @first_class + (old @pool).class_count() }
+  claim if succeeds {
+    @first_class == old @first_class + (old @pool).classes_made()
+  }
 
   // A budget is refused exactly when it's below `min_budget`, unless a cost overflows.
   claim if any class in (old self).held_classes() { (old self).overflows(class) } {
@@ -110,11 +112,11 @@ pub fn Graph.collect(edit self, budget: Int) -> Collection fails BudgetTooSmall 
 
   // Every class that survives has a finite formula, and a held result reaches it.
   claim if succeeds {
-    every class in 0..@pool.class_count() { has_formula(@pool, class) }
+    every class in 0..@pool.classes_made() { has_formula(@pool, class) }
   }
 
   claim if succeeds {
-    every class in 0..@pool.class_count() { is_reachable(@pool, @held_classes(), class) }
+    every class in 0..@pool.classes_made() { is_reachable(@pool, @held_classes(), class) }
   }
 
   // Every node that survives is an old one, with its classes renamed as `moved` says.
@@ -126,12 +128,12 @@ pub fn Graph.collect(edit self, budget: Int) -> Collection fails BudgetTooSmall 
 
   // The answer has the counts, and says where each held class went.
   claim if succeeds {
-    result.nodes_kept == @node_count() and result.classes_kept == @pool.class_count()
+    result.nodes_kept == @node_count() and result.classes_kept == @pool.classes_made()
   }
 
   claim if succeeds {
     result.old_first_class == old @first_class
-      and result.new_classes.size == (old @pool).class_count()
+      and result.new_classes.size == (old @pool).classes_made()
   }
 
   claim if succeeds {
@@ -159,7 +161,7 @@ pub fn Graph.collect(edit self, budget: Int) -> Collection fails BudgetTooSmall 
   @held.shrink_to_fit()
   @operand_buffer = []
   @operators = Map.of(old_symbols, at => (copy @operators.key_at(at), @operators.value_at(at)))
-  @first_class += @pool.class_count()
+  @first_class += @pool.classes_made()
   @pool = pool
 
   spec outcome = Outcome {

@@ -91,7 +91,7 @@ pub type Graph<Op: Key + Copy + Owned> {
   claim @pool.is_valid()
   claim @pool.nodes.size <= @capacity
   claim every node in @pool.nodes { node.symbol < @operators.size }
-  claim every number, class in @held { number < @next_handle and class < @pool.class_count() }
+  claim every number, class in @held { number < @next_handle and class < @pool.classes_made() }
 
   // A stale class and a released handle stay stale.
   claim every pub method {
@@ -103,7 +103,7 @@ pub type Graph<Op: Key + Copy + Owned> {
 
   // Nothing else makes a class or a handle stale. `run` says when it does so to a class.
   claim every pub method except [collect, run] {
-    @first_class == old @first_class and @pool.class_count() >= (old @pool).class_count()
+    @first_class == old @first_class and @pool.classes_made() >= (old @pool).classes_made()
   }
   claim every pub method except [release] {
     every number, _ in old @held { @held.has(number) }
@@ -248,7 +248,7 @@ pub fn Graph.are_equal(self, a: Class, b: Class) -> Bool fails StaleClass {
 // Lists each class once.
 pub fn Graph.classes(self) -> List<Class> {
   var classes = List<Class>()
-  for class in 0..@pool.class_count() {
+  for class in 0..@pool.classes_made() {
     if @pool.first_node(u32(class)) != nothing { classes.push(@name(u32(class))) }
   }
 
@@ -305,7 +305,7 @@ fn Graph.leader(self, class: Class) -> u32 {
   claim if succeeds { result == @leader_of(class) and @pool.is_leader(result) }
 
   index = class.number - @first_class
-  if not 0 <= index < @pool.class_count() { fail StaleClass {} }
+  if not 0 <= index < @pool.classes_made() { fail StaleClass {} }
   @pool.leader(u32(index))
 }
 
@@ -341,7 +341,7 @@ spec fn Graph.symbol_costs(self) -> [u64] { @operators.entry_list().map(entry =>
 
 // The class was named since the last collection.
 spec fn Graph.knows(self, class: Class) -> Bool {
-  @first_class <= class.number < @first_class + @pool.class_count()
+  @first_class <= class.number < @first_class + @pool.classes_made()
 }
 
 spec fn Graph.leader_of(self, class: Class) -> u32 { @pool.leader_of(class.number - @first_class) }

@@ -13,7 +13,7 @@ test "an optimizer that keeps making new constants doesn't grow" {
 
     _ = graph.collect(100)
     expect graph.operators.keys() == [op("x", 3), op("f", 2)]
-    expect (graph.pool.class_count(), graph.pool.operand_count(), graph.held.size) == (2, 1, 1)
+    expect (graph.pool.classes_made(), graph.pool.operand_count(), graph.held.size) == (2, 1, 1)
   }
 }
 

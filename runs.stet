@@ -54,12 +54,12 @@ pub fn Graph.run(
     @has_grown_from(old self)
       and every was, class in result.new_classes { class == @pool.leader_of(was) }
   } else {
-    result.collections > 0 and @first_class >= old @first_class + (old @pool).class_count()
+    result.collections > 0 and @first_class >= old @first_class + (old @pool).classes_made()
   }
 
   // The answer covers each old class, gives only present names, and follows the held results.
   claim result.old_first_class == old @first_class and result.new_first_class == @first_class
-  claim result.new_classes.size == (old @pool).class_count()
+  claim result.new_classes.size == (old @pool).classes_made()
   claim every class in result.new_classes { class == nothing or @pool.is_leader(class) }
   claim @held_classes() == renumbered((old self).held_classes(), result.new_classes)
 
@@ -402,7 +402,7 @@ fn Graph.equate(
 
 // Starts a table of where each class has gone.
 fn Graph.unmoved_classes(self) -> List<u32> {
-  List.filled_by(@pool.class_count(), class => u32(class))
+  List.filled_by(@pool.classes_made(), class => u32(class))
 }
 
 fn follow(edit classes: List<u32>, collection: Collection) {

@@ -175,13 +175,13 @@ fn Search.new(pool: Pool, take symbol_costs: List<u64>) -> Search {
   }
 
   spec progress = Progress.start(pool)
-  var unpriced_nodes = List.filled(pool.class_count(), u32(0))
+  var unpriced_nodes = List.filled(pool.classes_made(), u32(0))
   for node in pool.nodes {
     if node.is_live() { unpriced_nodes[node.class] += 1 }
   }
 
   Search {
-    costs: Costs { symbol_costs, best: List.filled(pool.class_count(), no_offer) },
+    costs: Costs { symbol_costs, best: List.filled(pool.classes_made(), no_offer) },
     unsettled_operands: pool.nodes.map(node => if node.is_live() { node.arity } else { nothing }),
     unpriced_nodes,
     progress: proof_only(progress),

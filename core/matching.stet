@@ -41,14 +41,14 @@ fn Choice.size(self) -> Size { @end - @next }
 pub fn Index.of(pool: Pool) -> Index {
   claim identical(result.pool, pool)
 
-  var nodes = List<u32>(), starts = List.filled(pool.class_count() + 1, u32(0))
+  var nodes = List<u32>(), starts = List.filled(pool.classes_made() + 1, u32(0))
   for at, node in pool.nodes {
     if not node.is_live() { continue }
     nodes.push(u32(at))
     starts[node.class + 1] += 1
   }
 
-  for class in 0..pool.class_count() { starts[class + 1] += starts[class] }
+  for class in 0..pool.classes_made() { starts[class + 1] += starts[class] }
   nodes.sort_by_int(node => (Int(pool.nodes[node].class) << 32) | Int(pool.nodes[node].symbol))
   Index { pool, symbols: nodes.map(node => pool.nodes[node].symbol), nodes, starts }
 }
@@ -77,7 +77,7 @@ pub data Query { index: read Index, parts: [Part], symbols: [u32], horizon: u32?
 // Calls `visit` for each match, with the class that each part fits.
 pub fn Query.each_match<E>(self, visit: fn([u32]) fails E) {
   var search = Search.new(self)
-  for root in 0..@index.pool.class_count() {
+  for root in 0..@index.pool.classes_made() {
     if @index.starts[root] == @index.starts[root + 1] { continue }  // It was merged into another.
 
     search.start(u32(root))

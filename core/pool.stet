@@ -79,8 +79,11 @@ pub fn Node.is_live(self) -> Bool { @class != nothing }
 
 pub fn Pool.live_count(self) -> Size { @lookup.size }
 
-// These two include what merges have left behind.
-pub fn Pool.class_count(self) -> Size { @classes.size }
+// Every class has a number below this, including those that have been merged into others. The ones
+// that remain are counted by `leader_count`.
+pub fn Pool.classes_made(self) -> Size { @classes.size }
+
+// This includes the operands of dead nodes.
 pub fn Pool.operand_count(self) -> Size { @operands.size }
 
 pub fn Pool.operands_of(self, node: u32) -> [u32] {
@@ -185,7 +188,7 @@ fn Pool.find_hashed(self, hash: u32, symbol: u32, operands: [u32]) -> u32? {
 pub fn Pool.add(edit self, symbol: u32, operands: [u32], capacity: Size = max_size) -> u32? {
   require capacity <= max_size
   proved require @is_valid() and every operand in operands { @is_leader(operand) }
-  claim @is_valid() and @class_count() >= (old self).class_count()
+  claim @is_valid() and @classes_made() >= (old self).classes_made()
   claim every node in 0..old @nodes.size {
     if (old self).has_contents(node, symbol, operands) {
       result == (old @nodes)[node].class and identical(self, old self)
@@ -209,7 +212,7 @@ pub fn Pool.add(edit self, symbol: u32, operands: [u32], capacity: Size = max_si
 
   claim @extends(old self) and @nodes.size <= max(old @nodes.size, capacity)
   claim if result is some(class) and (old self).find(symbol, operands) returns none {
-    class == (old self).class_count() and @nodes.size == old @nodes.size + 1
+    class == (old self).classes_made() and @nodes.size == old @nodes.size + 1
   }
 
   hash = hash_of(symbol, operands)
@@ -225,7 +228,7 @@ pub fn Pool.add(edit self, symbol: u32, operands: [u32], capacity: Size = max_si
 pub spec fn Pool.extends(self, other: Pool) -> Bool {
   @has_contents_of(other)
     and (every n, node in other.nodes { @nodes[n].class == node.class })
-    and every class in 0..other.class_count() { @leader_of(class) == other.leader_of(class) }
+    and every class in 0..other.classes_made() { @leader_of(class) == other.leader_of(class) }
 }
 
 fn Pool.push_class(edit self) -> u32 {
@@ -643,7 +646,7 @@ pub spec fn Pool.is_closed(self, kept: [Size]) -> Bool {
 // The classes of the kept nodes each have a number of their own, and no other class has one.
 pub spec fn Pool.is_renumbered(self, kept: [Size], new_classes: [u32], old_classes: [u32]) -> Bool {
   opaque
-  new_classes.size == @class_count()
+  new_classes.size == @classes_made()
     and old_classes.size <= kept.size
     and (every node in kept {
       @has_node(node) and (new_classes.get(@nodes[node].class) else nothing) != nothing

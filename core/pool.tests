@@ -129,14 +129,14 @@ test "a compacted pool has just the chosen nodes, under their new numbers" (seed
     before.compacted(kept.map(node => Size(node)), symbol_count)
 
   pool.expect_consistent()
-  expect pool.nodes.size == kept.size and pool.class_count() == before.leader_count
+  expect pool.nodes.size == kept.size and pool.classes_made() == before.leader_count
   for new_node, old_node in kept {
     expect old_symbols[pool.nodes[new_node].symbol] == before.nodes[old_node].symbol
     expect pool.nodes[new_node].class == new_classes[before.nodes[old_node].class]
     expect pool.operands_of(u32(new_node)) == before.operands_of(old_node).map(o => new_classes[o])
   }
 
-  for a in 0..before.class_count() {
+  for a in 0..before.classes_made() {
     for b in 0..a {
       expect (new_classes[a] == new_classes[b]) == (before.leader(u32(a)) == before.leader(u32(b)))
     }

@@ -7,12 +7,12 @@ import ./pool { Pool }
 pub const symbol_count = 6
 
 pub fn random_leader(pool: Pool, edit rng: Rng) -> u32 {
-  pool.leader(u32(rng.below(pool.class_count())))
+  pool.leader(u32(rng.below(pool.classes_made())))
 }
 
 // Returns a symbol and up to three operands.
 pub fn random_contents(pool: Pool, edit rng: Rng) -> (u32, List<u32>) {
-  arity = if pool.class_count() == 0 { 0 } else { rng.below(4) }
+  arity = if pool.classes_made() == 0 { 0 } else { rng.below(4) }
   (u32(rng.below(symbol_count)), List.filled_by(arity, _ => random_leader(pool, edit rng)))
 }
 
@@ -21,7 +21,7 @@ pub fn random_pool(edit rng: Rng, max_steps: Int) -> Pool {
   var pool = Pool.new()
   merge_chance = rng.float() * 0.4
   for _ in 0..rng.between(1, max_steps) {
-    if pool.class_count() > 0 and rng.chance(merge_chance) {
+    if pool.classes_made() > 0 and rng.chance(merge_chance) {
       _ = pool.merge(random_leader(pool, edit rng), random_leader(pool, edit rng))
     } else {
       (symbol, operands) = random_contents(pool, edit rng)

@@ -91,6 +91,6 @@ test "runners-up are ranked in the same way when their costs are large" (seed: u
   pool = costly_pool(edit rng, rng.between(60, 66), 40)
   var symbol_costs = random_costs(edit rng)
   symbol_costs[0] += 1
-  roots = [pool.leader(u32(pool.class_count() - 1)), random_leader(pool, edit rng)]
+  roots = [pool.leader(u32(pool.classes_made() - 1)), random_leader(pool, edit rng)]
   expect_plain_survivors(pool, symbol_costs, roots)
 }

@@ -126,14 +126,14 @@ pub fn Turns.follow(edit self, new_classes: [u32], kept: [Size]) {
 fn Turns.catch_up(edit self, pool: Pool) {
   proved require pool.is_valid()
 
-  if @first_new_class == pool.class_count() and @line.size == pool.leader_count { return }
-  @line_up(pool.class_count(), class => pool.leader(class))
-  @first_new_class = pool.class_count()
+  if @first_new_class == pool.classes_made() and @line.size == pool.leader_count { return }
+  @line_up(pool.classes_made(), class => pool.leader(class))
+  @first_new_class = pool.classes_made()
 }
 
 // Gives each class one place, under its present number, or none if that's `nothing`.
-fn Turns.line_up(edit self, class_count: Size, present: fn(u32) -> u32) {
-  for class in @first_new_class..class_count {
+fn Turns.line_up(edit self, classes_made: Size, present: fn(u32) -> u32) {
+  for class in @first_new_class..classes_made {
     @line.push(Place { ticket: @next_ticket, class: u32(class) })
     @next_ticket += 1
   }

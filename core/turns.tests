@@ -76,7 +76,7 @@ test "a rule takes each match that stays, even if none is ever done" (seed: u32)
     if waiting.is_empty() { break }
 
     grow(edit pool, edit rng)
-    var names = List.filled_by(pool.class_count(), class => pool.leader(u32(class)))
+    var names = List.filled_by(pool.classes_made(), class => pool.leader(u32(class)))
     if pool.nodes.size > 20 {
       kept = random_survivors(pool, edit rng)
       Compacted { pool: thinned, new_classes, .. } = pool.compacted(kept, 1)

@@ -29,7 +29,7 @@ proof fn collection_keeps_promises<Op: Key + Copy + Owned>(
   }
 
   claim every root in roots { not after.overflows(root) }
-  claim every class in 0..after.pool.class_count() {
+  claim every class in 0..after.pool.classes_made() {
     has_formula(after.pool, class) and is_reachable(after.pool, roots, class)
   }
 
@@ -54,7 +54,7 @@ proof fn collection_keeps_promises<Op: Key + Copy + Owned>(
     costs_survive(outcome, outcome.moved(was))
   }
 
-  prove every class in 0..after.pool.class_count() {
+  prove every class in 0..after.pool.classes_made() {
     has_formula(after.pool, class) and is_reachable(after.pool, roots, class)
   } by {
     costs_survive(outcome, class)

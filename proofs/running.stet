@@ -21,8 +21,8 @@ spec fn Graph.has_grown_from(self, earlier: Graph<Op>) -> Bool {
   @is_no_worse_than(earlier)
     and @first_class == earlier.first_class
     and identical(@held, earlier.held)
-    and @pool.class_count() >= earlier.pool.class_count()
-    and every class in 0..earlier.pool.class_count() {
+    and @pool.classes_made() >= earlier.pool.classes_made()
+    and every class in 0..earlier.pool.classes_made() {
       @pool.leader_of(class) == @pool.leader_of(earlier.pool.leader_of(class))
     }
 }
@@ -31,8 +31,8 @@ spec fn Graph.has_grown_from(self, earlier: Graph<Op>) -> Bool {
 spec fn Graph.is_reached_by(self, run: Run, start: Graph<Op>) -> Bool {
   @is_no_worse_than(start)
     and run.old_first_class == start.first_class
-    and run.new_classes.size == start.pool.class_count()
-    and (every class in run.new_classes { class == nothing or class < @pool.class_count() })
+    and run.new_classes.size == start.pool.classes_made()
+    and (every class in run.new_classes { class == nothing or class < @pool.classes_made() })
     and (every i, was in start.held_classes() {
       run.new_classes.get(was) is some(class)
         and class != nothing
@@ -42,7 +42,7 @@ spec fn Graph.is_reached_by(self, run: Run, start: Graph<Op>) -> Bool {
     and if run.collections == 0 {
       @has_grown_from(start) and every was, class in run.new_classes { class == was }
     } else {
-      @first_class >= start.first_class + start.pool.class_count()
+      @first_class >= start.first_class + start.pool.classes_made()
     }
 }
 

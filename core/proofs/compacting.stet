@@ -26,7 +26,7 @@ pub spec fn Outcome.is_right(self) -> Bool {
     and is_thinning(@before, @prices, @roots, @kept)
     and @before.is_renumbered(@kept, @new_classes, @old_classes)
     and @after.is_copy_of(@before, @kept, @new_classes, @old_symbols)
-    and @after.class_count() == @old_classes.size
+    and @after.classes_made() == @old_classes.size
     and @symbol_costs.size == @old_symbols.size
     and every new, symbol in @old_symbols { @prices.symbol_costs.get(symbol) == @symbol_costs[new] }
 }
@@ -65,7 +65,7 @@ pub proof fn roots_survive(outcome: Outcome) {
 
 // Every class that survives has a finite formula, and the same cheapest cost.
 pub proof fn costs_survive(outcome: Outcome, class: Int) {
-  require outcome.is_right() and 0 <= class < outcome.after.class_count()
+  require outcome.is_right() and 0 <= class < outcome.after.classes_made()
 
   spec was = outcome.old_classes[class]
   spec cost = outcome.prices.cost(was)
@@ -154,7 +154,7 @@ proof fn prices_stay_right(outcome: Outcome) {
 }
 
 pub proof fn survivors_are_reachable(outcome: Outcome, class: Int) {
-  require outcome.is_right() and 0 <= class < outcome.after.class_count()
+  require outcome.is_right() and 0 <= class < outcome.after.classes_made()
   claim is_reachable(outcome.after, renumbered(outcome.roots, outcome.new_classes), class)
 
   prove outcome.before.has_member(outcome.kept, outcome.old_classes[class])

@@ -11,7 +11,7 @@ spec data Progress {
 }
 
 spec fn Progress.start(pool: Pool) -> Progress {
-  classes = range_list(0, pool.class_count())
+  classes = range_list(0, pool.classes_made())
   Progress {
     ranks: classes.map(_ => 0),
     last_rank: 0,
@@ -84,7 +84,7 @@ spec fn Search.can_settle(self, class: u32) -> Bool {
 }
 
 spec fn Search.has_sizes(self, pool: Pool) -> Bool {
-  classes = pool.class_count()
+  classes = pool.classes_made()
   @costs.best.size == classes
     and @unpriced_nodes.size == classes
     and @progress.ranks.size == classes

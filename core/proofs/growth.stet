@@ -25,7 +25,7 @@ spec fn Growth.keeps_nodes(self) -> Bool {
 
 // Whatever a class is now known to cost at least, it cost at least that before.
 pub spec fn Growth.raises_no_cost(self) -> Bool {
-  every class in 0..@before.class_count() {
+  every class in 0..@before.classes_made() {
     every cost: Total {
       if costs_at_least(@after, @new_costs, @after.leader_of(class), cost.value) {
         costs_at_least(@before, @old_costs, class, cost.value)
@@ -56,7 +56,7 @@ proof fn kept_nodes_raise_no_cost(growth: Growth) {
   require growth.keeps_nodes()
   claim growth.raises_no_cost()
 
-  prove every class in 0..growth.before.class_count() {
+  prove every class in 0..growth.before.classes_made() {
     every cost: Total {
       if costs_at_least(growth.after, growth.new_costs, growth.after.leader_of(class), cost.value) {
         costs_at_least(growth.before, growth.old_costs, class, cost.value)

@@ -275,8 +275,8 @@ spec fn are_inverses(new_numbers: [u32], old_numbers: [u32]) -> Bool {
 
 pub proof fn nodes_are_sound(pool: Pool) {
   require pool.is_valid()
-  claim pool.nodes.size <= max_size and pool.class_count() <= pool.nodes.size
-  claim every class in 0..pool.class_count() {
+  claim pool.nodes.size <= max_size and pool.classes_made() <= pool.nodes.size
+  claim every class in 0..pool.classes_made() {
     pool.is_leader(pool.leader_of(class))
       and pool.is_leader(class) == (pool.leader_of(class) == class)
   }
