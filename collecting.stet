@@ -18,19 +18,16 @@ pub type Collection {
   pub readonly nodes_removed: Size,
   pub readonly classes_kept: Size,
   pub readonly classes_removed: Size,
-  old_first_class: Size,
-  new_classes: List<u32>,
+  moves: Moves,
   kept: List<Size>,  // The old number of each new node.
 }
 
 // Returns the new name of a class from just before this collection, or none if it was removed. Use
 // it to carry over a table of your own, such as the facts that you know about each class.
 pub fn Collection.moved(self, class: Class) -> Class? fails StaleClass {
-  claim succeeds == (@old_first_class <= class.number < @old_first_class + @new_classes.size)
+  claim succeeds == @moves.knows(class)
 
-  index = @new_classes.get(class.number - @old_first_class) else fail StaleClass {}
-  if index == nothing { return none }
-  Class { number: @old_first_class + @new_classes.size + index }
+  @moves.moved(class)
 }
 
 // Returns the smallest budget that `collect` would accept now.
@@ -102,8 +99,8 @@ pub fn Graph.collect(edit self, budget: Int) -> Collection fails BudgetTooSmall 
 
   // So do the other classes that survive, under the names that `moved` gives them.
   claim if succeeds {
-    every a, new_a in result.new_classes {
-      every b, new_b in result.new_classes {
+    every a, new_a in result.moves.new_classes {
+      every b, new_b in result.moves.new_classes {
         were_equal = (old @pool).leader_of(a) == (old @pool).leader_of(b)
         if new_a != nothing { @pool.is_leader(new_a) and (new_a == new_b) == were_equal }
       }
@@ -122,7 +119,9 @@ pub fn Graph.collect(edit self, budget: Int) -> Collection fails BudgetTooSmall 
   // Every node that survives is an old one, with its classes renamed as `moved` says.
   claim if succeeds {
     every node in 0..@pool.nodes.size {
-      any was in 0..old @pool.nodes.size { @is_moved_node(node, old self, was, result.new_classes) }
+      any was in 0..old @pool.nodes.size {
+        @is_moved_node(node, old self, was, result.moves.new_classes)
+      }
     }
   }
 
@@ -132,12 +131,13 @@ pub fn Graph.collect(edit self, budget: Int) -> Collection fails BudgetTooSmall 
   }
 
   claim if succeeds {
-    result.old_first_class == old @first_class
-      and result.new_classes.size == (old @pool).classes_made()
+    result.moves.old_first_class == old @first_class
+      and result.moves.new_first_class == @first_class
+      and result.moves.new_classes.size == (old @pool).classes_made()
   }
 
   claim if succeeds {
-    @held_classes() == renumbered((old self).held_classes(), result.new_classes)
+    @held_classes() == renumbered((old self).held_classes(), result.moves.new_classes)
   }
 
   // The least budget has no room to spare, since it leaves each class just one node.
@@ -152,16 +152,19 @@ pub fn Graph.collect(edit self, budget: Int) -> Collection fails BudgetTooSmall 
     nodes_removed: @node_count() - pool.live_count(),
     classes_kept: pool.leader_count,
     classes_removed: @class_count() - pool.leader_count,
-    old_first_class: @first_class,
-    new_classes,
+    moves: Moves {
+      old_first_class: @first_class,
+      new_first_class: @first_class + @pool.classes_made(),
+      new_classes,
+    },
     kept,
   }
 
-  for _, edit class in @held { class = collection.new_classes[class] }
+  for _, edit class in @held { class = collection.moves.new_classes[class] }
   @held.shrink_to_fit()
   @operand_buffer = []
   @operators = Map.of(old_symbols, at => (copy @operators.key_at(at), @operators.value_at(at)))
-  @first_class += @pool.classes_made()
+  @first_class = collection.moves.new_first_class
   @pool = pool
 
   spec outcome = Outcome {
@@ -171,7 +174,7 @@ pub fn Graph.collect(edit self, budget: Int) -> Collection fails BudgetTooSmall 
     kept: collection.kept,
     after: @pool,
     symbol_costs: @symbol_costs(),
-    new_classes: collection.new_classes,
+    new_classes: collection.moves.new_classes,
     old_classes,
     old_symbols,
   }

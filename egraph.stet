@@ -3,7 +3,7 @@
 
 pub module
 
-part cheapest, collecting, patterns, rules, runs, proofs/collecting, proofs/running
+part cheapest, collecting, moves, patterns, rules, runs, proofs/collecting, proofs/running
 
 import bitset { BitSet }
 import ./core/amounts { cost_limit }

@@ -22,19 +22,15 @@ pub type Run {
   pub readonly rounds: Int = 0,  // This includes a round that was cut short.
   pub readonly collections: Int = 0,
   pub readonly stop: Stop = :limit,
-  old_first_class: Size,
-  new_first_class: Size,
-  new_classes: List<u32>,
+  moves: Moves,
 }
 
 // Returns the name that a class from just before the run had when it ended, or none if one of its
 // collections removed the class.
 pub fn Run.moved(self, class: Class) -> Class? fails StaleClass {
-  claim succeeds == (@old_first_class <= class.number < @old_first_class + @new_classes.size)
+  claim succeeds == @moves.knows(class)
 
-  index = @new_classes.get(class.number - @old_first_class) else fail StaleClass {}
-  if index == nothing { return none }
-  Class { number: @new_first_class + index }
+  @moves.moved(class)
 }
 
 // Applies the rules for at most `limit` rounds. Whenever the pool is full, it collects to `budget`
@@ -52,25 +48,21 @@ pub fn Graph.run(
   // Classes go stale if it collected, and only then.
   claim if result.collections == 0 {
     @has_grown_from(old self)
-      and every was, class in result.new_classes { class == @pool.leader_of(was) }
+      and every was, class in result.moves.new_classes { class == @pool.leader_of(was) }
   } else {
     result.collections > 0 and @first_class >= old @first_class + (old @pool).classes_made()
   }
 
   // The answer covers each old class, gives only present names, and follows the held results.
-  claim result.old_first_class == old @first_class and result.new_first_class == @first_class
-  claim result.new_classes.size == (old @pool).classes_made()
-  claim every class in result.new_classes { class == nothing or @pool.is_leader(class) }
-  claim @held_classes() == renumbered((old self).held_classes(), result.new_classes)
+  claim result.moves.old_first_class == old @first_class
+    and result.moves.new_first_class == @first_class
+  claim result.moves.new_classes.size == (old @pool).classes_made()
+  claim every class in result.moves.new_classes { class == nothing or @pool.is_leader(class) }
+  claim @held_classes() == renumbered((old self).held_classes(), result.moves.new_classes)
 
   claim result.rounds <= limit and (result.stop is not :limit or result.rounds == limit)
 
-  var run = Run {
-    old_first_class: @first_class,
-    new_first_class: @first_class,
-    new_classes: @unmoved_classes(),
-  }
-
+  var run = Run { moves: @no_moves() }
   var watch = patience.map(rounds => Watch { patience: rounds, costs: @held_costs() })
   var turns = Turns.new(rules.size)
   while run.rounds < limit {
@@ -88,8 +80,7 @@ pub fn Graph.run(
     }
   }
 
-  run.new_first_class = @first_class
-  for edit class in run.new_classes {
+  for edit class in run.moves.new_classes {
     if class != nothing { class = @pool.leader(class) }
   }
 
@@ -118,7 +109,7 @@ type Round<Op: Key + Copy + Owned> {
 
   // The rewrites keep the classes' numbers from the start of the round, and this has the present
   // ones. So a collection needn't visit the rewrites, which may far outnumber the classes.
-  new_classes: List<u32>,
+  moves: Moves,
 }
 
 // A class is equal to one of the round's templates. The classes of that template's variables are
@@ -157,8 +148,8 @@ fn Graph.run_round(
       })
     }
 
-    follow(edit round.new_classes, collection)
-    turns.follow(collection.new_classes, collection.kept)
+    round.moves.follow(collection.moves)
+    turns.follow(collection.moves.new_classes, collection.kept)
     retried = @rewrite(round, at)
     if retried is :full { return :no_room }
   }
@@ -177,7 +168,7 @@ fn Graph.collect_for(
 
   collection = @collect(budget)
   run.collections += 1
-  follow(edit run.new_classes, collection)
+  run.moves.follow(collection.moves)
   proof nodes_are_sound(old @pool)
   proof nodes_are_sound(@pool)
   prove every i, was in (old self).held_classes() {
@@ -195,7 +186,7 @@ data BadAnswer { rule: Int }
 // The order decides what has been gained when the pool fills, and so whether the budget is enough.
 // Rules with fewer matches go first, so that one which fits everywhere can't crowd them out.
 fn Graph.find_rewrites(self, rules: [Rule<Op>], edit turns: Turns) -> Round<Op> {
-  var round = Round<Op> { new_classes: @unmoved_classes() }
+  var round = Round<Op> { moves: @no_moves() }
   index = Index.of(@pool)
   var batches = List<List<Rewrite>>()
   for at, rule in rules {
@@ -347,18 +338,17 @@ fn Graph.rewrite(edit self, round: Round<Op>, at: Int) -> Effect {
   claim @has_grown_from(old self)
 
   rewrite = round.rewrites[at]
-  matched = round.new_classes[rewrite.class]
-  if matched == nothing { return :unchanged }
+  matched = round.moves.present_name(rewrite.class) else return :unchanged
 
   template = round.templates[rewrite.template]
-  var classes = List.filled(template.parts.size, @name(matched))
+  var classes = List.filled(template.parts.size, matched)
   for i in 0..template.variables.size {
-    argument = round.new_classes[round.arguments[rewrite.first_argument + i]]
-    if argument == nothing { return :unchanged }
-    classes[template.variables.value_at(i)] = @name(argument)
+    argument = round.arguments[rewrite.first_argument + i]
+    classes[template.variables.value_at(i)] =
+      round.moves.present_name(argument) else return :unchanged
   }
 
-  is_new = @equate(@name(matched), template, edit classes) catch problem {
+  is_new = @equate(matched, template, edit classes) catch problem {
     match problem {
       Full(_) => return :full
       StaleClass(_) => panic("a round follows its classes through each collection")
@@ -398,20 +388,4 @@ fn Graph.equate(
   is_new = @merge(class, classes[0])
   proof merging_is_growth(added, self)
   is_new
-}
-
-// Starts a table of where each class has gone.
-fn Graph.unmoved_classes(self) -> List<u32> {
-  List.filled_by(@pool.classes_made(), class => u32(class))
-}
-
-fn follow(edit classes: List<u32>, collection: Collection) {
-  claim classes.size == old classes.size and every at, was in old classes {
-    classes[at]
-      == if was == nothing { nothing } else { collection.new_classes.get(was) else nothing }
-  }
-
-  for edit class in classes {
-    if class != nothing { class = collection.new_classes[class] }
-  }
 }

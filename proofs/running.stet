@@ -30,17 +30,18 @@ spec fn Graph.has_grown_from(self, earlier: Graph<Op>) -> Bool {
 // The run has led here from the graph that it started with, and has kept track of its classes.
 spec fn Graph.is_reached_by(self, run: Run, start: Graph<Op>) -> Bool {
   @is_no_worse_than(start)
-    and run.old_first_class == start.first_class
-    and run.new_classes.size == start.pool.classes_made()
-    and (every class in run.new_classes { class == nothing or class < @pool.classes_made() })
+    and run.moves.old_first_class == start.first_class
+    and run.moves.new_first_class == @first_class
+    and run.moves.new_classes.size == start.pool.classes_made()
+    and (every class in run.moves.new_classes { class == nothing or class < @pool.classes_made() })
     and (every i, was in start.held_classes() {
-      run.new_classes.get(was) is some(class)
+      run.moves.new_classes.get(was) is some(class)
         and class != nothing
         and @pool.leader_of(class) == @held_classes()[i]
     })
     and run.collections >= 0
     and if run.collections == 0 {
-      @has_grown_from(start) and every was, class in run.new_classes { class == was }
+      @has_grown_from(start) and every was, class in run.moves.new_classes { class == was }
     } else {
       @first_class >= start.first_class + start.pool.classes_made()
     }
