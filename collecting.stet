@@ -11,15 +11,13 @@ BudgetTooSmall is Shown {
   }
 }
 
-// What a collection did. It takes four bytes for each old class and eight for each node that it
-// kept, so drop it when you're done.
+// What a collection did. It takes four bytes for each old class, so drop it when you're done.
 pub type Collection {
   pub readonly nodes_kept: Size,
   pub readonly nodes_removed: Size,
   pub readonly classes_kept: Size,
   pub readonly classes_removed: Size,
   moves: Moves,
-  kept: List<Size>,  // The old number of each new node.
 }
 
 // Returns the new name of a class from just before this collection, or none if it was removed. Use
@@ -145,6 +143,13 @@ pub fn Graph.collect(edit self, budget: Int) -> Collection fails BudgetTooSmall 
     @pool.nodes.all_distinct(node => node.class)
   }
 
+  (collection, _) = @collect_and_list(budget)
+  collection
+}
+
+// Does all the work of `collect`, and also returns the old number of each new node, which only a
+// run needs. The claims above are proved from this body. It's inline so that a run's are too.
+inline fn Graph.collect_and_list(edit self, budget: Int) -> (Collection, List<Size>) {
   Thinning { kept, prices } = @thinning(budget)
   Compacted { pool, new_classes, old_symbols, old_classes } = @pool.compacted(kept, @operators.size)
   collection = Collection {
@@ -157,7 +162,6 @@ pub fn Graph.collect(edit self, budget: Int) -> Collection fails BudgetTooSmall 
       new_first_class: @first_class + @pool.classes_made(),
       new_classes,
     },
-    kept,
   }
 
   for _, edit class in @held { class = collection.moves.new_classes[class] }
@@ -171,7 +175,7 @@ pub fn Graph.collect(edit self, budget: Int) -> Collection fails BudgetTooSmall 
     before: old @pool,
     prices,
     roots: (old self).held_classes(),
-    kept: collection.kept,
+    kept,
     after: @pool,
     symbol_costs: @symbol_costs(),
     new_classes: collection.moves.new_classes,
@@ -184,7 +188,7 @@ pub fn Graph.collect(edit self, budget: Int) -> Collection fails BudgetTooSmall 
   }
 
   proof collection_keeps_promises(old self, self, outcome)
-  collection
+  (collection, kept)
 }
 
 type Thinning { kept: List<Size>, prices: ProofOnly<Prices> }

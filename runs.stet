@@ -141,7 +141,7 @@ fn Graph.run_round(
     if effect is not :unchanged { is_saturated = false }
     if effect is not :full { continue }
 
-    collection = @collect_for(edit run, budget, start) catch refusal {
+    (collection, kept) = @collect_for(edit run, budget, start) catch refusal {
       return :refused(match refusal {
         BudgetTooSmall(problem) => :budget_too_small(problem)
         CostOverflow(problem) => :cost_overflow(problem)
@@ -149,7 +149,7 @@ fn Graph.run_round(
     }
 
     round.moves.follow(collection.moves)
-    turns.follow(collection.moves.new_classes, collection.kept)
+    turns.follow(collection.moves.new_classes, kept)
     retried = @rewrite(round, at)
     if retried is :full { return :no_room }
   }
@@ -162,11 +162,11 @@ fn Graph.collect_for(
   edit run: Run,
   budget: Int,
   start: ProofOnly<Graph<Op>>,
-) -> Collection {
+) -> (Collection, List<Size>) {
   proved require @is_reached_by(run, start)
   claim @is_reached_by(run, start) and run.rounds == old run.rounds
 
-  collection = @collect(budget)
+  (collection, kept) = @collect_and_list(budget)
   run.collections += 1
   run.moves.follow(collection.moves)
   proof nodes_are_sound(old @pool)
@@ -177,7 +177,7 @@ fn Graph.collect_for(
     equal_costs_are_no_more(old self, was, self, @held_classes()[i])
   }
 
-  collection
+  (collection, kept)
 }
 
 // A rule's code answered with a variable that its left side lacks, or used a stale class.
