@@ -3,7 +3,8 @@
 
 pub module
 
-part cheapest, collecting, moves, patterns, rules, runs, proofs/collecting, proofs/running
+part cheapest, choosing, collecting, moves, patience, patterns, rewrites, rules, runs
+part proofs/collecting, proofs/running
 
 import bitset { BitSet }
 import ./core/amounts { cost_limit }
