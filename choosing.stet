@@ -111,22 +111,16 @@ fn Graph.consider(
 
 // Says whether a match's class already has this right side, so that applying it would do nothing.
 fn Graph.has_right_side(self, matched: [u32], right: RightSide<Op>) -> Bool {
-  template = right.template
-  var classes = List.filled(template.parts.size, nothing)
-  for i, source in right.sources { classes[template.variables.value_at(i)] = matched[source] }
-  for at, part in reverse template.parts {
-    match part {
-      :variable(first) => classes[at] = classes[first]
-      :operator(Application { operator, first_operand, arity }) => {
-        symbol = @operators.position(template.operators[operator]) else return false
-        operands = classes[first_operand..first_operand + arity]
-        node = @pool.find(u32(symbol), operands) else return false
-        classes[at] = @pool.nodes[node].class
-      }
-    }
-  }
+  found = right.template.evaluate(
+    nothing,
+    i => matched[right.sources[i]],
+    (operator, operands) => {
+      node = try @pool.find(u32(try @operators.position(operator)), operands)
+      @pool.nodes[node].class
+    },
+  )
 
-  classes[0] == matched[0]
+  found == matched[0]
 }
 
 // Covers the classes that a match's operators fit, unless one of them already is.

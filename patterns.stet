@@ -52,6 +52,28 @@ fn Template.of(pattern: Pattern<Op>) -> Template<Op> {
   template
 }
 
+// Works out a class for the whole template, from its leaves up. `argument` gives one for the
+// variable at each position, and is asked about them all before `apply` gives one for any operator.
+// It returns none as soon as either of them does. `blank` only fills the room for those classes.
+fn Template.evaluate<Op: Key + Copy + Owned, C: Plain + Copy, E>(
+  self,
+  blank: C,
+  argument: fn(Size) -> C?,
+  apply: fn(Op, [C]) -> C? fails E,
+) -> C? {
+  var classes = List.filled(@parts.size, blank)
+  for i in 0..@variables.size { classes[@variables.value_at(i)] = try argument(i) }
+  for at, part in reverse @parts {
+    classes[at] = match part {
+      :variable(first) => classes[first]
+      :operator(Application { operator, first_operand, arity }) =>
+        try apply(@operators[operator], classes[first_operand..first_operand + arity])
+    }
+  }
+
+  classes[0]
+}
+
 // Returns none if the graph lacks one of the template's operators, and so has no match for it.
 fn Graph.symbols_of(self, template: Template<Op>) -> List<u32>? {
   var symbols = List<u32>()

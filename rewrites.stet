@@ -27,15 +27,9 @@ fn Graph.rewrite(edit self, round: Round<Op>, at: Int) -> Effect {
   rewrite = round.rewrites[at]
   matched = round.moves.present_name(rewrite.class) else return :unchanged
 
-  template = round.templates[rewrite.template]
-  var classes = List.filled(template.parts.size, matched)
-  for i in 0..template.variables.size {
-    argument = round.arguments[rewrite.first_argument + i]
-    classes[template.variables.value_at(i)] =
-      round.moves.present_name(argument) else return :unchanged
-  }
-
-  is_new = @equate(matched, template, edit classes) catch problem {
+  is_new = @equate(matched, round.templates[rewrite.template], i => {
+    round.moves.present_name(round.arguments[rewrite.first_argument + i])
+  }) catch problem {
     match problem {
       Full(_) => return :full
       StaleClass(_) => panic("a round follows its classes through each collection")
@@ -45,34 +39,29 @@ fn Graph.rewrite(edit self, round: Round<Op>, at: Int) -> Effect {
   if is_new { :merged } else { :unchanged }
 }
 
-// Adds a template and merges it with a class. `classes` has a place for each of its parts, which is
-// already filled in where a variable first appears. Returns false if the two were already equal.
+// Adds a template and merges it with a class. `argument` gives the class of each of its variables.
+// Returns false if the two were already equal, or if one of those classes is gone.
 fn Graph.equate(
   edit self,
   class: Class,
   template: Template<Op>,
-  edit classes: List<Class>,
+  argument: fn(Size) -> Class?,
 ) -> Bool {
   claim @has_grown_from(old self)
 
-  for at, part in reverse template.parts {
-    // This holds after each part, which is why a full pool may interrupt a right side.
+  right = template.evaluate(class, argument, (operator, operands) => {
+    // This holds after each node, which is why a full pool may interrupt a right side.
     invariant @has_grown_from(old self)
 
-    match part {
-      :variable(first) => classes[at] = classes[first]
-      :operator(Application { operator, first_operand, arity }) => {
-        spec before = self
-        classes[at] =
-          @add(template.operators[operator], classes[first_operand..first_operand + arity])
-        proof adding_is_growth(before, self)
-        proof growth_adds_up(old self, before, self)
-      }
-    }
-  }
+    spec before = self
+    added = @add(operator, operands)
+    proof adding_is_growth(before, self)
+    proof growth_adds_up(old self, before, self)
+    added
+  }) else return false
 
-  spec added = self
-  is_new = @merge(class, classes[0])
-  proof merging_is_growth(added, self)
+  spec unmerged = self
+  is_new = @merge(class, right)
+  proof merging_is_growth(unmerged, self)
   is_new
 }
