@@ -6,107 +6,80 @@ data BadAnswer { rule: Int }
 
 // The order decides what has been gained when the pool fills, and so whether the budget is enough.
 // Rules with fewer matches go first, so that one which fits everywhere can't crowd them out.
-fn Graph.find_rewrites(self, rules: [Rule<Op>], edit turns: Turns) -> Round<Op> {
-  var round = Round<Op> { moves: @no_moves() }
+fn Graph.choose_batches(self, rules: [Rule<Op>], edit turns: Turns) -> List<Batch<Op>> {
   index = Index.of(@pool)
-  var batches = List<List<Rewrite>>()
+  var batches = List<Batch<Op>>()
   for at, rule in rules {
-    batch = @rewrites_of(rule, at, index, edit round, edit turns) catch _ {
-      fail BadAnswer { rule: at }
-    }
-
-    batches.push(batch)
+    batch = @rewrites_of(rule, at, index, edit turns) catch _ { fail BadAnswer { rule: at } }
+    if not batch.rewrites.is_empty() { batches.push(batch) }
   }
 
-  batches.sort_by_int(batch => batch.size)
-  for batch in take batches { round.rewrites.append(batch) }
-  round
+  batches.sort_by_int(batch => batch.rewrites.size)
+  batches
 }
 
-// A rule whose matches all fit its cap is treated like one that has none. Otherwise the cap is
-// spent only on those that would change something, or the same ones would use it up in every round.
+// A rule whose matches all fit its cap is treated like one that has none.
 fn Graph.rewrites_of(
   self,
   rule: Rule<Op>,
   position: Size,
   index: Index,
-  edit round: Round<Op>,
   edit turns: Turns,
-) -> List<Rewrite> {
+) -> Batch<Op> {
   proved require index.pool.is_valid()
-  claim if succeeds and rule.cap is some(cap) { result.size <= cap }
+  claim if succeeds and rule.cap is some(cap) { result.rewrites.size <= cap }
 
-  symbols = @symbols_of(rule.left) else return []
+  symbols = @symbols_of(rule.left) else return Batch {}
   query = Query { index, parts: rule.left.parts, symbols }
-  if rule.right is :fixed(right) { round.templates.push(right.template) }
-  (template_count, argument_count) = (round.templates.size, round.arguments.size)
-  var batch = Batch { skips_done: false }
-  query.each_match(classes => {
-    invariant batch.is_within(rule.cap)
+  @choose_all(rule, query) else @choose_in_turn(rule, position, query, edit turns)
+}
 
-    if @consider(rule, classes, edit round, edit batch) is :no_room { fail OverCap {} }
-  }) catch OverCap(_) {
-    round.templates.truncate(template_count)
-    round.arguments.truncate(argument_count)
-    batch = Batch { skips_done: true }
-    turns.offer(position, query, classes => {
-      invariant batch.is_within(rule.cap)
+// Takes every match that has a right side, or returns none if they don't all fit the cap.
+fn Graph.choose_all(self, rule: Rule<Op>, query: Query) -> Batch<Op>? {
+  var selection = Selection<Op> {}, matches = query.matches()
+  while matches.advance() {
+    invariant selection.is_within(rule.cap)
 
-      @consider(rule, classes, edit round, edit batch)
-    })
+    classes = matches.classes()
+    replacement = @replacement(rule, classes) else continue
+    if selection.consider(rule, classes, replacement) is :no_room { return none }
   }
 
-  batch.apart.append(take batch.overlapping)
-  batch.apart
+  selection.finish()
 }
 
-// Ends a search at the first match that the cap has no room for.
-data OverCap {}
-
-// What a round takes of one rule's matches. Those that overlap are rivals, since a formula can
-// seldom use both. So those that overlap none of the earlier ones go first.
-type Batch {
-  skips_done: Bool,
-  apart: List<Rewrite> = [],
-  overlapping: List<Rewrite> = [],
-  covered: BitSet = BitSet.new(),
-}
-
-fn Batch.size(self) -> Int { @apart.size + @overlapping.size }
-
-spec fn Batch.is_within(self, cap: Cap?) -> Bool { cap is not some(most) or @size() <= most }
-
-// Adds a match to its rule's batch, if there's anything to do for it and the cap has room.
-fn Graph.consider(
+// Takes the matches whose turn it is. The cap is spent only on those that would change something,
+// or the same ones would use it up in every round.
+fn Graph.choose_in_turn(
   self,
   rule: Rule<Op>,
-  classes: [u32],
-  edit round: Round<Op>,
-  edit batch: Batch,
-) -> Verdict {
-  claim if (old batch).is_within(rule.cap) { batch.is_within(rule.cap) }
+  position: Size,
+  query: Query,
+  edit turns: Turns,
+) -> Batch<Op> {
+  proved require query.index.pool.is_valid()
 
-  // A rule only leaves matches out if it has a cap, and has used all of it.
-  claim if succeeds and result is :no_room { rule.cap == batch.size() }
+  var selection = Selection<Op> {}
+  turns.offer(position, query, classes => {
+    invariant selection.is_within(rule.cap)
 
-  rewrite = match rule.right {
-    :fixed(right) => {
-      if batch.skips_done and @has_right_side(classes, right) { return :passed_over }
-      round.plan(classes, right.sources)
-    }
+    replacement = @replacement(rule, classes) else return :passed_over
+    if @has_right_side(classes, replacement.right_side()) { return :passed_over }
+    selection.consider(rule, classes, replacement)
+  })
+
+  selection.finish()
+}
+
+// Returns a match's right side, or none if the rule's code passes the match over.
+fn Graph.replacement(self, rule: Rule<Op>, classes: [u32]) -> Replacement<Op>? {
+  match rule.right {
+    :fixed(right) => :fixed(right)
     :computed(ask) => {
-      answer = ask(self, @match_of(rule.left, classes)) else return :passed_over
-      right = RightSide.of(answer, rule.left)
-      if batch.skips_done and @has_right_side(classes, right) { return :passed_over }
-      round.templates.push(take right.template)
-      round.plan(classes, right.sources)
+      answer = try ask(self, @match_of(rule.left, classes))
+      :computed(RightSide.of(answer, rule.left))
     }
   }
-
-  if rule.cap == batch.size() { return :no_room }
-  is_apart = try_cover(edit batch.covered, rule.left.parts, classes)
-  if is_apart { batch.apart.push(rewrite) } else { batch.overlapping.push(rewrite) }
-  :taken
 }
 
 // Says whether a match's class already has this right side, so that applying it would do nothing.
@@ -123,6 +96,43 @@ fn Graph.has_right_side(self, matched: [u32], right: RightSide<Op>) -> Bool {
   found == matched[0]
 }
 
+// A batch that's being chosen. Matches that overlap are rivals, since a formula can seldom use
+// both. So one that overlaps any that's already in the batch is set aside, to go after them all.
+type Selection<Op: Key + Copy + Owned> {
+  batch: Batch<Op> = Batch {},
+  covered: BitSet = BitSet.new(),
+  overlapping: List<Rewrite> = [],
+}
+
+fn Selection.size(self) -> Int { @batch.rewrites.size + @overlapping.size }
+
+spec fn Selection.is_within(self, cap: Cap?) -> Bool { cap is not some(most) or @size() <= most }
+
+// Takes a match, if the rule's cap has room for it.
+fn Selection.consider(
+  edit self,
+  rule: Rule<Op>,
+  classes: [u32],
+  take replacement: Replacement<Op>,
+) -> Verdict {
+  claim if (old self).is_within(rule.cap) { @is_within(rule.cap) }
+
+  // A rule only leaves matches out if it has a cap, and has used all of it.
+  claim if result is not :taken { rule.cap == @size() }
+
+  if rule.cap == @size() { return :no_room }
+  rewrite = @batch.plan(classes, replacement)
+  is_apart = try_cover(edit @covered, rule.left.parts, classes)
+  if is_apart { @batch.rewrites.push(rewrite) } else { @overlapping.push(rewrite) }
+  :taken
+}
+
+fn Selection.finish(take self) -> Batch<Op> {
+  var batch = take @batch
+  batch.rewrites.append(take @overlapping)
+  batch
+}
+
 // Covers the classes that a match's operators fit, unless one of them already is.
 fn try_cover(edit covered: BitSet, parts: [Part], classes: [u32]) -> Bool {
   for at, part in parts {
@@ -134,12 +144,4 @@ fn try_cover(edit covered: BitSet, parts: [Part], classes: [u32]) -> Bool {
   }
 
   true
-}
-
-// Plans to merge a match with the latest template. Only the classes that it uses are kept, so the
-// match still counts if a collection removes the others.
-fn Round.plan(edit self, classes: [u32], sources: [Size]) -> Rewrite {
-  first_argument = @arguments.size
-  for source in sources { @arguments.push(classes[source]) }
-  Rewrite { class: classes[0], template: @templates.size - 1, first_argument }
 }

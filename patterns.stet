@@ -11,12 +11,11 @@ pub data Match { class: Class, variables: Map<Text, Class> }
 // Lists each match of a pattern once.
 pub fn Graph.search(self, pattern: Pattern<Op>) -> List<Match> {
   template = Template.of(pattern)
-  var matches = List<Match>()
-  symbols = @symbols_of(template) else return matches
+  symbols = @symbols_of(template) else return []
   index = Index.of(@pool)
-  query = Query { index, parts: template.parts, symbols }
-  query.each_match(classes => matches.push(@match_of(template, classes)))
-  matches
+  var matches = Query { index, parts: template.parts, symbols }.matches(), found = List<Match>()
+  while matches.advance() { found.push(@match_of(template, matches.classes())) }
+  found
 }
 
 // A pattern that's laid out flat, so that nothing has to recurse. It keeps operators and not their

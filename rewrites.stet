@@ -1,34 +1,62 @@
 // The rewrites that a round has chosen, and how one is applied.
 part of egraph
 
-// The work of one round, which is all found before any of it is done.
-type Round<Op: Key + Copy + Owned> {
+// The rewrites that a round has chosen for one rule, in the order that they're to be applied.
+//
+// They keep the classes' numbers from the start of the round, and the round's Moves give the
+// present ones. So a collection needn't visit the rewrites, which may far outnumber the classes.
+type Batch<Op: Key + Copy + Owned> {
   rewrites: List<Rewrite> = [],
   templates: List<Template<Op>> = [],
   arguments: List<u32> = [],
-
-  // The rewrites keep the classes' numbers from the start of the round, and this has the present
-  // ones. So a collection needn't visit the rewrites, which may far outnumber the classes.
-  moves: Moves,
 }
 
-// A class is equal to one of the round's templates. The classes of that template's variables are
-// the round's arguments from `first_argument` on.
+// A class is equal to one of the batch's templates. The classes of that template's variables are
+// the batch's arguments from `first_argument` on.
 type Rewrite { class: u32, template: Size, first_argument: Size }
+
+// The right side for one match. A fixed rule lends the same one to all of its matches.
+type Replacement<Op: Key + Copy + Owned> = fixed(read RightSide<Op>) | computed(RightSide<Op>)
+
+fn Replacement.right_side(self) -> read RightSide<Op> {
+  match self {
+    :fixed(right) => right
+    :computed(right) => right
+  }
+}
+
+// Stores what it takes to rewrite a match, and leaves it to the caller to place the rewrite. Only
+// the classes that it uses are kept, so the match still counts if a collection removes the others.
+fn Batch.plan(edit self, classes: [u32], take replacement: Replacement<Op>) -> Rewrite {
+  first_argument = @arguments.size
+  for source in replacement.right_side().sources { @arguments.push(classes[source]) }
+
+  template = match take replacement {
+    :fixed(right) => {
+      if @templates.is_empty() { @templates.push(right.template) }
+      0
+    }
+    :computed(right) => {
+      @templates.push(take right.template)
+      @templates.size - 1
+    }
+  }
+
+  Rewrite { class: classes[0], template, first_argument }
+}
 
 // A right side that adds a node gets a new class, so it's always merged too.
 type Effect = unchanged | merged | full
 
 // Adds a rewrite's right side and merges it with the matched class, unless a collection has removed
 // a class that it needs.
-fn Graph.rewrite(edit self, round: Round<Op>, at: Int) -> Effect {
+fn Graph.rewrite(edit self, batch: Batch<Op>, rewrite: Rewrite, moves: Moves) -> Effect {
   claim @has_grown_from(old self)
 
-  rewrite = round.rewrites[at]
-  matched = round.moves.present_name(rewrite.class) else return :unchanged
+  matched = moves.present_name(rewrite.class) else return :unchanged
 
-  is_new = @equate(matched, round.templates[rewrite.template], i => {
-    round.moves.present_name(round.arguments[rewrite.first_argument + i])
+  is_new = @equate(matched, batch.templates[rewrite.template], i => {
+    moves.present_name(batch.arguments[rewrite.first_argument + i])
   }) catch problem {
     match problem {
       Full(_) => return :full

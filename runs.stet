@@ -97,30 +97,33 @@ fn Graph.run_round(
   proved require @is_reached_by(run, start)
   claim @is_reached_by(run, start) and run.rounds == old run.rounds and result is not some(:limit)
 
-  var round = @find_rewrites(rules, edit turns) catch BadAnswer { rule } { return :bad_rule(rule) }
+  batches = @choose_batches(rules, edit turns) catch BadAnswer { rule } { return :bad_rule(rule) }
 
-  var is_saturated = true
-  for at in 0..round.rewrites.size {
-    // The promises hold between any two rewrites, which is why the run may stop at once.
+  var moves = @no_moves(), is_saturated = true
+  for batch in batches {
     invariant @is_reached_by(run, start)
 
-    spec before = self
-    effect = @rewrite(round, at)
-    proof run_survives_growth(run, start, before, self)
-    if effect is not :unchanged { is_saturated = false }
-    if effect is not :full { continue }
+    for rewrite in batch.rewrites {
+      // The promises hold between any two rewrites, which is why the run may stop at once.
+      invariant @is_reached_by(run, start)
 
-    (collection, kept) = @collect_for(edit run, budget, start) catch refusal {
-      return :refused(match refusal {
-        BudgetTooSmall(problem) => :budget_too_small(problem)
-        CostOverflow(problem) => :cost_overflow(problem)
-      })
+      spec before = self
+      effect = @rewrite(batch, rewrite, moves)
+      proof run_survives_growth(run, start, before, self)
+      if effect is not :unchanged { is_saturated = false }
+      if effect is not :full { continue }
+
+      (collection, kept) = @collect_for(edit run, budget, start) catch refusal {
+        return :refused(match refusal {
+          BudgetTooSmall(problem) => :budget_too_small(problem)
+          CostOverflow(problem) => :cost_overflow(problem)
+        })
+      }
+
+      moves.follow(collection.moves)
+      turns.follow(collection.moves.new_classes, kept)
+      if @rewrite(batch, rewrite, moves) is :full { return :no_room }
     }
-
-    round.moves.follow(collection.moves)
-    turns.follow(collection.moves.new_classes, kept)
-    retried = @rewrite(round, at)
-    if retried is :full { return :no_room }
   }
 
   if is_saturated { :saturated } else { none }

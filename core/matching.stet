@@ -53,6 +53,15 @@ pub fn Index.of(pool: Pool) -> Index {
   Index { pool, symbols: nodes.map(node => pool.nodes[node].symbol), nodes, starts }
 }
 
+// Returns the first class from this number on that hasn't been merged into another.
+fn Index.first_class_from(self, start: Size) -> u32? {
+  for class in start..@pool.classes_made() {
+    if @starts[class] < @starts[class + 1] { return u32(class) }
+  }
+
+  none
+}
+
 // Returns where the index has the nodes of a class that have this symbol.
 fn Index.range(self, class: u32, symbol: u32) -> (Size, Size) {
   start = Int(@starts[class])
@@ -74,16 +83,24 @@ fn Index.operands_at(self, position: Size) -> [u32] { @pool.operands_of(@nodes[p
 // If there's a horizon, the nodes from that number on are left out.
 pub data Query { index: read Index, parts: [Part], symbols: [u32], horizon: u32? = none }
 
-// Calls `visit` for each match, with the class that each part fits.
-pub fn Query.each_match<E>(self, visit: fn([u32]) fails E) {
-  var search = Search.new(self)
-  for root in 0..@index.pool.classes_made() {
-    if @index.starts[root] == @index.starts[root + 1] { continue }  // It was merged into another.
+// Goes through all of a query's matches, class by class.
+pub type Matches { search: Search, next_root: Size = 0 }
 
-    search.start(u32(root))
-    while search.advance() { visit(search.classes) }
+pub fn Query.matches(self) -> Matches { Matches { search: Search.new(self) } }
+
+// Goes on to the next match, and returns false if there are no more.
+pub fn Matches.advance(edit self) -> Bool {
+  while not @search.advance() {
+    root = @search.query.index.first_class_from(@next_root) else return false
+    @next_root = root + 1
+    @search.start(root)
   }
+
+  true
 }
+
+// Returns the class that each part fits in the present match.
+pub fn Matches.classes(self) -> [u32] { @search.classes }
 
 fn Query.application(self, part: Size) -> Application {
   :operator(application) = @parts[part] else panic("a variable fits no node")

@@ -1,6 +1,6 @@
 import random
 import ./samples {
-  crowded_pool, live_nodes, random_parts, random_pool, random_symbol, symbol_count,
+  all_matches, crowded_pool, live_nodes, random_parts, random_pool, random_symbol, symbol_count,
 }
 
 // The plain version extends every partial match by one part at a time, and reads the whole pool for
@@ -29,12 +29,10 @@ fn plain_matches(pool: Pool, parts: [Part], symbols: [u32]) -> List<List<u32>> {
 test "a search finds just the matches that the plain version does, once each" (seed: u32) {
   var rng = random.new(seed)
   pool = random_pool(edit rng, 80)
-  index = Index.of(pool)
   for _ in 0..20 {
     parts = random_parts(edit rng)
     symbols = List.filled_by(3, _ => u32(rng.below(symbol_count)))
-    var found = List<List<u32>>()
-    Query { index, parts, symbols }.each_match(classes => found.push(classes))
+    found = all_matches(pool, parts, symbols)
     expect found.sorted() == plain_matches(pool, parts, symbols).sorted()
     expect Set.of(found).size == found.size
   }

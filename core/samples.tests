@@ -1,7 +1,7 @@
 // Random pools and patterns for the tests of the core.
 import big { Nat }
 import random { Rng }
-import ./matching { Application, Part }
+import ./matching { Application, Index, Part, Query }
 import ./pool { Pool }
 
 pub const symbol_count = 6
@@ -94,6 +94,14 @@ pub fn random_parts(edit rng: Rng, max_operators: Int = 3, min_arity: Int = 0) -
   }
 
   parts
+}
+
+// A match is known by the class that each part fits.
+pub fn all_matches(pool: Pool, parts: [Part], symbols: [u32]) -> List<List<u32>> {
+  index = Index.of(pool)
+  var matches = Query { index, parts, symbols }.matches(), found = List<List<u32>>()
+  while matches.advance() { found.push(matches.classes()) }
+  found
 }
 
 // The costs are small and often zero, so that ties and free loops are common.

@@ -1,15 +1,7 @@
 import random { Rng }
-import ./matching { Index, Part }
+import ./matching { Index }
 import ./pool { Compacted }
-import ./samples { live_nodes, random_leader, random_parts }
-
-// A match is known by the class that each part fits.
-fn all_matches(pool: Pool, parts: [Part], symbols: [u32]) -> List<List<u32>> {
-  index = Index.of(pool)
-  var found = List<List<u32>>()
-  Query { index, parts, symbols }.each_match(classes => found.push(classes))
-  found
-}
+import ./samples { all_matches, live_nodes, random_leader, random_parts }
 
 // Adds a few nodes, each to an old class or a new one, and may merge two classes. There's one
 // symbol.
