@@ -36,7 +36,7 @@ fn Template.of(pattern: Pattern<Op>) -> Template<Op> {
       :variable(name) => template.parts.push(:variable(template.variables.get_or_insert(name, at)))
       :apply(operator, operands) => {
         application = Application {
-          operator: template.operators.size,
+          operator_number: template.operators.size,
           first_operand: queue.size,
           arity: operands.size,
         }
@@ -65,8 +65,8 @@ fn Template.evaluate<Op: Key + Copy + Owned, C: Plain + Copy, E>(
   for at, part in reverse @parts {
     classes[at] = match part {
       :variable(first) => classes[first]
-      :operator(Application { operator, first_operand, arity }) =>
-        try apply(@operators[operator], classes[first_operand..first_operand + arity])
+      :operator(Application { operator_number, first_operand, arity }) =>
+        try apply(@operators[operator_number], classes[first_operand..first_operand + arity])
     }
   }
 

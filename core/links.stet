@@ -22,9 +22,11 @@ type Links {
   sorted_ranges: Map<(Size, Size, Size), List<Entry>> = Map(),
 }
 
+// A place in the index, and the class that its node has for some operand.
 type Entry { class: u32, position: u32 }
 
 fn Links.of(query: Query) -> Links {
+  // A part's parent is the operator's part that has it as an operand.
   var parents = List.filled(query.parts.size, 0)
   for at, part in query.parts {
     :operator(application) = part else continue
@@ -34,14 +36,19 @@ fn Links.of(query: Query) -> Links {
   var of_operator = List.filled(query.symbols.size, List<Link>())
   for repeat, part in query.parts {
     :variable(first) = part else continue
-    if parents[first] == parents[repeat] { continue }
+    (earlier_part, later_part) = (parents[first], parents[repeat])
+    if earlier_part == later_part { continue }  // The sieve compares the operands of one node.
 
-    (earlier, later) = (query.application(parents[first]), query.application(parents[repeat]))
+    (earlier, later) = (query.application(earlier_part), query.application(later_part))
     operand = repeat - later.first_operand
-    of_operator[later.operator].push(Link { operand, to: :variable(first) })
-    if parents[parents[repeat]] < parents[first] {
-      to = Source.operand_of(parents[repeat], operand)
-      of_operator[earlier.operator].push(Link { operand: first - earlier.first_operand, to })
+    of_operator[later.operator_number].push(Link { operand, to: :variable(first) })
+
+    // The earlier operator can only be narrowed by the later one's class if that's known in time.
+    // Nodes are chosen in the order of the parts, and a part gets its class from its parent's node.
+    is_known_in_time = parents[later_part] < earlier_part
+    if is_known_in_time {
+      to = Source.operand_of(later_part, operand)
+      of_operator[earlier.operator_number].push(Link { operand: first - earlier.first_operand, to })
     }
   }
 
@@ -50,15 +57,15 @@ fn Links.of(query: Query) -> Links {
 
 // Makes a shortlist for a new choice, by the link that looks to leave the least to read.
 fn Links.narrow(edit self, query: Query, choice: Choice, classes: [u32]) {
-  operator = choice.application.operator
-  @shortlists[operator] = none
+  operator_number = choice.application.operator_number
+  @shortlists[operator_number] = none
   var best: Link? = none, least = choice.size()
   if least <= few_nodes { return }
 
-  for i in 0..@of_operator[operator].size {
-    link = @of_operator[operator][i]
+  for i in 0..@of_operator[operator_number].size {
+    link = @of_operator[operator_number][i]
     size = match link.to {
-      :variable(part) => @entries(query, choice, link.operand, classes[part]).size
+      :variable(part) => @entries_with(query, choice, link.operand, classes[part]).size
       :operand_of(part, _) => query.choice(part, classes[part]).size()
     }
 
@@ -68,16 +75,18 @@ fn Links.narrow(edit self, query: Query, choice: Choice, classes: [u32]) {
   link = best else return
   var positions = List<u32>()
   for class in link.to.offers(query, classes) {
-    for entry in @entries(query, choice, link.operand, class) { positions.push(entry.position) }
+    for entry in @entries_with(query, choice, link.operand, class) {
+      positions.push(entry.position)
+    }
   }
 
   positions.sort()
-  @shortlists[operator] = positions
+  @shortlists[operator_number] = positions
 }
 
 // Returns the first place on an operator's shortlist, from this one on.
-fn Links.next_listed(self, operator: Size, next: Size) -> Size? {
-  positions = try @shortlists[operator]
+fn Links.next_listed(self, operator_number: Size, next: Size) -> Size? {
+  positions = try @shortlists[operator_number]
   Int(try positions.get(positions.partition_point(position => position < next)))
 }
 
@@ -86,7 +95,8 @@ fn Source.offers(self, query: Query, classes: [u32]) -> List<u32> {
   match self {
     :variable(part) => [classes[part]]
     :operand_of(part, operand) => {
-      var offered = query.entries(query.choice(part, classes[part]), operand).map(e => e.class)
+      choice = query.choice(part, classes[part])
+      var offered = query.sorted_by_operand(choice, operand).map(entry => entry.class)
       offered.dedup()
       offered
     }
@@ -94,7 +104,7 @@ fn Source.offers(self, query: Query, classes: [u32]) -> List<u32> {
 }
 
 // Returns the nodes of a new choice that have this class as an operand.
-fn Links.entries(
+fn Links.entries_with(
   edit self,
   query: Query,
   choice: Choice,
@@ -102,14 +112,14 @@ fn Links.entries(
   class: u32,
 ) -> edit [Entry] {
   key = (choice.next, choice.application.arity, operand)
-  edit sorted = @sorted_ranges.get_or_insert_by(key, () => query.entries(choice, operand))
+  edit sorted = @sorted_ranges.get_or_insert_by(key, () => query.sorted_by_operand(choice, operand))
   start = sorted.partition_point(entry => entry.class < class)
   end = sorted.partition_point(entry => entry.class <= class)
   sorted[start..end]
 }
 
 // Lists a choice's nodes in order of an operand.
-fn Query.entries(self, choice: Choice, operand: Size) -> List<Entry> {
+fn Query.sorted_by_operand(self, choice: Choice, operand: Size) -> List<Entry> {
   var entries = List<Entry>()
   for at in choice.next..choice.end {
     operands = @index.operands_at(at)

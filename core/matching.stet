@@ -16,9 +16,9 @@ const steps_per_part = 8
 // variable has the position of the part where it first appears.
 pub type Part = variable(Size) | operator(Application)
 
-// `operator` counts the operators in the earlier parts. The operands are the parts from
-// `first_operand` on.
-pub data Application { operator: Size, first_operand: Size, arity: Size }
+// A pattern's operators are numbered from 0, in the order of their parts. The operands are the
+// parts from `first_operand` on.
+pub data Application { operator_number: Size, first_operand: Size, arity: Size }
 
 // The live nodes, in order of class and then symbol. Without it, each user of a large class would
 // have to read the whole class to find that it lacks some operator.
@@ -110,7 +110,7 @@ fn Query.application(self, part: Size) -> Application {
 // Returns the nodes of a class that have a part's operator.
 fn Query.choice(self, part: Size, class: u32) -> Choice {
   application = @application(part)
-  (next, end) = @index.range(class, @symbols[application.operator])
+  (next, end) = @index.range(class, @symbols[application.operator_number])
   choice = Choice { part, application, next, end }
   horizon = @horizon else return choice
   Choice { ..choice, end: @index.seek(choice, horizon) }
@@ -171,7 +171,7 @@ pub fn Search.advance(edit self) -> Bool {
         continue
       }
       :operator(application) => if @steps_left < 0 and @sieve is none {
-        @restart_with_sieve(application.operator)
+        @restart_with_sieve(application.operator_number)
       } else {
         @open(at)
       }
@@ -196,7 +196,7 @@ fn Search.restart_with_sieve(edit self, chosen_count: Size) {
 fn Search.open(edit self, part: Size) {
   var choice = @query.choice(part, @classes[part])
   if edit @sieve is some(sieve) { sieve.links.narrow(@query, choice, @classes) }
-  if @first_nodes.get(choice.application.operator) is some(first) {
+  if @first_nodes.get(choice.application.operator_number) is some(first) {
     choice.next = @query.index.seek(choice, first)
   }
 
@@ -211,9 +211,9 @@ fn Search.choose_next(edit self) -> Size? {
     if at == choice.end { continue }
     if at + 1 < choice.end { @choices.push(Choice { ..choice, next: at + 1 }) }
 
-    Application { operator, first_operand, arity } = choice.application
-    @nodes[operator] = @query.index.nodes[at]
-    if @first_nodes.get(operator) is some(first) and first != @nodes[operator] {
+    Application { operator_number, first_operand, arity } = choice.application
+    @nodes[operator_number] = @query.index.nodes[at]
+    if @first_nodes.get(operator_number) is some(first) and first != @nodes[operator_number] {
       @first_nodes.clear()
     }
 

@@ -14,7 +14,7 @@ fn plain_matches(pool: Pool, parts: [Part], symbols: [u32]) -> List<List<u32>> {
       :operator(application) => found.flat_map(classes => {
         fitting = live_nodes(pool).filter(node => {
           pool.nodes[node].class == classes[at]
-            and pool.nodes[node].symbol == symbols[application.operator]
+            and pool.nodes[node].symbol == symbols[application.operator_number]
             and pool.nodes[node].arity == application.arity
         })
 
@@ -71,8 +71,8 @@ test "two parts that look far into one class each find a node of their own" {
   root = try pool.add(1, [pool.leader(0), pool.leader(0)])
 
   var parts = List<Part>(), first_operand = 1
-  for operator, arity in [2, 1, 1, 0, 0] {
-    parts.push(:operator(Application { operator, first_operand, arity }))
+  for operator_number, arity in [2, 1, 1, 0, 0] {
+    parts.push(:operator(Application { operator_number, first_operand, arity }))
     first_operand += arity
   }
 

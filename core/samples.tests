@@ -82,7 +82,7 @@ pub fn random_parts(edit rng: Rng, max_operators: Int = 3, min_arity: Int = 0) -
   while parts.size < size {
     if operators < max_operators and rng.chance(0.6) {
       arity = rng.between(min_arity, 2)
-      parts.push(:operator(Application { operator: operators, first_operand: size, arity }))
+      parts.push(:operator(Application { operator_number: operators, first_operand: size, arity }))
       size += arity
       operators += 1
     } else if rng.chance(0.5) and rng.choice(variables) is some(first) {

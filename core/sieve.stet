@@ -1,7 +1,7 @@
 // Keeps a search from choosing a node unless all of the pattern below it can fit too.
 //
-// Its verdicts take no account of a variable that two operators share, which is left to its links.
-// If there's none, each node that it lets through leads to a match. It works out each part for each
+// It takes no account of a variable that two operators share, which is left to its links. If
+// there's none, each node that it lets through leads to a match. It works out each part for each
 // class at most once, and only when it's asked, since a large pattern may reach few of the classes.
 part of matching
 
@@ -12,12 +12,12 @@ type Sieve {
   links: Links,
 
   // Whether a part fits a class, by the part and the class's page.
-  verdicts: Map<(Size, u32), Page> = Map(),
+  known_fits: Map<(Size, u32), Page> = Map(),
 
   // The first node that fits a part from some place in the index on, if it was far to seek.
   distant_fits: Map<(Size, Size), Size> = Map(),
 
-  // The trials that wait for a verdict on an operand.
+  // The trials that wait to learn whether an operand fits.
   waiting: List<Trial> = [],
 }
 
@@ -36,10 +36,11 @@ fn Trial.pass_over_node(edit self) {
 
 // Returns where a choice has its next node that fits and is on any shortlist, or else its end.
 fn Sieve.next_candidate(edit self, query: Query, choice: Choice) -> Size {
-  if @links.shortlists[choice.application.operator] is none { return @next_fit(query, choice) }
+  operator_number = choice.application.operator_number
+  if @links.shortlists[operator_number] is none { return @next_fit(query, choice) }
 
   var next = choice.next
-  while @links.next_listed(choice.application.operator, next) is some(at) {
+  while @links.next_listed(operator_number, next) is some(at) {
     if @scan(query, Choice { ..choice, next: at, end: at + 1 }) == at { return at }
     next = at + 1
   }
@@ -73,7 +74,7 @@ fn Sieve.scan(edit self, query: Query, choice: Choice) -> Size {
 
       if trial.operand < operands.size {
         below = application.first_operand + trial.operand
-        if @verdict(query, application, operands, trial.operand) is some(fits) {
+        if @known_fit(query, application, operands, trial.operand) is some(fits) {
           if fits { trial.operand += 1 } else { trial.pass_over_node() }
         } else {
           @waiting.push(trial)
@@ -90,7 +91,7 @@ fn Sieve.scan(edit self, query: Query, choice: Choice) -> Size {
 }
 
 // Says whether a node's operand fits its part, or returns none if that's still to be worked out.
-fn Sieve.verdict(
+fn Sieve.known_fit(
   self,
   query: Query,
   application: Application,
@@ -104,13 +105,13 @@ fn Sieve.verdict(
   }
 
   (number, bit) = page_of(operands[operand])
-  page = try @verdicts.get((part, number))
+  page = try @known_fits.get((part, number))
   if page.known & bit == 0 { none } else { page.fitting & bit != 0 }
 }
 
 fn Sieve.record(edit self, part: Size, class: u32, fits: Bool) {
   (number, bit) = page_of(class)
-  edit page = @verdicts.get_or_insert((part, number), Page {})
+  edit page = @known_fits.get_or_insert((part, number), Page {})
   page.known |= bit
   if fits { page.fitting |= bit }
 }
