@@ -2,7 +2,7 @@
 //
 // No match is found twice. Live nodes all differ, so the classes of a pattern's variables settle
 // which node each of its operators fits, and two choices of nodes can't give the same match.
-part links, sieve
+part floor, index, links, sieve
 
 import ./pool { Pool }
 
@@ -19,65 +19,6 @@ pub type Part = variable(Size) | operator(Application)
 // A pattern's operators are numbered from 0, in the order of their parts. The operands are the
 // parts from `first_operand` on.
 pub data Application { operator_number: Size, first_operand: Size, arity: Size }
-
-// The live nodes, in order of class and then symbol. Without it, each user of a large class would
-// have to read the whole class to find that it lacks some operator.
-pub type Index {
-  pub readonly pool: read Pool,
-  nodes: List<u32>,
-
-  // The symbol of each of those, so that finding a range needn't wait for the nodes' own memory.
-  symbols: List<u32>,
-
-  // Where each class's nodes start, and then where the last one's end.
-  starts: List<u32>,
-}
-
-// The nodes that are still to be tried for a part, as a range of the index.
-type Choice { part: Size, application: Application, next: Size, end: Size }
-
-fn Choice.size(self) -> Size { @end - @next }
-
-pub fn Index.of(pool: Pool) -> Index {
-  claim identical(result.pool, pool)
-
-  var nodes = List<u32>(), starts = List.filled(pool.classes_made() + 1, u32(0))
-  for at, node in pool.nodes {
-    if not node.is_live() { continue }
-    nodes.push(u32(at))
-    starts[node.class + 1] += 1
-  }
-
-  for class in 0..pool.classes_made() { starts[class + 1] += starts[class] }
-  nodes.sort_by_int(node => (Int(pool.nodes[node].class) << 32) | Int(pool.nodes[node].symbol))
-  Index { pool, symbols: nodes.map(node => pool.nodes[node].symbol), nodes, starts }
-}
-
-// Returns the first class from this number on that hasn't been merged into another.
-fn Index.first_class_from(self, start: Size) -> u32? {
-  for class in start..@pool.classes_made() {
-    if @starts[class] < @starts[class + 1] { return u32(class) }
-  }
-
-  none
-}
-
-// Returns where the index has the nodes of a class that have this symbol.
-fn Index.range(self, class: u32, symbol: u32) -> (Size, Size) {
-  start = Int(@starts[class])
-  members = @symbols[start..@starts[class + 1]]
-  (
-    start + members.partition_point(other => other < symbol),
-    start + members.partition_point(other => other <= symbol),
-  )
-}
-
-// Returns where a choice's nodes reach this number. A range has its oldest node first.
-fn Index.seek(self, choice: Choice, node: u32) -> Size {
-  choice.next + @nodes[choice.next..choice.end].partition_point(other => other < node)
-}
-
-fn Index.operands_at(self, position: Size) -> [u32] { @pool.operands_of(@nodes[position]) }
 
 // A pattern, and where to look for it. `symbols` has the pool's symbol for each of its operators.
 // If there's a horizon, the nodes from that number on are left out.
@@ -127,9 +68,7 @@ pub type Search {
 
   choices: List<Choice> = [],
   is_at_start: Bool = false,
-
-  // Lists of nodes that come before this one are left out. It's emptied once the search is past it.
-  first_nodes: List<u32> = [],
+  floor: Floor = Floor {},
 
   steps_left: Int,
   sieve: Sieve? = none,
@@ -151,12 +90,12 @@ fn Search.earn_steps(edit self) {
   @steps_left = min(@steps_left + steps_per_part * @query.parts.size, @query.most_steps())
 }
 
+// Begins on a class. Matches whose lists of nodes come before `first_nodes` are left out.
 pub fn Search.start(edit self, root: u32, first_nodes: [u32] = []) {
   @classes[0] = root
   @choices.clear()
   @is_at_start = true
-  @first_nodes.clear()
-  @first_nodes.extend(first_nodes)
+  @floor.set(first_nodes)
 }
 
 // Goes on to the class's next match, and returns false if it has no more.
@@ -187,19 +126,16 @@ pub fn Search.advance(edit self) -> Bool {
 // The nodes that were chosen blindly may lead nowhere, so they're chosen again.
 fn Search.restart_with_sieve(edit self, chosen_count: Size) {
   @sieve = Sieve { links: Links.of(@query) }
-  if @first_nodes.size < chosen_count { @first_nodes = copy @nodes[..chosen_count] }
+  @floor.raise_to(@nodes[..chosen_count])
   @choices.clear()
   @open(0)
 }
 
 // Stacks the nodes that are to be tried for a part.
 fn Search.open(edit self, part: Size) {
-  var choice = @query.choice(part, @classes[part])
-  if edit @sieve is some(sieve) { sieve.links.narrow(@query, choice, @classes) }
-  if @first_nodes.get(choice.application.operator_number) is some(first) {
-    choice.next = @query.index.seek(choice, first)
-  }
-
+  whole = @query.choice(part, @classes[part])
+  if edit @sieve is some(sieve) { sieve.links.narrow(@query, whole, @classes) }
+  choice = @floor.trimmed(@query.index, whole)
   if choice.next < choice.end { @choices.push(choice) }
 }
 
@@ -213,10 +149,7 @@ fn Search.choose_next(edit self) -> Size? {
 
     Application { operator_number, first_operand, arity } = choice.application
     @nodes[operator_number] = @query.index.nodes[at]
-    if @first_nodes.get(operator_number) is some(first) and first != @nodes[operator_number] {
-      @first_nodes.clear()
-    }
-
+    @floor.note_choice(operator_number, @nodes[operator_number])
     for i, class in @query.index.operands_at(at) { @classes[first_operand + i] = class }
     @steps_left -= arity
     if choice.part == 0 { @earn_steps() }
