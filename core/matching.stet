@@ -2,15 +2,12 @@
 //
 // No match is found twice. Live nodes all differ, so the classes of a pattern's variables settle
 // which node each of its operators fits, and two choices of nodes can't give the same match.
-part floor, index, links, sieve
+//
+// This file does the backtracking. guide.stet says which nodes are worth trying, with the help of
+// sieve.stet and links.stet, and floor.stet says where to resume.
+part floor, guide, index, links, sieve
 
 import ./pool { Pool }
-
-// A search first tries its choices blindly, which is quickest while most of them lead somewhere.
-// Each match, and each node for the root, earns it this many steps for each part of the pattern.
-// Once it has spent more than that, it goes on with a sieve, and lists the same matches in the same
-// order.
-const steps_per_part = 8
 
 // A pattern is a list of parts, with its root first and each operator ahead of its operands. A
 // variable has the position of the part where it first appears.
@@ -66,28 +63,23 @@ pub type Search {
   pub readonly classes: List<u32>,
   pub readonly nodes: List<u32>,
 
+  // The choices that have nodes left to try, with the latest last.
   choices: List<Choice> = [],
   is_at_start: Bool = false,
-  floor: Floor = Floor {},
 
-  steps_left: Int,
-  sieve: Sieve? = none,
+  floor: Floor = Floor {},
+  guide: Guide,
 }
 
-pub fn Search.new(query: Query) -> Search {
+pub fn Search.new(query: Query) -> Search { Search.with_allowance(query, Allowance.of(query)) }
+
+fn Search.with_allowance(query: Query, allowance: Allowance) -> Search {
   Search {
     query,
     classes: List.filled(query.parts.size, u32(0)),
     nodes: List.filled(query.symbols.size, u32(0)),
-    steps_left: query.most_steps(),
+    guide: Guide { allowance },
   }
-}
-
-// A search can save up for a few passes over the graph, and no more.
-fn Query.most_steps(self) -> Int { steps_per_part * (@index.nodes.size + @parts.size) }
-
-fn Search.earn_steps(edit self) {
-  @steps_left = min(@steps_left + steps_per_part * @query.parts.size, @query.most_steps())
 }
 
 // Begins on a class. Matches whose lists of nodes come before `first_nodes` are left out.
@@ -100,33 +92,37 @@ pub fn Search.start(edit self, root: u32, first_nodes: [u32] = []) {
 
 // Goes on to the class's next match, and returns false if it has no more.
 pub fn Search.advance(edit self) -> Bool {
-  var at = 0
-  if not replace(edit @is_at_start, false) { at = @choose_next() else return false }
-  while at < @query.parts.size {
-    @steps_left -= 1
-    match @query.parts[at] {
-      :variable(first) => if @classes[at] == @classes[first] {
-        at += 1
-        continue
-      }
-      :operator(application) => if @steps_left < 0 and @sieve is none {
-        @restart_with_sieve(application.operator_number)
-      } else {
-        @open(at)
-      }
+  var from = 0
+  if not replace(edit @is_at_start, false) { from = @choose_next() else return false }
+  loop {
+    part = @skip_fitting_variables(from)
+    is_match = part == @query.parts.size
+    @guide.note_parts(min(part + 1, @query.parts.size) - from, ends_in_match: is_match)
+    if is_match { return true }
+
+    // Otherwise it's a variable that doesn't fit, which is a dead end.
+    if @query.parts[part] is :operator(application) {
+      if @guide.takes_up_sieve(@query) { @start_over(application) } else { @open(part) }
     }
 
-    at = @choose_next() else return false
+    from = @choose_next() else return false
   }
-
-  @earn_steps()
-  true
 }
 
-// The nodes that were chosen blindly may lead nowhere, so they're chosen again.
-fn Search.restart_with_sieve(edit self, chosen_count: Size) {
-  @sieve = Sieve { links: Links.of(@query) }
-  @floor.raise_to(@nodes[..chosen_count])
+// Returns the first part from this one on that's an operator or a variable that doesn't fit.
+fn Search.skip_fitting_variables(self, from: Size) -> Size {
+  var part = from
+  while @query.parts.get(part) is some(:variable(first)) and @classes[part] == @classes[first] {
+    part += 1
+  }
+
+  part
+}
+
+// The nodes that were chosen before this operator's, without the sieve, may lead nowhere. So
+// they're chosen again, from the same ones on.
+fn Search.start_over(edit self, reached: Application) {
+  @floor.raise_to(@nodes[..reached.operator_number])
   @choices.clear()
   @open(0)
 }
@@ -134,7 +130,7 @@ fn Search.restart_with_sieve(edit self, chosen_count: Size) {
 // Stacks the nodes that are to be tried for a part.
 fn Search.open(edit self, part: Size) {
   whole = @query.choice(part, @classes[part])
-  if edit @sieve is some(sieve) { sieve.links.narrow(@query, whole, @classes) }
+  @guide.open(@query, whole, @classes)
   choice = @floor.trimmed(@query.index, whole)
   if choice.next < choice.end { @choices.push(choice) }
 }
@@ -143,29 +139,16 @@ fn Search.open(edit self, part: Size) {
 // parts. Returns the part to go on from, or none if every choice is used up.
 fn Search.choose_next(edit self) -> Size? {
   while @choices.pop() is some(choice) {
-    at = @next_candidate(choice)
+    at = @guide.next_candidate(@query, choice)
     if at == choice.end { continue }
     if at + 1 < choice.end { @choices.push(Choice { ..choice, next: at + 1 }) }
 
-    Application { operator_number, first_operand, arity } = choice.application
+    Application { operator_number, first_operand, .. } = choice.application
     @nodes[operator_number] = @query.index.nodes[at]
     @floor.note_choice(operator_number, @nodes[operator_number])
     for i, class in @query.index.operands_at(at) { @classes[first_operand + i] = class }
-    @steps_left -= arity
-    if choice.part == 0 { @earn_steps() }
     return choice.part + 1
   }
 
   none
-}
-
-// Returns where a choice has its next node that's worth trying, or else its end.
-fn Search.next_candidate(edit self, choice: Choice) -> Size {
-  if edit @sieve is some(sieve) { return sieve.next_candidate(@query, choice) }
-  for at in choice.next..choice.end {
-    if @query.index.operands_at(at).size == choice.application.arity { return at }
-    @steps_left -= 1
-  }
-
-  choice.end
 }

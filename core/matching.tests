@@ -26,6 +26,11 @@ fn plain_matches(pool: Pool, parts: [Part], symbols: [u32]) -> List<List<u32>> {
   found
 }
 
+// Returns a search that takes up its sieve after this many steps, whatever it finds.
+fn sieving_after(query: Query, steps: Int) -> Search {
+  Search.with_allowance(query, Allowance { left: steps, most: steps, reward: 0 })
+}
+
 test "a search finds just the matches that the plain version does, once each" (seed: u32) {
   var rng = random.new(seed)
   pool = random_pool(edit rng, 80)
@@ -47,18 +52,20 @@ test "the matches and their order don't depend on when a search takes up its sie
     parts = random_parts(edit rng, 4, min_arity)
     symbols = List.filled_by(4, _ => random_symbol(edit rng))
     plain = plain_matches(pool, parts, symbols)
-    var search = Search.new(Query { index, parts, symbols })
+    query = Query { index, parts, symbols }
+    var search = Search.new(query)
     for root in Set.of(live_nodes(pool).map(node => pool.nodes[node].class)) {
-      if rng.chance(0.5) { search.sieve = none }
-      search.start(root)
-      var found = List<List<u32>>()
-      while search.advance() {
-        found.push(search.classes)
-        if rng.chance(0.1) { search.steps_left = -1000 }
+      // A search may be new or have been through other classes, and may have its usual allowance.
+      match rng.below(6) {
+        0..=2 => search = sieving_after(query, rng.below(1 << rng.below(10)))
+        3 => search = Search.new(query)
+        else => {}
       }
 
+      search.start(root)
+      var found = List<List<u32>>()
+      while search.advance() { found.push(search.classes) }
       expect found == plain.filter(classes => classes[0] == root)
-      if rng.chance(0.3) { search.steps_left = -1000 }
     }
   }
 }
@@ -77,8 +84,7 @@ test "two parts that look far into one class each find a node of their own" {
   }
 
   (index, symbols) = (Index.of(pool), [u32(1), 0, 0, 2 + 30, 2 + 20])
-  var search = Search.new(Query { index, parts, symbols })
-  search.steps_left = -1000
+  var search = sieving_after(Query { index, parts, symbols }, 0)
   search.start(root)
   expect search.advance() and search.classes[3..] == [30, 20]
   expect not search.advance()
@@ -103,8 +109,13 @@ test "a search lists just the matches between its first nodes and its horizon" (
       if rng.chance(0.2) { node = u32(rng.below(pool.nodes.size)) }
     }
 
-    var search = Search.new(Query { index, parts, symbols, horizon })
-    search.steps_left = rng.between(-10, 20)
+    query = Query { index, parts, symbols, horizon }
+    var search = if rng.chance(0.2) {
+      Search.new(query)
+    } else {
+      sieving_after(query, rng.below(1 << rng.below(8)))
+    }
+
     search.start(root, first)
     expect search.rest_of_nodes()
       == all.filter(nodes => nodes >= first and nodes.all(node => node < horizon))
