@@ -129,6 +129,7 @@ fn Graph.run_round(
   if is_saturated { :saturated } else { none }
 }
 
+// Collects, and records that in the run. It also returns the old number of each new node.
 fn Graph.collect_for(
   edit self,
   edit run: Run,
