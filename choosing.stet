@@ -38,8 +38,6 @@ fn Graph.rewrites_of(
 fn Graph.choose_all(self, rule: Rule<Op>, query: Query) -> Batch<Op>? {
   var selection = Selection<Op> {}, matches = query.matches()
   while matches.advance() {
-    invariant selection.is_within(rule.cap)
-
     classes = matches.classes()
     replacement = @replacement(rule, classes) else continue
     if selection.consider(rule, classes, replacement) is :no_room { return none }

@@ -101,8 +101,6 @@ fn Graph.run_round(
 
   var moves = @no_moves(), is_saturated = true
   for batch in batches {
-    invariant @is_reached_by(run, start)
-
     for rewrite in batch.rewrites {
       // The promises hold between any two rewrites, which is why the run may stop at once.
       invariant @is_reached_by(run, start)
